@@ -1,0 +1,81 @@
+// One round of crochet: the groups that it's written as, and the stitches that those stand for.
+
+// The most stitches that one round may make. See the open questions in NOTES.md.
+pub const max_stitches = 9_999
+
+pub type Count = Int where 1 <= it <= max_stitches
+
+// A stitch uses stitches of the round below, and makes stitches for the round above.
+pub table Stitch | uses: u8 | makes: u8 {
+  sc             | 1        | 1
+  inc            | 1        | 2
+  dec            | 2        | 1
+}
+
+// Such as `2 sc`.
+pub data Run { stitch: Stitch, count: Count = 1 }
+
+// Such as `(2 sc, inc) x6`.
+pub data Group { runs: Runs, times: Count = 1 }
+
+pub type Runs = List<Run> where it.size > 0
+
+pub data TooLarge {}
+
+pub type Round {
+  pub readonly groups: List<Group>,
+  // Each stitch, in the order that it's worked.
+  pub readonly stitches: List<Stitch>,
+  pub readonly uses: Size,
+  pub readonly makes: Size,
+}
+  claim @stitches == worked(@groups)
+  claim @uses == used_by(@stitches) and @makes == made_by(@stitches)
+  claim @stitches.size <= @makes <= max_stitches
+
+// The stitches that someone works by following these groups.
+pub spec fn worked(groups: [Group]) -> [Stitch] {
+  groups.flat_map(group => worked_once(group.runs).repeat(group.times))
+}
+
+spec fn worked_once(runs: [Run]) -> [Stitch] {
+  runs.flat_map(run => [run.stitch].repeat(run.count))
+}
+
+// A decrease joins two stitches, and any other stitch goes into one.
+pub spec fn used_by(stitches: [Stitch]) -> Int {
+  stitches.size + stitches.count(stitch => stitch == :dec)
+}
+
+// An increase makes two stitches, and any other stitch makes one.
+pub spec fn made_by(stitches: [Stitch]) -> Int {
+  stitches.size + stitches.count(stitch => stitch == :inc)
+}
+
+pub fn Round.new(take groups: List<Group>) -> Round {
+  claim if succeeds { result.groups == groups }
+
+  // This comes before the stitches are listed, since they might not fit in memory.
+  size = groups.sum(group => group.times * group.runs.sum(run => Int(run.count)))
+  if size > max_stitches { fail TooLarge {} }
+
+  stitches = groups.flat_map(group => stitches_of(group.runs).repeat(group.times))
+  uses = stitches.sum(stitch => Int(stitch.uses))
+  makes = stitches.sum(stitch => Int(stitch.makes))
+  if makes > max_stitches { fail TooLarge {} }
+  Round { groups, stitches, uses, makes }
+}
+
+fn stitches_of(runs: [Run]) -> List<Stitch> { runs.flat_map(run => [run.stitch].repeat(run.count)) }
+
+// The round in shorthand, such as `sc, (inc, 2 sc) x5, inc, sc`.
+pub fn Round.shorthand(self) -> Text { @groups.map(group => group.shorthand()).join(", ") }
+
+fn Group.shorthand(self) -> Text {
+  runs = @runs.map(run => run.shorthand()).join(", ")
+  if @times == 1 { runs } else { "({runs}) x{@times}" }
+}
+
+fn Run.shorthand(self) -> Text {
+  if @count == 1 { "{@stitch.name}" } else { "{@count} {@stitch.name}" }
+}
