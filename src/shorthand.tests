@@ -1,0 +1,58 @@
+fn tidied(text: Str) -> Text { parse(text).round.shorthand() }
+
+test "the usual ways to write a round all mean the same" {
+  text =
+    each("(2 sc, inc) x6", "(2sc inc)x6", "[SC 2, INC] * 6", "  (sc x2, 1 inc,) × 6 ", "(sc2,inc)6")
+  expect tidied(text) == "(2 sc, inc) x6"
+}
+
+test "groups and single stitches can be mixed" {
+  expect tidied("sc, (inc, 2 sc) x5, inc, sc") == "sc, (inc, 2 sc) x5, inc, sc"
+  expect tidied("inc x6") == "6 inc"
+  expect tidied("3 sc 2 dec (sc, inc)") == "3 sc, 2 dec, sc, inc"
+}
+
+test "a round can end with the ring and with its count" {
+  entry = parse(each("6 sc in a magic ring (6)", "6sc in MR [6]", "sc 6 in ring (6 sts)"))
+  expect entry.round.makes == 6 and entry.names_ring and entry.stated_count == 6
+  expect parse("(6 sc)").stated_count is none and not parse("6 sc").names_ring
+}
+
+test "each mistake is named" {
+  expect parse("6 dc") fails Mistake.unknown("dc")
+  expect parse("-6 sc") fails Mistake.unknown("-")
+  expect parse("6 sç") fails Mistake.unknown("s")
+  expect parse(each("0 sc", "10000 sc", "(sc) x99999999999999999999")) fails Mistake.bad_count
+  expect parse(each("", "6", "() x6", "sc,, inc", "sc)", "(6)")) fails Mistake.no_stitch
+  expect parse("(sc, inc) x") fails Mistake.no_repeat_count
+  expect parse("(sc, inc") fails Mistake.unclosed
+  expect parse("((sc, inc) x2, sc) x3") fails Mistake.nested
+  expect parse(each("sc 2 inc", "(sc, inc) 6 sc")) fails Mistake.needs_comma
+  expect parse("(9999 sc) x9999") fails Mistake.too_large
+}
+
+type Few = Int where 1 <= it <= 12
+
+test "a round's shorthand reads back as the same stitches" (
+  shapes: List<(List<(Stitch, Few)>, Few)>,
+) {
+  var groups = List<Group>()
+  for (pairs, times) in shapes.first_items(8) {
+    runs = pairs.first_items(4).map(((stitch, count)) => Run { stitch, count })
+    if runs.size > 0 { groups.push(Group { runs, times }) }
+  }
+
+  if groups.is_empty() { return }
+  round = Round.new(groups)
+  expect parse(round.shorthand()).round.stitches == round.stitches
+}
+
+const pieces = [
+  "sc", "inc", "dec", "(", ")", "[", "]", ",", " ", "x", "0", "6", "9999", "in mr", "é",
+]
+
+test "any typing is either read or refused" (choices: List<u8>, tail: Text) {
+  text = choices.map(choice => pieces[choice % pieces.size]).join("")
+  entry = parse(each(text, text + tail)) catch _ { return }
+  expect entry.round.makes > 0
+}
