@@ -27,11 +27,10 @@ pub type Round {
   // Each stitch, in the order that it's worked.
   pub readonly stitches: List<Stitch>,
   pub readonly uses: Size,
-  pub readonly makes: Size,
+  pub readonly makes: Count,
 }
   claim @stitches == worked(@groups)
   claim @uses == used_by(@stitches) and @makes == made_by(@stitches)
-  claim @stitches.size <= @makes <= max_stitches
 
 // The stitches that someone works by following these groups.
 pub spec fn worked(groups: [Group]) -> [Stitch] {
@@ -53,6 +52,7 @@ pub spec fn made_by(stitches: [Stitch]) -> Int {
 }
 
 pub fn Round.new(take groups: List<Group>) -> Round {
+  require groups.size > 0
   claim if succeeds { result.groups == groups }
 
   // This comes before the stitches are listed, since they might not fit in memory.
