@@ -1,5 +1,38 @@
-test "the screen says what each stitch does" {
-  var session = ui.Session.new((80, 24))
-  frame = session.render((edit provider) => with ui.View = edit provider { show() })
-  expect frame.text().contains("inc uses 1 and makes 2")
+// A Session runs the view with no terminal.
+
+// Types the keys, and returns the text on the screen.
+fn press(edit app: App, keys: Str, size: (Int, Int) = (80, 24)) -> Text {
+  var session = ui.Session.new(size)
+  session.send_keys(keys)
+  session.render((edit provider) => with ui.View = edit provider { show(edit app) }).text()
+}
+
+fn screen_after(keys: Str) -> Text {
+  var app = App {}
+  press(edit app, keys)
+}
+
+fn has_row(screen: Str, parts: [Str]) -> Bool {
+  screen.lines().any(line => parts.all(part => line.contains(part)))
+}
+
+test "accepted rounds are listed with their counts" {
+  screen = screen_after("6 sc\rinc x6\r(sc inc)x6\r")
+  expect has_row(screen, [" 2 6 inc", "(12)"]) and has_row(screen, [" 3 (sc, inc) x6", "(18)"])
+  expect screen.contains("Round 4") and screen.contains("Use exactly 18 stitches.")
+}
+
+test "the arithmetic follows the typing" {
+  expect screen_after("6 sc\r(sc, inc").contains("Close the bracket")
+  expect screen_after("6 sc\r(sc, inc) x2").contains("but the last round made 6: 2 left over.")
+  expect screen_after("6 sc\r(sc, inc) x3").contains("Uses all 6 and makes 9.")
+}
+
+test "a refused round stays to be mended" {
+  var app = App {}
+  expect press(edit app, "6 sc\rinc x5\r").contains("Not accepted. That uses 5 stitches")
+  expect app.pattern.rounds.size == 1 and app.draft == "inc x5"
+  expect not press(edit app, "\x7f6").contains("Not accepted")
+  _ = press(edit app, "\r")
+  expect app.pattern.available() == 12 and app.draft == ""
 }
