@@ -79,3 +79,8 @@ fn Group.shorthand(self) -> Text {
 fn Run.shorthand(self) -> Text {
   if @count == 1 { "{@stitch.name}" } else { "{@count} {@stitch.name}" }
 }
+
+// Whether some round uses `uses` stitches and makes `makes`. At most it can double or halve them.
+pub fn can_make(uses: Size, makes: Int) -> Bool {
+  1 <= makes <= max_stitches and uses <= 2 * makes and makes <= 2 * uses
+}

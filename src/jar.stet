@@ -1,0 +1,65 @@
+// The outlines to aim for, in the units of wall.stet.
+import ./round
+import ./wall { Edge, flat_change, round_height }
+
+pub table Jar | title: Str {
+  honey_pot   | "Honey pot"
+  jam_jar     | "Jam jar"
+  ginger_jar  | "Ginger jar"
+  bud_vase    | "Bud vase"
+}
+
+// The stitches around each jar, from its base to its rim, at heights that are `spacing` apart.
+table profile(jar: Jar) -> List<u8> {
+  :honey_pot  => [30, 39, 45, 49, 51, 51, 49, 45, 39, 33, 30, 31, 35]
+  :jam_jar    => [36, 41, 42, 42, 42, 42, 42, 42, 42, 40, 34, 32, 32]
+  :ginger_jar => [24, 26, 29, 33, 37, 41, 45, 48, 50, 50, 47, 40, 29, 23, 22]
+  :bud_vase   => [18, 28, 34, 37, 37, 34, 28, 20, 14, 12, 12, 12, 13, 16, 21]
+}
+
+const spacing = 8.0
+
+// A round is on the outline if it's within this many stitches of it.
+const tolerance = 2
+
+pub fn Jar.next(self) -> Jar { Jar.all[(Int(self) + 1) % Jar.all.size] }
+
+pub fn Jar.height(self) -> F64 { F64(profile(self).size - 1) * spacing }
+
+pub fn Jar.widest(self) -> F64 { F64(profile(self).max() else panic("a jar has a profile")) }
+
+// The stitches around the jar at this height. Above the rim, the outline goes straight up.
+pub fn Jar.count_at(self, height: F64) -> F64 {
+  counts = profile(self)
+  position = min(height, @height()) / spacing
+  below = position.floor().to_int_clamped(0, counts.size - 2)
+  (low, high) = (F64(counts[below]), F64(counts[below + 1]))
+  low + (high - low) * (position - F64(below))
+}
+
+// Whether a wall is nearer to the rim than another round would leave it.
+pub fn Jar.is_reached_by(self, edge: Edge) -> Bool { edge.height >= @height() - round_height / 2.0 }
+
+pub type Fit = on_outline | wide(Int) | narrow(Int)
+
+pub fn Jar.fit(self, edge: Edge) -> Fit {
+  excess = @excess(edge).round().to_int() else panic("counts are small")
+  is_in_base = edge.height == 0.0 and excess < 0
+  if is_in_base or excess.abs() <= tolerance { return :on_outline }
+  if excess > 0 { :wide(excess) } else { :narrow(-excess) }
+}
+
+fn Jar.excess(self, edge: Edge) -> F64 { F64(edge.count) - @count_at(edge.height) }
+
+// The count that brings the next round nearest to the outline, without a ruffle or a pucker.
+pub fn Jar.aim(self, edge: Edge) -> Size {
+  if edge.count == 0 { return flat_change }
+
+  var best = edge.count
+  for count in edge.count - flat_change..=edge.count + flat_change {
+    if not round.can_make(edge.count, count) { continue }
+    if @excess(edge.next(count)).abs() < @excess(edge.next(best)).abs() { best = count }
+  }
+
+  best
+}
