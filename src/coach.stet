@@ -1,6 +1,9 @@
 // What the program says to the learner about the round in hand.
 import ./app { App }
+import ./jar { Fit, Jar }
+import ./round { Round }
 import ./shorthand
+import ./wall
 
 pub type Tone = quiet | good | warning | bad
 
@@ -28,4 +31,50 @@ fn task(app: App) -> Text {
   available =
     app.pattern.available() else return "Start with plain stitches in a magic ring, such as 6 sc."
   "Use exactly {available.with_noun("stitch", "stitches")}. An inc makes 2 from 1, and a dec joins 2 into 1."
+}
+
+// What the draft would do to the wall, or else where the wall should go next.
+pub fn on_shape(app: App) -> Remark {
+  rounds = app.rounds_with_draft()
+  if rounds.size > app.pattern.rounds.size { return effect_of_last(app.jar, rounds) }
+
+  top = wall.top(rounds)
+  if app.jar.is_reached_by(top) { return verdict(app.jar, rounds) }
+  aim = app.jar.aim(top)
+  Remark { tone: :quiet, text: "To follow the outline, make {aim}{change_note(top.count, aim)}." }
+}
+
+fn change_note(from: Size, to: Size) -> Text {
+  if from == 0 { return "" }
+  if to == from { return " again" }
+  if to > from { ", which is {to - from} more" } else { ", which is {from - to} fewer" }
+}
+
+fn effect_of_last(jar: Jar, rounds: [Round]) -> Remark {
+  below = wall.top(rounds[..rounds.size - 1])
+  top = wall.top(rounds)
+  slope = wall.slope(top.count - below.count)
+  if slope is :ruffled | :puckered { return Remark { tone: :warning, text: "It {slope.phrase}." } }
+
+  fit = jar.fit(top)
+  Remark {
+    tone: if fit is :on_outline { :good } else { :warning },
+    text: "It {slope.phrase}, and is {fit_phrase(fit)}.",
+  }
+}
+
+fn fit_phrase(fit: Fit) -> Text {
+  match fit {
+    :on_outline => "on the outline"
+    :wide(stitches) => "{stitches} stitches too wide"
+    :narrow(stitches) => "{stitches} stitches too narrow"
+  }
+}
+
+fn verdict(jar: Jar, rounds: [Round]) -> Remark {
+  fitting = wall.edges(rounds).count(edge => jar.fit(edge) is :on_outline)
+  Remark {
+    tone: if fitting == rounds.size { :good } else { :warning },
+    text: "You've reached the rim, with {fitting} of {rounds.size} rounds on the outline.",
+  }
 }

@@ -3,6 +3,8 @@ import extra/term_ui as ui
 import extra/tui { Style }
 import ./app { App }
 import ./coach { Remark, Tone }
+import ./picture
+import ./wall
 
 table style_of(tone: Tone) -> Style {
   :quiet   => Style { dim: true }
@@ -13,14 +15,25 @@ table style_of(tone: Tone) -> Style {
 
 // This runs again after every key, so it only changes the state inside a handler.
 pub fn show(edit app: App) {
-  ui.panel("Pattern", height: :fill, padding: (1, 0), () => round_list(app))
+  ui.row(height: :fill, () => {
+    ui.panel(app.jar.title, width: :percent(45), () => jar_picture(app))
+    ui.panel("Pattern", width: :fill, padding: (1, 0), () => round_list(app))
+  })
+
   ui.panel("Round {app.pattern.rounds.size + 1}", padding: (1, 0), () => {
     draft_input(edit app)
     remark(coach.on_arithmetic(app))
+    remark(coach.on_shape(app))
   })
 
+  if ui.is_pressed(:char('t'), mods: :ctrl, help: "target") { app.jar = app.jar.next() }
   if ui.is_pressed(:char('q'), mods: :ctrl, help: "quit") { ui.quit() }
   ui.key_help()
+}
+
+fn jar_picture(app: App) {
+  edges = wall.edges(app.rounds_with_draft())
+  ui.canvas((edit frame) => picture.draw(edit frame, app.jar, edges, app.pattern.rounds.size))
 }
 
 fn round_list(app: App) {

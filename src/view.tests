@@ -36,3 +36,28 @@ test "a refused round stays to be mended" {
   _ = press(edit app, "\r")
   expect app.pattern.available() == 12 and app.draft == ""
 }
+
+test "the learner is told what the outline needs, and what the draft would do" {
+  expect screen_after("6 sc\r").contains("To follow the outline, make 12, which is 6 more.")
+  expect screen_after("6 sc\r6 inc").contains("It spreads out flat, and is on the outline.")
+  expect screen_after("6 sc\r6 sc")
+    .contains("It climbs straight up, and is 31 stitches too narrow.")
+  expect screen_after("8 sc\r8 inc").contains("It ruffles")
+}
+
+test "Ctrl-T changes the target, and keeps the rounds" {
+  screen = screen_after("6 sc\r\x14")
+  expect screen.contains("Jam jar") and screen.contains("Round 2")
+  expect screen_after("\x14".repeat(4)).contains("Honey pot")
+}
+
+test "a wall that reaches the rim gets its score" {
+  screen = screen_after("\x14" + "42 sc\r".repeat(17))
+  expect screen.contains("You've reached the rim, with 12 of 17 rounds on the outline.")
+}
+
+test "any size of screen can be drawn" {
+  var app = App {}
+  _ = press(edit app, "6 sc\r6 inc\r12 sc", (each(0, 1, 7, 9, 40, 300), each(0, 1, 8, 9, 100)))
+  expect app.pattern.rounds.size == 2
+}
