@@ -3,6 +3,7 @@ import ./app { App }
 import ./jar { Fit, Jar }
 import ./round { Round }
 import ./shorthand
+import ./stacking
 import ./wall
 
 pub type Tone = quiet | good | warning | bad
@@ -76,5 +77,20 @@ fn verdict(jar: Jar, rounds: [Round]) -> Remark {
   Remark {
     tone: if fitting == rounds.size { :good } else { :warning },
     text: "You've reached the rim, with {fitting} of {rounds.size} rounds on the outline.",
+  }
+}
+
+// A warning if the draft stacks its increases, or with no draft, if the last round did.
+pub fn on_stacking(app: App) -> Remark? {
+  rounds = app.rounds_with_draft()
+  match try stacking.flag(rounds) {
+    :stacked(count) => Remark {
+      tone: :warning,
+      text: "Round {rounds.size} stacks {count} inc on inc. One more layer would make a corner.",
+    }
+    :corners(count) => Remark {
+      tone: :bad,
+      text: "Round {rounds.size} stacks inc three deep, for {count.with_noun("corner", "corners")}. Shift them along.",
+    }
   }
 }

@@ -2,8 +2,10 @@
 import extra/term_ui as ui
 import extra/tui { Style }
 import ./app { App }
+import ./chart
 import ./coach { Remark, Tone }
 import ./picture
+import ./stacking
 import ./wall
 
 table style_of(tone: Tone) -> Style {
@@ -17,13 +19,19 @@ table style_of(tone: Tone) -> Style {
 pub fn show(edit app: App) {
   ui.row(height: :fill, () => {
     ui.panel(app.jar.title, width: :percent(45), () => jar_picture(app))
-    ui.panel("Pattern", width: :fill, padding: (1, 0), () => round_list(app))
+    ui.column(width: :fill, () => {
+      ui.panel("Pattern", height: :fill, padding: (1, 0), () => round_list(app))
+      ui.panel("Unrolled: v inc, V stacked, ^ dec", height: :percent(35), padding: (1, 0), () => {
+        ui.canvas((edit frame) => chart.draw(edit frame, app.rounds_with_draft()))
+      })
+    })
   })
 
   ui.panel("Round {app.pattern.rounds.size + 1}", padding: (1, 0), () => {
     draft_input(edit app)
     remark(coach.on_arithmetic(app))
     remark(coach.on_shape(app))
+    if coach.on_stacking(app) is some(warning) { remark(warning) } else { ui.label("") }
   })
 
   if ui.is_pressed(:char('t'), mods: :ctrl, help: "target") { app.jar = app.jar.next() }
@@ -43,6 +51,12 @@ fn round_list(app: App) {
     ui.row(gap: 1, () => {
       ui.label("{index + 1}".pad_start(2), style: style_of(:quiet))
       ui.text(round.shorthand(), width: :fill)
+      match stacking.flag(rounds[..=index]) {
+        some(:stacked(_)) => ui.label("stacked", style: chart.stacked_style)
+        some(:corners(_)) => ui.label("corners", style: chart.corner_style)
+        none => {}
+      }
+
       ui.label("({round.makes})", style: Style { bold: true })
     })
   })

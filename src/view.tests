@@ -61,3 +61,14 @@ test "any size of screen can be drawn" {
   _ = press(edit app, "6 sc\r6 inc\r12 sc", (each(0, 1, 7, 9, 40, 300), each(0, 1, 8, 9, 100)))
   expect app.pattern.rounds.size == 2
 }
+
+test "stacked increases are flagged before and after Enter, and are still accepted" {
+  var app = App {}
+  typed = press(edit app, "6 sc\r6 inc\r(sc, inc) x6\r(2 sc, inc) x6")
+  expect typed.contains("Round 4 stacks 6 inc on inc.")
+
+  screen = press(edit app, "\r(3 sc, inc) x6\r")
+  expect screen.contains("Round 5 stacks inc three deep, for 6 corners.")
+  expect has_row(screen, ["stacked (24)"]) and has_row(screen, ["corners (30)"])
+  expect not press(edit app, "(inc, 4 sc) x6").contains("stacks")
+}
