@@ -1,0 +1,114 @@
+// Writes a round for the learner: evenly spread, staggered against the round below, and in groups.
+import ./round { Count, Group, Round, Run, Stitch, can_make, made_by, used_by }
+import ./spread { is_even }
+
+// A round that goes on top of `below` and makes this many stitches.
+pub fn round_after(below: Round, makes: Count) -> Round {
+  require can_make(below.makes, makes)
+  claim used_by(result.stitches) == made_by(below.stitches) and result.makes == makes
+  claim is_even(result.stitches)
+  claim not (result.stitches.has(:inc) and result.stitches.has(:dec))
+
+  written(spread.spread(below.makes, makes, best_phase(below, makes)))
+}
+
+pub fn first_round(makes: Count) -> Round { written(List.filled(makes, Stitch.sc)) }
+
+// The phase that puts the fewest shaping stitches on others of their kind, and then keeps the
+// nearest of them furthest away.
+fn best_phase(below: Round, makes: Count) -> Size {
+  shaping: Stitch = if makes > below.makes { :inc } else { :dec }
+  clearance = distances_from(shaping, below)
+  phases = List.filled_by(spread.size(below.makes, makes), phase => Size(phase))
+  best = phases.min_by(phase => crowding(spread.spread(below.makes, makes, phase), clearance))
+  best else panic("a round has at least one phase")
+}
+
+// Less is better. `clearance` has a distance for each stitch that the round uses.
+fn crowding(stitches: [Stitch], clearance: [Int]) -> (Int, Int) {
+  var stacked = 0, nearest = clearance.size, used = 0
+  for stitch in stitches {
+    if stitch is not :sc {
+      distance = min(clearance[used], clearance[used + stitch.uses - 1])
+      if distance == 0 { stacked += 1 } else { nearest = min(nearest, distance) }
+    }
+
+    used += stitch.uses
+  }
+
+  (stacked, -nearest)
+}
+
+// For each stitch that a round makes, how far around it is from one that `shaping` made. If there's
+// none of those, it's the round's whole length.
+fn distances_from(shaping: Stitch, round: Round) -> List<Int> {
+  var distances = List<Int>()
+  for stitch in round.stitches {
+    distances.grow_by(stitch.makes, if stitch == shaping { 0 } else { round.makes })
+  }
+
+  // Two laps each way carry the distances across the join.
+  size = distances.size
+  for lap in 1..2 * size {
+    distances[lap % size] = min(distances[lap % size], distances[(lap - 1) % size] + 1)
+  }
+
+  for lap in reverse 1..2 * size {
+    distances[(lap - 1) % size] = min(distances[(lap - 1) % size], distances[lap % size] + 1)
+  }
+
+  distances
+}
+
+// The round that has these stitches, with its repeats written as groups.
+fn written(stitches: [Stitch]) -> Round {
+  claim result.stitches == stitches
+
+  round = Round.new(groups_of(stitches)) catch _ { panic("a suggestion is never too large") }
+  if round.stitches != stitches { panic("grouping a round's stitches changed them") }
+  round
+}
+
+fn groups_of(stitches: [Stitch]) -> List<Group> {
+  period = period_of(stitches)
+  if 1 < period < stitches.size {
+    return [Group { runs: runs_of(stitches[..period]), times: stitches.size / period }]
+  }
+
+  // The round as a whole doesn't repeat, but a gap and the shaping after it often do.
+  runs = runs_of(stitches)
+  var groups = List<Group>(), at = 0
+  while at < runs.size {
+    pair = runs[at..].first_items(2)
+    var times = 1
+    while runs[at + times * pair.size..].first_items(2) == pair { times += 1 }
+    repeated = if times > 1 { pair } else { pair[..1] }
+    groups.push(Group { runs: copy repeated, times })
+    at += repeated.size * times
+  }
+
+  groups
+}
+
+// The length of the shortest piece that the stitches are a whole number of repeats of.
+fn period_of(stitches: [Stitch]) -> Size {
+  size = stitches.size
+  for period in 1..size {
+    if size % period == 0 and stitches[period..] == stitches[..size - period] { return period }
+  }
+
+  size
+}
+
+fn runs_of(stitches: [Stitch]) -> List<Run> {
+  var runs = List<Run>()
+  for stitch in stitches {
+    if edit runs.last() is some(run) and run.stitch == stitch {
+      run.count += 1
+    } else {
+      runs.push(Run { stitch })
+    }
+  }
+
+  runs
+}
