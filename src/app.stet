@@ -1,8 +1,10 @@
 // The state of the exercise, and what the learner can do to it. It knows nothing of the screen.
 import ./jar { Jar }
 import ./pattern { Pattern }
-import ./round { Round }
+import ./round { Count, Round, can_make, max_stitches }
 import ./shorthand
+import ./suggestion
+import ./wall
 
 pub data App {
   jar: Jar = :honey_pot,
@@ -20,7 +22,9 @@ pub fn App.submit(edit self) {
   @set_draft("")
 }
 
-fn App.refuse(edit self, reason: Str) { @complaint = "Not accepted. {reason}" }
+fn App.refuse(edit self, reason: Str) { @complain("Not accepted. {reason}") }
+
+fn App.complain(edit self, take text: Text) { @complaint = text }
 
 pub fn App.set_draft(edit self, take text: Text) {
   @draft = text
@@ -29,6 +33,41 @@ pub fn App.set_draft(edit self, take text: Text) {
 
 // The pattern's rounds, and then the draft if it would be accepted.
 pub fn App.rounds_with_draft(self) -> List<Round> {
-  entry = shorthand.parse(@draft) catch _ { return @pattern.rounds }
-  if @pattern.refusal(entry) is none { @pattern.rounds + [entry.round] } else { @pattern.rounds }
+  if @acceptable_draft() is some(round) { @pattern.rounds + [round] } else { @pattern.rounds }
+}
+
+fn App.acceptable_draft(self) -> Round? {
+  entry = shorthand.parse(@draft) catch _ { return none }
+  if @pattern.refusal(entry) is none { entry.round } else { none }
+}
+
+// The draft as a bare number, which asks for a round that makes that many.
+pub fn App.typed_count(self) -> Int? { @draft.trim().parse_digits(10) }
+
+// Replaces the draft with an even round. It makes what the draft asks for or would make, or else
+// what the outline needs.
+pub fn App.suggest(edit self) {
+  wanted = @typed_count() else @acceptable_draft()?.makes else @aim()
+  count = wanted else return @complain("The jar is finished. To go on, type a count and press Tab.")
+
+  below = @pattern.rounds.last() else {
+    ring = Count.of(count) else return @complain_of_range(1, max_stitches)
+    return @set_draft(suggestion.first_round(ring).shorthand())
+  }
+
+  if not can_make(below.makes, count) {
+    return @complain_of_range(below.makes.ceil_div(2), min(2 * below.makes, max_stitches))
+  }
+
+  @set_draft(suggestion.round_after(below, count).shorthand())
+}
+
+// The count that the outline needs next, or none once the wall has reached the rim.
+pub fn App.aim(self) -> Int? {
+  top = wall.top(@pattern.rounds)
+  if @jar.is_reached_by(top) { none } else { @jar.aim(top) }
+}
+
+fn App.complain_of_range(edit self, fewest: Int, most: Int) {
+  @complain("This round can only make from {fewest} to {most.with_commas()} stitches.")
 }

@@ -15,6 +15,13 @@ pub fn on_arithmetic(app: App) -> Remark {
   if app.complaint is some(text) { return Remark { tone: :bad, text } }
   if app.draft.is_blank() { return Remark { tone: :quiet, text: task(app) } }
 
+  if app.typed_count() is some(count) {
+    return Remark {
+      tone: :quiet,
+      text: "Add a stitch, or press Tab for a round that makes {count}.",
+    }
+  }
+
   // A round that's half typed is often unreadable, so that's no cause for alarm.
   entry = shorthand.parse(app.draft) catch mistake {
     return Remark { tone: :quiet, text: mistake.message() }
@@ -39,14 +46,12 @@ pub fn on_shape(app: App) -> Remark {
   rounds = app.rounds_with_draft()
   if rounds.size > app.pattern.rounds.size { return effect_of_last(app.jar, rounds) }
 
-  top = wall.top(rounds)
-  if app.jar.is_reached_by(top) { return verdict(app.jar, rounds) }
-  aim = app.jar.aim(top)
-  Remark { tone: :quiet, text: "To follow the outline, make {aim}{change_note(top.count, aim)}." }
+  aim = app.aim() else return verdict(app.jar, rounds)
+  note = if app.pattern.available() is some(available) { change_note(available, aim) } else { "" }
+  Remark { tone: :quiet, text: "To follow the outline, make {aim}{note}." }
 }
 
 fn change_note(from: Size, to: Size) -> Text {
-  if from == 0 { return "" }
   if to == from { return " again" }
   if to > from { ", which is {to - from} more" } else { ", which is {from - to} fewer" }
 }
@@ -90,7 +95,7 @@ pub fn on_stacking(app: App) -> Remark? {
     }
     :corners(count) => Remark {
       tone: :bad,
-      text: "Round {rounds.size} stacks inc three deep, for {count.with_noun("corner", "corners")}. Shift them along.",
+      text: "Round {rounds.size} stacks inc three deep, for {count.with_noun("corner", "corners")}. Stagger them.",
     }
   }
 }

@@ -14,7 +14,7 @@ table profile(jar: Jar) -> List<u8> {
   :honey_pot  => [30, 39, 45, 49, 51, 51, 49, 45, 39, 33, 30, 31, 35]
   :jam_jar    => [36, 41, 42, 42, 42, 42, 42, 42, 42, 40, 34, 32, 32]
   :ginger_jar => [24, 26, 29, 33, 37, 41, 45, 48, 50, 50, 47, 40, 29, 23, 22]
-  :bud_vase   => [18, 28, 34, 37, 37, 34, 28, 20, 14, 12, 12, 12, 13, 16, 21]
+  :bud_vase   => [24, 29, 34, 37, 37, 34, 28, 20, 14, 12, 12, 12, 13, 16, 21]
 }
 
 const spacing = 8.0

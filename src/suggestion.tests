@@ -28,6 +28,25 @@ test "a suggested flat circle never stacks" {
   }
 }
 
+test "where every even round stacks, the suggestion stays even and stacks the fewest" {
+  var pattern = pattern_of(["12 sc", "(sc, inc) x6"])
+  pattern.add(shorthand.Entry { round: round_after(pattern.rounds[1], 23) })
+  expect stacking.flag(pattern.rounds) == :stacked(3)
+}
+
+fn stacks(below: Round, above: Round) -> Int {
+  stacking.heights([below, above]).count(height => height > 1)
+}
+
+test "no other starting point would stack fewer increases" (plan: List<Stitch>, extra: u8) {
+  below = written([Stitch.sc] + plan.first_items(30))
+  chosen = round_after(below, below.makes + 1 + extra % below.makes)
+  for start in 0..chosen.stitches.size {
+    turned = written(chosen.stitches[start..] + chosen.stitches[..start])
+    expect stacks(below, chosen) <= stacks(below, turned)
+  }
+}
+
 test "every suggestion up to 60 stitches reads back from its shorthand" {
   for uses in 1..=60 {
     below = round_after(first_round(uses - uses / 7), uses)

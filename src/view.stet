@@ -34,6 +34,7 @@ pub fn show(edit app: App) {
     if coach.on_stacking(app) is some(warning) { remark(warning) } else { ui.label("") }
   })
 
+  if ui.is_pressed(:tab, help: "suggest") { app.suggest() }
   if ui.is_pressed(:char('t'), mods: :ctrl, help: "target") { app.jar = app.jar.next() }
   if ui.is_pressed(:char('q'), mods: :ctrl, help: "quit") { ui.quit() }
   ui.key_help()

@@ -1,4 +1,5 @@
 // A Session runs the view with no terminal.
+import ./jar { Jar }
 
 // Types the keys, and returns the text on the screen.
 fn press(edit app: App, keys: Str, size: (Int, Int) = (80, 24)) -> Text {
@@ -71,4 +72,35 @@ test "stacked increases are flagged before and after Enter, and are still accept
   expect screen.contains("Round 5 stacks inc three deep, for 6 corners.")
   expect has_row(screen, ["stacked (24)"]) and has_row(screen, ["corners (30)"])
   expect not press(edit app, "(inc, 4 sc) x6").contains("stacks")
+}
+
+fn draft_after(keys: Str) -> Text {
+  var app = App {}
+  _ = press(edit app, keys)
+  app.draft
+}
+
+test "Tab suggests what the outline needs, and waits for Enter" {
+  expect draft_after("\t") == "6 sc" and draft_after("\t\r\t") == "6 inc"
+  expect draft_after("\t\r(sc, \t") == "6 inc"
+}
+
+test "Tab works out a round for a count, or evens out the learner's own" {
+  expect draft_after("8\t") == "8 sc"
+  expect draft_after("12 sc\r15\t") == "(3 sc, inc) x3"
+  expect draft_after("12 sc\r3 inc, 9 sc\t\t") == "(3 sc, inc) x3"
+}
+
+test "Tab says so if no round can make the count" {
+  expect screen_after("7 sc\r{each(0, 3, 15)}\t").contains("can only make from 4 to 14 stitches.")
+  expect screen_after("{each(0, 10_000)}\t").contains("can only make from 1 to 9,999 stitches.")
+}
+
+test "suggestions alone make each jar, on its outline and with nothing stacked" {
+  var app = App { jar: each(Jar.all) }
+  _ = press(edit app, "\t\r".repeat(30))
+  rounds = app.pattern.rounds
+  expect press(edit app, "\t").contains("with {rounds.size} of {rounds.size} rounds on the outline")
+  expect app.complaint == "The jar is finished. To go on, type a count and press Tab."
+  for end in 1..=rounds.size { expect stacking.flag(rounds[..end]) is none }
 }
