@@ -1,6 +1,7 @@
 // The state of the exercise, and what the learner can do to it. It knows nothing of the screen.
 import ./jar { Jar }
 import ./pattern { Pattern }
+import ./pattern_file { Design }
 import ./round { Count, Round, can_make, max_stitches }
 import ./shorthand
 import ./suggestion
@@ -13,7 +14,11 @@ pub data App {
   draft: Text = "",
   // Why the last key did nothing, until the learner types again.
   complaint: Text? = none,
+  // Why the last change isn't in the file.
+  save_problem: Text? = none,
 }
+
+pub fn App.design(self) -> Design { Design { jar: @jar, pattern: @pattern } }
 
 // Adds the draft to the pattern, or leaves it to be mended and says what's wrong.
 pub fn App.submit(edit self) {

@@ -1,25 +1,48 @@
-// jar
+// jar [FILE]
 //
-// Runs the exercise on the terminal until the learner quits.
+// Runs the exercise on the terminal, and saves the pattern in FILE whenever it changes.
 import cli
 import io
 import screen_io { ScreenIo }
+import system
 import terminal
 import extra/term_ui as ui
 import ./app { App }
+import ./pattern_file { Design }
+import ./storage { Storage }
 import ./view
 
 // Write a crochet pattern for a jar, round by round.
-data Options is cli.Cli {}
+data Options {
+  file: cli.File?,  // the pattern to start or carry on with, or else jar.txt
+}
+
+Options is cli.Cli { file as "FILE" }
 
 // How long the program has to finish after a signal such as SIGTERM.
 const time_to_stop = 5s
 
+const save_delay = 10ms
+
+// `offered` is the latest design that was saved, or that failed to be.
+type State { app: App, storage: Storage, offered: Design }
+
+// Tries once for each change. It waits for a timer, so that it's an event of its own: a panic
+// undoes a whole event, and one during a save mustn't take the learner's round with it.
+fn save_changes(path: Path, edit state: State) {
+  design = state.app.design()
+  if design == state.offered or not ui.every("save", save_delay) { return }
+  state.offered = design
+  state.app.save_problem = none
+  state.storage.save(path, design) catch failure { state.app.save_problem = failure.message }
+}
+
 // Takes over the terminal, runs the view until it ends, and then puts the terminal back.
-fn run_on_screen(edit app: App) -> ui.Ending {
+fn run_on_screen(path: Path, edit state: State) -> ui.Ending {
   (ending, received) = terminal.full_screen(time_to_stop, screen => with ScreenIo = screen.io() {
-    ui.run(edit app, (edit working, edit provider) => with ui.View = edit provider {
-      view.show(edit working)
+    ui.run(edit state, (edit working, edit provider) => with ui.View = edit provider {
+      view.show(edit working.app, path.display())
+      save_changes(path, edit working)
     })
   })
 
@@ -28,13 +51,28 @@ fn run_on_screen(edit app: App) -> ui.Ending {
   ending
 }
 
+fn complain(message: Str) -> u8 { io.report(1, "jar: {system.unquoted_line(message)}") }
+
 fn main() -> u8 {
-  _ = cli.read<Options>("jar") catch e { return cli.report(e) }
-  var app = App {}
-  ending = run_on_screen(edit app) catch e {
+  options = cli.read<Options>("jar") catch e { return cli.report(e) }
+  path: Path = if options.file is some(file) { file.path() } else { "jar.txt" }
+  opened = Storage.open(path) catch failure { return complain(failure.message) }
+
+  app = App { jar: opened.saved.jar, pattern: opened.saved.pattern }
+  var state = State { app, offered: opened.saved, storage: opened }
+  ending = run_on_screen(path, edit state) catch e {
     return io.report(1, "jar: can't use the terminal: {e}")
   }
 
+  design = state.app.design()
+  if state.app.save_problem is not none or design != state.storage.saved {
+    state.storage.save(path, design) catch failure {
+      Console.print(pattern_file.write(design))
+      return complain("can't save the pattern, so it's printed above: {failure.message}")
+    }
+  }
+
+  if design.pattern.rounds.size > 0 { Console.print("Your pattern is in {path.display()}") }
   match ending {
     :quit => 0
     :interrupted => 130  // as a shell reports Ctrl-C

@@ -1,37 +1,140 @@
-// These tests run the real main on a fake terminal. Time is simulated, so waiting takes no time.
-import sockets { FakeSignals }
-import system { FakeEnv, FakeLog, FakeStdin, FakeStdout }
-import unix { FakeTerminal }
-
-with Env = FakeEnv.new(),
-  Log = FakeLog.new(),
-  Signals = FakeSignals.new(),
-  Stdin = FakeStdin { input: [], stays_open: true },
-  Stdout, Console = FakeStdout.new(),
-  Terminal = FakeTerminal.new()
-
-test "Ctrl-Q quits, and the terminal is put back" {
-  // If the key were lost, the program would rightly keep running.
-  run_as_written()
-  Stdin.after(1s, "\x11")
-  expect main() == 0 and Terminal.mode is :normal
-  expect Stdout.out.contains("Round")
+// These tests run the real main on a simulated machine.
+import extra/tui
+import server/scenarios {
+  HostProcess, becomes_true, main_host, read_file, start_command, write_file,
 }
 
-test "Ctrl-C isn't a success" {
-  run_as_written()
-  Stdin.after(1s, "\x03")
-  expect main() == 130
+const quit = "\x11"
+
+fn screen(app: HostProcess) -> Text {
+  var pane = tui.Pane.new(80, 24, 0)
+  _ = pane.push(app.terminal_output().bytes)
+  pane.frame(0).text()
 }
 
-test "the terminal is put back after SIGTERM" {
-  run_as_written()  // If the signal were lost, the program would rightly keep running.
-  Signals.after(1s, :term)
-  _ = main()
-  expect Terminal.mode is :normal and Signals.exit_signal == :term
+fn start(arguments: Str = "") -> HostProcess { start_command(arguments, has_terminal: true) }
+
+// Types the keys, and waits for the screen to show the text.
+fn press(app: HostProcess, keys: Str, expected: Str) {
+  app.type_text(keys)
+  expect becomes_true(5s, () => screen(app).contains(expected))
 }
 
-test "it says so if there's no terminal" {
-  Terminal.attached = false
-  expect main() == 1 and Log.lines.any(line => line.contains("can't use the terminal"))
+fn finish(app: HostProcess, keys: Str = quit) -> Int? {
+  app.type_text(keys)
+  app.wait_for_exit(5s)
+}
+
+fn saved_rounds(name: Str = "jar.txt") -> List<Text> {
+  text = read_file(name) else return []
+  text.lines().filter(line => line.starts_with("Rnd")).map(line => "{line}")
+}
+
+const ring = "Rnd 1: 6 sc in a magic ring (6)"
+
+test "each round is saved at once, and the next run carries on" with scenarios {
+  scenarios.run(main, autostart: false, () => {
+    first = start("pot.txt")
+    press(first, "\x146 sc\r5 inc\r", "Not accepted")
+    expect becomes_true(50ms, () => saved_rounds("pot.txt") == [ring])
+    first.signal(:kill)
+
+    second = start("pot.txt")
+    press(second, "", "Jam jar")
+    press(second, "\t\r", "Round 3")
+    expect finish(second) == 0 and screen(second).contains("Your pattern is in pot.txt")
+    expect saved_rounds("pot.txt") == [ring, "Rnd 2: 6 inc (12)"]
+  })
+}
+
+test "nothing is saved until there's a change" with scenarios {
+  scenarios.run(main, autostart: false, () => {
+    app = start()
+    press(app, "6 sc", "Press Enter")
+    expect finish(app) == 0 and read_file("jar.txt") is none
+  })
+}
+
+test "a round that's typed just before quitting is saved" with scenarios {
+  scenarios.run(main, autostart: false, () => {
+    (key, exit_code) = each((quit, 0), ("\x03", 130))
+    app = start()
+    press(app, "", "Round 1")
+    expect finish(app, "6 sc\r{key}") == exit_code and saved_rounds() == [ring]
+  })
+}
+
+test "a file that isn't a pattern is left alone" with scenarios {
+  scenarios.run(main, autostart: false, () => {
+    write_file("jar.txt", "shopping list")
+    app = start()
+    expect app.wait_for_exit(5s) == 1 and read_file("jar.txt") == "shopping list"
+    expect screen(app).contains("jar.txt, line 1: That isn't the title of a jar pattern.")
+  })
+}
+
+test "of two runs on one file, one saves and the other prints its pattern" with scenarios {
+  scenarios.run(main, autostart: false, () => {
+    runs = [start(), start()]
+    for app in runs { press(app, "", "Round 1") }
+    runs[0].type_text("6 sc\r")
+    runs[1].type_text("8 sc\r")
+    expect becomes_true(5s, () => runs.any(app => screen(app).contains("Not saved")))
+
+    lines = [ring, "Rnd 1: 8 sc in a magic ring (8)"]
+    winner = lines.find_where(line => saved_rounds() == [line]) else panic("neither was saved")
+    loser = runs[1 - winner]
+    expect screen(loser).contains("Not saved: another program has changed jar.txt")
+    expect finish(runs[winner]) == 0 and finish(loser) == 1
+    expect screen(loser).contains(lines[1 - winner]) and saved_rounds() == [lines[winner]]
+  })
+}
+
+test "a save that fails is reported, and the next one catches up" with scenarios {
+  scenarios.run(main, autostart: false, () => {
+    app = start()
+    press(app, "6 sc\r", "Round 2")
+    expect becomes_true(1s, () => saved_rounds() == [ring])
+
+    // The second sync comes after the file has been replaced.
+    good_syncs = each(0, 1)
+    main_host().edit_disk(disk => disk.syncs_before_failure = good_syncs)
+    press(app, "6 inc\r", "Not saved")
+    main_host().edit_disk(disk => disk.syncs_before_failure = none)
+    press(app, "12 sc\r", "Round 4")
+    expect becomes_true(
+      1s,
+      () => not screen(app).contains("Not saved") and saved_rounds().size == 3,
+    )
+    expect finish(app) == 0
+  })
+}
+
+test "a crash or a failing disk leaves a whole pattern" with scenarios {
+  rounds: List<Text> = [ring, "Rnd 2: 6 inc (12)", "Rnd 3: 12 sc (12)"]
+  scenarios.run(main, autostart: false, () => {
+    expect finish(start(), "6 sc\r{quit}") == 0
+    exit_code = simulate(() => finish(start(), "6 inc\r12 sc\r{quit}"))
+
+    saved = saved_rounds()
+    expect saved.size >= 1 and saved == rounds[..saved.size]
+    if exit_code == 0 { expect saved == rounds }
+  })
+}
+
+test "the terminal is put back after Ctrl-Q, Ctrl-C or SIGTERM" with scenarios {
+  scenarios.run(main, autostart: false, () => {
+    app = start()
+    press(app, "6 sc\r", "Round 2")
+    if each(true, false) { app.signal(:term) } else { app.type_text(each(quit, "\x03")) }
+    expect app.wait_for_exit(5s) is not none and saved_rounds() == [ring]
+    expect screen(app).trim() == "Your pattern is in jar.txt"
+  })
+}
+
+test "it says so if there's no terminal" with scenarios {
+  scenarios.run(main, autostart: false, () => {
+    ended = scenarios.run_command("")
+    expect ended.exit_code == 1 and ended.stderr.contains("can't use the terminal")
+  })
 }

@@ -16,11 +16,11 @@ table style_of(tone: Tone) -> Style {
 }
 
 // This runs again after every key, so it only changes the state inside a handler.
-pub fn show(edit app: App) {
+pub fn show(edit app: App, file_name: Str) {
   ui.row(height: :fill, () => {
     ui.panel(app.jar.title, width: :percent(45), () => jar_picture(app))
     ui.column(width: :fill, () => {
-      ui.panel("Pattern", height: :fill, padding: (1, 0), () => round_list(app))
+      ui.panel("Pattern: {file_name}", height: :fill, padding: (1, 0), () => round_list(app))
       ui.panel("Unrolled: v inc, V stacked, ^ dec", height: :percent(35), padding: (1, 0), () => {
         ui.canvas((edit frame) => chart.draw(edit frame, app.rounds_with_draft()))
       })
@@ -34,6 +34,7 @@ pub fn show(edit app: App) {
     if coach.on_stacking(app) is some(warning) { remark(warning) } else { ui.label("") }
   })
 
+  if app.save_problem is some(problem) { ui.text("Not saved: {problem}", style: style_of(:bad)) }
   if ui.is_pressed(:tab, help: "suggest") { app.suggest() }
   if ui.is_pressed(:char('t'), mods: :ctrl, help: "target") { app.jar = app.jar.next() }
   if ui.is_pressed(:char('q'), mods: :ctrl, help: "quit") { ui.quit() }

@@ -5,7 +5,9 @@ import ./jar { Jar }
 fn press(edit app: App, keys: Str, size: (Int, Int) = (80, 24)) -> Text {
   var session = ui.Session.new(size)
   session.send_keys(keys)
-  session.render((edit provider) => with ui.View = edit provider { show(edit app) }).text()
+  session
+    .render((edit provider) => with ui.View = edit provider { show(edit app, "jar.txt") })
+    .text()
 }
 
 fn screen_after(keys: Str) -> Text {
