@@ -12,6 +12,9 @@ pub data App {
   pattern: Pattern = Pattern.new(),
   // The round that's being typed.
   draft: Text = "",
+  // The rounds that were taken back, with the next one to work last. Each is offered as the draft
+  // in its turn, so mending an early round doesn't mean typing the later ones again.
+  unravelled: List<Round> = [],
   // Why the last key did nothing, until the learner types again.
   complaint: Text? = none,
   // Why the last change isn't in the file.
@@ -24,7 +27,15 @@ pub fn App.design(self) -> Design { Design { jar: @jar, pattern: @pattern } }
 pub fn App.submit(edit self) {
   entry = shorthand.parse(@draft) catch mistake { return @refuse(mistake.message()) }
   @pattern.add(entry) catch refusal { return @refuse(refusal.message()) }
-  @set_draft("")
+  _ = @unravelled.pop()
+  @set_draft(if @unravelled.last() is some(next) { next.shorthand() } else { "" })
+}
+
+// Takes the last round out of the pattern, and makes it the draft.
+pub fn App.unravel(edit self) {
+  round = @pattern.remove_last() else return @complain("There's no round to take back.")
+  @set_draft(round.shorthand())
+  @unravelled.push(round)
 }
 
 fn App.refuse(edit self, reason: Str) { @complain("Not accepted. {reason}") }

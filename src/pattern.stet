@@ -74,3 +74,10 @@ pub fn Pattern.add(edit self, entry: Entry) {
   if @refusal(entry) is some(refusal) { fail refusal }
   @rounds.push(entry.round)
 }
+
+pub fn Pattern.remove_last(edit self) -> Round? {
+  claim old @rounds == if result is some(round) { @rounds + [round] } else { @rounds }
+  claim (result is none) == (old @rounds).is_empty()
+
+  @rounds.pop()
+}

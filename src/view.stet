@@ -36,6 +36,7 @@ pub fn show(edit app: App, file_name: Str) {
 
   if app.save_problem is some(problem) { ui.text("Not saved: {problem}", style: style_of(:bad)) }
   if ui.is_pressed(:tab, help: "suggest") { app.suggest() }
+  if ui.is_pressed(:char('z'), mods: :ctrl, help: "take back") { app.unravel() }
   if ui.is_pressed(:char('t'), mods: :ctrl, help: "target") { app.jar = app.jar.next() }
   if ui.is_pressed(:char('q'), mods: :ctrl, help: "quit") { ui.quit() }
   ui.key_help()
@@ -66,7 +67,13 @@ fn round_list(app: App) {
 
 fn draft_input(edit app: App) {
   var typed = copy app.draft
-  is_submitted = ui.text_input("draft", edit typed, placeholder: "shorthand, like (2 sc, inc) x6")
+  history = app.pattern.rounds.map(round => round.shorthand())
+  is_submitted = ui.text_input(
+    "draft",
+    edit typed,
+    placeholder: "shorthand, like (2 sc, inc) x6",
+    history: history,
+  )
   if typed != app.draft { app.set_draft(typed) }
   if is_submitted { app.submit() }
 }

@@ -1,5 +1,6 @@
 // A Session runs the view with no terminal.
 import ./jar { Jar }
+import ./pattern_file
 
 // Types the keys, and returns the text on the screen.
 fn press(edit app: App, keys: Str, size: (Int, Int) = (80, 24)) -> Text {
@@ -105,4 +106,46 @@ test "suggestions alone make each jar, on its outline and with nothing stacked" 
   expect press(edit app, "\t").contains("with {rounds.size} of {rounds.size} rounds on the outline")
   expect app.complaint == "The jar is finished. To go on, type a count and press Tab."
   for end in 1..=rounds.size { expect stacking.flag(rounds[..end]) is none }
+}
+
+const take_back = "\x1a"
+
+fn shorthands(app: App) -> List<Text> { app.pattern.rounds.map(round => round.shorthand()) }
+
+test "a round can be taken back and mended, and Enter works the later ones again" {
+  var app = App {}
+  _ = press(edit app, "6 sc\r(sc, inc) x3\r(2 sc, inc) x3\r12 sc\r{take_back.repeat(2)}")
+  expect shorthands(app) == ["6 sc", "(sc, inc) x3"] and app.draft == "(2 sc, inc) x3"
+  _ = press(edit app, "\t\r\r")
+  expect shorthands(app) == ["6 sc", "(sc, inc) x3", "(inc, 2 sc) x3", "12 sc"] and app.draft == ""
+}
+
+test "a round that was taken back is checked again" {
+  screen = screen_after("6 sc\r6 inc\r{take_back.repeat(2)}\x158 sc\r\r")
+  expect screen.contains("Not accepted. That uses 6 stitches, but the last round made 8")
+  expect screen_after(take_back).contains("There's no round to take back.")
+}
+
+test "Up brings back an earlier round" { expect draft_after("6 sc\r3 dec\r\x1b[A") == "3 dec" }
+
+const some_keys = [
+  "\t",
+  "\r",
+  "\t\r",
+  take_back,
+  "\x14",
+  "\x15",
+  "\x1b[A",
+  "1",
+  "6",
+  "sc,",
+  "inc,",
+  "dec,",
+]
+
+test "whatever is pressed, the pattern can be saved and read back" (choices: List<u8>) {
+  var app = App {}
+  keys = choices.first_items(25).map(choice => some_keys[choice % some_keys.size])
+  _ = press(edit app, keys.join(""), (40, 16))
+  expect pattern_file.read(pattern_file.write(app.design())) == app.design()
 }
