@@ -19,6 +19,7 @@ pub data App {
   complaint: Text? = none,
   // Why the last change isn't in the file.
   save_problem: Text? = none,
+  shows_help: Bool = false,
 }
 
 pub fn App.design(self) -> Design { Design { jar: @jar, pattern: @pattern } }

@@ -1,6 +1,6 @@
 // What the screen shows, and what each key does.
 import extra/term_ui as ui
-import extra/tui { Style }
+import extra/tui { Run, Style }
 import ./app { App }
 import ./chart
 import ./coach { Remark, Tone }
@@ -35,11 +35,40 @@ pub fn show(edit app: App, file_name: Str) {
   })
 
   if app.save_problem is some(problem) { ui.text("Not saved: {problem}", style: style_of(:bad)) }
+  shortcuts(edit app)
+  ui.row(gap: 2, () => {
+    ui.styled_text([
+      Run { text: "?", style: Style { bold: true } },
+      Run { text: " help", style: style_of(:quiet) },
+    ])
+    ui.column(width: :fill, () => ui.key_help())
+  })
+
+  if app.shows_help { help_dialog(edit app) }
+}
+
+fn shortcuts(edit app: App) {
   if ui.is_pressed(:tab, help: "suggest") { app.suggest() }
   if ui.is_pressed(:char('z'), mods: :ctrl, help: "take back") { app.unravel() }
   if ui.is_pressed(:char('t'), mods: :ctrl, help: "target") { app.jar = app.jar.next() }
   if ui.is_pressed(:char('q'), mods: :ctrl, help: "quit") { ui.quit() }
-  ui.key_help()
+
+  // The input would take a question mark, which is never part of a round.
+  ui.intercept_keys(event => {
+    is_help_key = event is :key(:char('?'), _)
+    if is_help_key { app.shows_help = not app.shows_help }
+    is_help_key
+  })
+}
+
+const help: Str = embed "help.txt"
+
+fn help_dialog(edit app: App) {
+  ui.dialog("help", "How it works (Esc closes)", width: :fixed(70), () => {
+    ui.text(help.trim_end())
+    if ui.is_pressed(:escape) or ui.is_pressed(:enter) { app.shows_help = false }
+    if ui.is_pressed(:char('q'), mods: :ctrl) { ui.quit() }
+  })
 }
 
 fn jar_picture(app: App) {

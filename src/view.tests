@@ -126,7 +126,10 @@ test "a round that was taken back is checked again" {
   expect screen_after(take_back).contains("There's no round to take back.")
 }
 
-test "Up brings back an earlier round" { expect draft_after("6 sc\r3 dec\r\x1b[A") == "3 dec" }
+test "Up brings back an earlier round" {
+  expect draft_after("6 sc\r3 dec\r\x1b[A") == "3 dec"
+    and draft_after("6 sc\r3 dec\r\x1b[A\x1b[A") == "6 sc"
+}
 
 const some_keys = [
   "\t",
@@ -148,4 +151,12 @@ test "whatever is pressed, the pattern can be saved and read back" (choices: Lis
   keys = choices.first_items(25).map(choice => some_keys[choice % some_keys.size])
   _ = press(edit app, keys.join(""), (40, 16))
   expect pattern_file.read(pattern_file.write(app.design())) == app.design()
+}
+
+test "? shows the help, which leaves the draft alone" {
+  var app = App {}
+  expect press(edit app, "").contains("? help")
+  expect press(edit app, "6 sc?").contains("Ctrl-T   changes the target jar")
+  screen = press(edit app, each("?", "\r", "\x1b"))
+  expect not screen.contains("How it works") and app.draft == "6 sc"
 }
