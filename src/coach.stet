@@ -36,6 +36,10 @@ pub fn on_arithmetic(app: App) -> Remark {
 }
 
 fn task(app: App) -> Text {
+  if app.aim() is none {
+    return "Your jar has reached the rim! Ctrl-Q quits, or you can add more rounds."
+  }
+
   available =
     app.pattern.available() else return "Start with plain stitches in a magic ring, such as 6 sc."
   "Use exactly {available.with_noun("stitch", "stitches")}. An inc makes 2 from 1, and a dec joins 2 into 1."
@@ -79,9 +83,15 @@ fn fit_phrase(fit: Fit) -> Text {
 
 fn verdict(jar: Jar, rounds: [Round]) -> Remark {
   fitting = wall.edges(rounds).count(edge => jar.fit(edge) is :on_outline)
+  var cornered = 0
+  for end in 1..=rounds.size {
+    if stacking.flag(rounds[..end]) is some(:corners(_)) { cornered += 1 }
+  }
+
+  corners = if cornered == 0 { "no corners" } else { "corners in {cornered}" }
   Remark {
-    tone: if fitting == rounds.size { :good } else { :warning },
-    text: "You've reached the rim, with {fitting} of {rounds.size} rounds on the outline.",
+    tone: if fitting == rounds.size and cornered == 0 { :good } else { :warning },
+    text: "It has {fitting} of {rounds.size} rounds on the outline, and {corners}.",
   }
 }
 

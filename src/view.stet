@@ -78,6 +78,7 @@ fn jar_picture(app: App) {
 
 fn round_list(app: App) {
   rounds = app.pattern.rounds
+  if ui.has_changed("round count", "{rounds.size}") { ui.scroll_to("rounds", rounds.size) }
   ui.scroll_list("rounds", rounds.size, follows_end: true, takes_focus: false, index => {
     round = rounds[index]
     ui.row(gap: 1, () => {

@@ -57,7 +57,11 @@ test "Ctrl-T changes the target, and keeps the rounds" {
 
 test "a wall that reaches the rim gets its score" {
   screen = screen_after("\x14" + "42 sc\r".repeat(17))
-  expect screen.contains("You've reached the rim, with 12 of 17 rounds on the outline.")
+  expect screen.contains("Your jar has reached the rim!")
+  expect screen.contains("It has 12 of 17 rounds on the outline, and no corners.")
+
+  hexagon = "6 sc\r6 inc\r(sc, inc) x6\r(2 sc, inc) x6\r(3 sc, inc) x6\r"
+  expect screen_after(hexagon + "\t\r".repeat(20)).contains("on the outline, and corners in 1.")
 }
 
 test "any size of screen can be drawn" {
@@ -103,7 +107,7 @@ test "suggestions alone make each jar, on its outline and with nothing stacked" 
   var app = App { jar: each(Jar.all) }
   _ = press(edit app, "\t\r".repeat(30))
   rounds = app.pattern.rounds
-  expect press(edit app, "\t").contains("with {rounds.size} of {rounds.size} rounds on the outline")
+  expect press(edit app, "\t").contains("has {rounds.size} of {rounds.size} rounds on the outline")
   expect app.complaint == "The jar is finished. To go on, type a count and press Tab."
   for end in 1..=rounds.size { expect stacking.flag(rounds[..end]) is none }
 }
@@ -159,4 +163,11 @@ test "? shows the help, which leaves the draft alone" {
   expect press(edit app, "6 sc?").contains("Ctrl-T   changes the target jar")
   screen = press(edit app, each("?", "\r", "\x1b"))
   expect not screen.contains("How it works") and app.draft == "6 sc"
+}
+
+test "the list comes back to its end when a round is added" {
+  page_up = "\x1b[5~"
+  keys = "6 sc\r".repeat(14) + page_up
+  expect not has_row(screen_after(keys), ["14 6 sc"])
+  expect has_row(screen_after("{keys}6 sc\r"), ["15 6 sc"])
 }
