@@ -1,0 +1,64 @@
+#!/usr/bin/env python3
+"""Works the largest rounds in the built program, on a pseudo-terminal, and recounts what it saves."""
+import fcntl
+import os
+import pty
+import re
+import select
+import struct
+import termios
+import time
+
+USES = {"sc": 1, "inc": 1, "dec": 2}
+MAKES = {"sc": 1, "inc": 2, "dec": 1}
+QUIT = "\x11"
+
+
+def run(keys):
+    """Types the keys once the screen is up, and returns the exit code."""
+    child, terminal = pty.fork()
+    if child == 0:
+        fcntl.ioctl(0, termios.TIOCSWINSZ, struct.pack("HHHH", 24, 80, 0, 0))
+        os.execve(os.environ["PROGRAM"], ["jar", "big.txt"], {**os.environ, "TERM": "xterm"})
+
+    deadline = time.monotonic() + 120
+    while select.select([terminal], [], [], max(deadline - time.monotonic(), 0))[0]:
+        try:
+            output = os.read(terminal, 65536)
+        except OSError:  # This is how Linux reports the end.
+            output = b""
+        if not output:
+            return os.waitstatus_to_exitcode(os.waitpid(child, 0)[1])
+        if keys and b"Round" in output:
+            os.write(terminal, keys.encode())
+            keys = ""
+
+    os.kill(child, 9)
+    raise SystemExit("it didn't end in time")
+
+
+def stitches(shorthand):
+    flat = re.sub(r"\(([^)]*)\) x(\d+)", lambda m: ", ".join([m[1]] * int(m[2])), shorthand)
+    return [name for n, name in re.findall(r"(\d*) ?(sc|inc|dec)", flat) for _ in range(int(n or 1))]
+
+
+def checked_counts():
+    counts = []
+    with open("big.txt") as saved:
+        for shorthand, count in re.findall(r"^Rnd \d+: (.*) \((\d+)\)$", saved.read(), re.M):
+            worked = stitches(shorthand)
+            assert sum(MAKES[name] for name in worked) == int(count), shorthand
+            assert not counts or sum(USES[name] for name in worked) == counts[-1], shorthand
+            counts.append(int(count))
+    return counts
+
+
+# 6,180 to 9,999 is near the golden ratio, where an even round repeats least.
+wanted = [9999, 5000, 6180, 9999, 9998, 9999]
+assert run("".join(f"{count}\t\r" for count in wanted) + QUIT) == 0
+assert checked_counts() == wanted
+
+with open("big.txt", "a") as pattern:
+    pattern.writelines(f"Rnd {number}: 9999 sc (9999)\n" for number in range(7, 201))
+assert run("dec, 9997 sc\r" + QUIT) == 0
+assert checked_counts() == wanted + [9999] * 194 + [9998]
