@@ -9,6 +9,7 @@
 - **When does a stack make a corner?** An increase that's worked into an increase of the round just
   below is flagged as stacked, and a third on top is flagged as a corner. Nothing stacks on a round
   of increases alone, since that's the same all the way around. A flag never refuses a round.
+  So the common `sc, inc, (2 sc, inc) x5, sc` after `(sc, inc) x6` is stacked, but is no corner.
 
 ## What must always hold
 1. My round is accepted if, and only if, it uses exactly the stitches that the round before made.
@@ -17,5 +18,26 @@
    evenly as whole stitches allow.
 4. My saved pattern shows the correct count after every round.
 5. I'm told whenever my increases stack, and never when they don't.
-6. I don't lose an accepted round, and no file is overwritten that the program hasn't read as a
-   pattern.
+6. I don't lose an accepted round unless I take it back, and no file is overwritten that the program
+   hasn't read as a pattern.
+
+## Other rules
+- A count may come before or after its stitch, as in `2 sc`, `sc 2` or `sc x2`. Case doesn't matter,
+  `[ ]` is `( )`, and `*` or `×` is `x`. Commas are optional, except where `sc 2 inc` could be read
+  in two ways. A group can't hold another. Rounds are listed and saved in one tidy spelling.
+- Round 1 may end with `in a magic ring`, `in ring` or `in mr`. No later round may.
+- Six increases or decreases in a round lie flat. More are accepted with a warning, and drawn flat.
+- A round is on the outline if it's within 2 stitches of it, or is part of a flat base that's
+  narrower than the jar's. The jar is finished within half a round of the rim, and the file then
+  ends with "Fasten off." More rounds may still be added.
+- Evenness comes before staggering. A suggestion stacks as few increases as an even round can, and
+  is flagged like any other if it does. Suggestions alone make each jar with nothing stacked.
+- Tab replaces whatever has been typed. It never adds the round by itself.
+- Ctrl-Z takes a round back, and doesn't suspend the program. Rounds that were taken back are
+  offered again in order, but leave the file at once, and are forgotten on quitting.
+- No file is made until something changes. A file may be edited by hand between runs, and its rounds
+  are checked as if typed. If one fails, or a line isn't part of a pattern, the program names the
+  line and exits with 1.
+- If a save fails, or another program has changed the file, the screen says so. The save is tried
+  again at the next change and on quitting. If it still fails, the pattern is printed, and the exit
+  code is 1. Otherwise that's 0 after Ctrl-Q, and 130 after Ctrl-C.
