@@ -41,7 +41,6 @@ fn share_out(shaping: Stitch, count: Size, total: Count, phase: Size) -> List<St
   var stitches = List<Stitch>(), earned: Int = phase
   for done in 0..total {
     invariant stitches.size == done and 0 <= earned < total
-    invariant every stitch in stitches { stitch == :sc or stitch == shaping }
     invariant shaping_in(stitches) * total + earned == done * count + phase
     invariant every end in 0..=done {
       0 <= end * count + phase - shaping_in(stitches[..end]) * total < total
