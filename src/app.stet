@@ -1,6 +1,6 @@
 // The state of the exercise, and what the learner can do to it. It knows nothing of the screen.
 import ./jar { Jar }
-import ./pattern { Pattern }
+import ./pattern { Pattern, may_follow }
 import ./pattern_file { Design }
 import ./round { Count, Round, can_make, max_stitches }
 import ./shorthand
@@ -26,6 +26,19 @@ pub fn App.design(self) -> Design { Design { jar: @jar, pattern: @pattern } }
 
 // Adds the draft to the pattern, or leaves it to be mended and says what's wrong.
 pub fn App.submit(edit self) {
+  claim if shorthand.parse(old @draft) returns entry and may_follow(old @pattern.rounds, entry) {
+    @pattern.rounds == old @pattern.rounds + [entry.round] and @complaint is none
+  } else {
+    @complaint is not none and self == App { ..old self, complaint: @complaint }
+  }
+
+  // An accepted round takes the place of one that was taken back, and the next of those is offered.
+  claim if @complaint is none {
+    @unravelled == (old @unravelled).first_items(max((old @unravelled).size - 1, 0))
+      and @jar == old @jar
+      and if @unravelled.last() is some(next) { @draft == next.shorthand() } else { @draft == "" }
+  }
+
   entry = shorthand.parse(@draft) catch mistake { return @refuse(mistake.message()) }
   @pattern.add(entry) catch refusal { return @refuse(refusal.message()) }
   _ = @unravelled.pop()
@@ -34,6 +47,15 @@ pub fn App.submit(edit self) {
 
 // Takes the last round out of the pattern, and makes it the draft.
 pub fn App.unravel(edit self) {
+  claim if (old @pattern.rounds).last() is some(last) {
+    @pattern.rounds + [last] == old @pattern.rounds
+      and @unravelled == old @unravelled + [last]
+      and @draft == last.shorthand()
+      and @jar == old @jar
+  } else {
+    @complaint is not none and self == App { ..old self, complaint: @complaint }
+  }
+
   round = @pattern.remove_last() else return @complain("There's no round to take back.")
   @set_draft(round.shorthand())
   @unravelled.push(round)

@@ -41,6 +41,16 @@ test "a refused round stays to be mended" {
   expect app.pattern.available() == 12 and app.draft == ""
 }
 
+test "Enter checks the count and the ring that were typed with a round" {
+  (typed, reason) = each(
+    ("6 inc (13)", "You counted 13, but that round makes 12."),
+    ("6 inc in mr", "Only round 1 goes into the ring."),
+  )
+  var app = App {}
+  expect press(edit app, "6 sc\r{typed}\r").contains("Not accepted. {reason}")
+  expect shorthands(app) == ["6 sc"] and app.draft == typed
+}
+
 test "the learner is told what the outline needs, and what the draft would do" {
   expect screen_after("6 sc\r").contains("To follow the outline, make 12, which is 6 more.")
   expect screen_after("6 sc\r6 inc").contains("It spreads out flat, and is on the outline.")
@@ -128,6 +138,14 @@ test "a round that was taken back is checked again" {
   screen = screen_after("6 sc\r6 inc\r{take_back.repeat(2)}\x158 sc\r\r")
   expect screen.contains("Not accepted. That uses 6 stitches, but the last round made 8")
   expect screen_after(take_back).contains("There's no round to take back.")
+}
+
+test "a refused round leaves the rounds that were taken back waiting" {
+  var app = App {}
+  _ = press(edit app, "6 sc\r6 inc\r6 dec\r{take_back.repeat(2)}\x15{each("5 sc", "6 dc")}\r")
+  expect app.complaint is not none
+  _ = press(edit app, "\x156 inc\r\r")
+  expect shorthands(app) == ["6 sc", "6 inc", "6 dec"]
 }
 
 test "Up brings back an earlier round" {
