@@ -53,17 +53,37 @@ pub spec fn made_by(stitches: [Stitch]) -> Int {
 
 pub fn Round.new(take groups: List<Group>) -> Round {
   require groups.size > 0
+  claim succeeds == (made_by(worked(groups)) <= max_stitches)
   claim if succeeds { result.groups == groups }
 
   // This comes before the stitches are listed, since they might not fit in memory.
   size = groups.sum(group => group.times * group.runs.sum(run => Int(run.count)))
+  proof size_of_worked(groups)
   if size > max_stitches { fail TooLarge {} }
 
   stitches = groups.flat_map(group => stitches_of(group.runs).repeat(group.times))
   uses = stitches.sum(stitch => Int(stitch.uses))
   makes = stitches.sum(stitch => Int(stitch.makes))
+  prove stitches == worked(groups)
+  prove makes == made_by(stitches)
   if makes > max_stitches { fail TooLarge {} }
   Round { groups, stitches, uses, makes }
+}
+
+proof fn size_of_worked(groups: [Group]) {
+  claim worked(groups).size
+    == groups.sum(group => group.times * group.runs.sum(run => Int(run.count)))
+
+  if groups.last() is some(last) {
+    size_of_worked(groups[..groups.size - 1])
+    size_of_worked_once(last.runs)
+  }
+}
+
+proof fn size_of_worked_once(runs: [Run]) {
+  claim worked_once(runs).size == runs.sum(run => Int(run.count))
+
+  if runs.size > 0 { size_of_worked_once(runs[..runs.size - 1]) }
 }
 
 fn stitches_of(runs: [Run]) -> List<Stitch> { runs.flat_map(run => [run.stitch].repeat(run.count)) }
@@ -82,5 +102,10 @@ fn Run.shorthand(self) -> Text {
 
 // Whether some round uses `uses` stitches and makes `makes`. At most it can double or halve them.
 pub fn can_make(uses: Size, makes: Int) -> Bool {
+  // `spread` shows the converse, by making such a round.
+  claim every round: Round {
+    if round.uses == uses and round.makes == makes { result }
+  }
+
   1 <= makes <= max_stitches and uses <= 2 * makes and makes <= 2 * uses
 }
