@@ -37,7 +37,7 @@ pub spec fn worked(groups: [Group]) -> [Stitch] {
   groups.flat_map(group => worked_once(group.runs).repeat(group.times))
 }
 
-spec fn worked_once(runs: [Run]) -> [Stitch] {
+pub spec fn worked_once(runs: [Run]) -> [Stitch] {
   runs.flat_map(run => [run.stitch].repeat(run.count))
 }
 
@@ -89,15 +89,37 @@ proof fn size_of_worked_once(runs: [Run]) {
 fn stitches_of(runs: [Run]) -> List<Stitch> { runs.flat_map(run => [run.stitch].repeat(run.count)) }
 
 // The round in shorthand, such as `sc, (inc, 2 sc) x5, inc, sc`.
-pub fn Round.shorthand(self) -> Text { @groups.map(group => group.shorthand()).join(", ") }
+pub fn Round.shorthand(self) -> Text {
+  claim result == spelled(@groups)
+
+  @groups.map(group => group.shorthand()).join(", ")
+}
 
 fn Group.shorthand(self) -> Text {
+  claim result == spelled_group(self)
+
   runs = @runs.map(run => run.shorthand()).join(", ")
   if @times == 1 { runs } else { "({runs}) x{@times}" }
 }
 
 fn Run.shorthand(self) -> Text {
+  claim result == spelled_run(self)
+
   if @count == 1 { "{@stitch.name}" } else { "{@count} {@stitch.name}" }
+}
+
+// The same text as bytes, which is how proofs see it.
+pub spec fn spelled(groups: [Group]) -> List<u8> { groups.map(spelled_group).join(", ") }
+
+pub spec fn spelled_group(group: Group) -> List<u8> {
+  runs = spelled_runs(group.runs)
+  if group.times == 1 { runs } else { "(" + runs + ") x" + decimal(group.times) }
+}
+
+pub spec fn spelled_runs(runs: [Run]) -> List<u8> { runs.map(spelled_run).join(", ") }
+
+pub spec fn spelled_run(run: Run) -> List<u8> {
+  if run.count == 1 { run.stitch.name } else { decimal(run.count) + " " + run.stitch.name }
 }
 
 // Whether some round uses `uses` stitches and makes `makes`. At most it can double or halve them.

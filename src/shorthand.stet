@@ -1,6 +1,11 @@
 // Reads a round of crochet shorthand, such as `sc, (inc, 2 sc) x5, inc, sc (24)`.
+part proofs/shorthand
+
 import scan
-import ./round { Count, Group, Round, Run, Runs, Stitch, TooLarge, max_stitches }
+import ./round {
+  Count, Group, Round, Run, Runs, Stitch, TooLarge, made_by, max_stitches, spelled, spelled_group,
+  spelled_run, spelled_runs, worked, worked_once,
+}
 
 // A round as someone wrote it. Nothing has compared it with the round before.
 pub data Entry {
@@ -37,7 +42,15 @@ pub fn Mistake.message(self) -> Text {
 const ring_phrases = ["in a magic ring", "in magic ring", "in a ring", "in ring", "in mr"]
 
 pub fn parse(text: Str) -> Entry {
+  claim if tidy_entry(text) is some(tidy) and made_by(tidy.stitches) <= max_stitches {
+    succeeds
+      and result.round.stitches == tidy.stitches
+      and result.names_ring == tidy.names_ring
+      and result.stated_count == tidy.stated_count
+  }
+
   lowered = text.lower_ascii()
+  prove if tidy_entry(text) is not none { lowered == text }
   (body, stated_count) = split_off_count(lowered.trim())
   ring_phrase = ring_phrases.first_where(phrase => body.ends_with(phrase))
   tokens = tokenize(body.trim_suffix(ring_phrase else ""))
@@ -47,8 +60,20 @@ pub fn parse(text: Str) -> Entry {
   Entry { round, names_ring: ring_phrase is not none, stated_count }
 }
 
+// A suggestion, or a round that's taken back, reaches the pattern as text that's read again.
+pub proof fn reads_back(round: Round) {
+  claim parse(round.shorthand()) returns entry
+    and entry.round.stitches == round.stitches
+    and not entry.names_ring
+    and entry.stated_count is none
+
+  shorthand_is_tidy(round)
+}
+
 // Separates a closing `(18)`, `[18]` or `(18 sts)` from what comes before it.
 fn split_off_count(text: Str) -> (Str, Int?) {
+  claim if tidy_count(text) is some((body, count)) { result.0 == body and result.1 == count }
+
   for (open, close) in [("(", ")"), ("[", "]")] {
     unclosed = text.strip_suffix(close) else continue
     (before, some(inside)) = unclosed.cut_last(open[0]) else continue
@@ -65,8 +90,24 @@ const digits = ascii_set("0123456789")
 const letters = ascii_set_where(c => c is 'a'..='z')
 
 fn tokenize(text: Str) -> List<Token> {
+  claim if tidy_tokens(text) is some(tidy) { succeeds and result == tidy }
+
   var scanner = scan.new(text), tokens = List<Token>()
+  spec var unread = text.bytes
   while scanner.skip_to_token() is some(first) {
+    invariant unread == scanner.rest
+    invariant if tidy_tokens(text) is some(tidy) {
+      tidy_tokens(scanner.rest) is some(rest) and tidy == tokens + rest
+    }
+
+    prove if tidy_tokens(text) is not none {
+      scanner.rest == after_space(unread)
+        and first == scanner.rest[0]
+        and tidy_token(scanner.rest) is not none
+    }
+
+    spec start = scanner.rest
+    spec done = tokens
     if digits.has(first) {
       number = scanner.eat_while(digits).to_int() else fail Mistake.bad_count
       tokens.push(:number(Count.of(number) else fail Mistake.bad_count))
@@ -75,12 +116,22 @@ fn tokenize(text: Str) -> List<Token> {
     } else if scanner.next() is some(symbol) {
       tokens.push(token_for("{symbol}"))
     }
+
+    prove if tidy_tokens(text) is not none {
+      tidy_token(start) is some((token, size))
+        and tokens == done + [token]
+        and scanner.rest == start[size..]
+    }
+
+    spec unread = scanner.rest
   }
 
   tokens
 }
 
 fn token_for(word: Str) -> Token {
+  claim if tidy_word(word) is some(tidy) { succeeds and result == tidy }
+
   match word {
     "x" | "×" | "*" => :times
     "(" | "[" => :open
@@ -101,8 +152,14 @@ fn Parser.eat(edit self, token: Token) -> Bool {
 }
 
 fn Parser.groups(edit self) -> List<Group> {
+  claim if tidy_groups(old @rest) is some(tidy) { succeeds and worked(result) == tidy }
+
   var groups = List<Group>()
   loop {
+    invariant if tidy_groups(old @rest) is some(tidy) {
+      tidy_groups(@rest) is some(rest) and tidy == worked(groups) + rest
+    }
+
     groups.push(if @eat(:open) { @bracketed_group() } else { Group { runs: [@run()] } })
     _ = @eat(:comma)
     if @rest.is_empty() { return groups }
@@ -111,8 +168,22 @@ fn Parser.groups(edit self) -> List<Group> {
 
 // Reads what follows an opening bracket.
 fn Parser.bracketed_group(edit self) -> Group {
+  claim if tidy_run(old @rest) is some(first) and tidy_bracket(first.rest) is some(later) {
+    succeeds
+      and worked_once(result.runs) == first.stitches + later.stitches
+      and result.times == later.times
+      and @rest == later.rest
+  }
+
   var runs: Runs = [@run()]
   loop {
+    invariant if tidy_run(old @rest) is some(first) and tidy_bracket(first.rest) is some(later) {
+      tidy_bracket(@rest) is some(left)
+        and first.stitches + later.stitches == worked_once(runs) + left.stitches
+        and left.times == later.times
+        and left.rest == later.rest
+    }
+
     _ = @eat(:comma)
     if @eat(:close) { return Group { runs, times: @count_after() else 1 } }
     if @rest.is_empty() { fail Mistake.unclosed }
@@ -122,6 +193,10 @@ fn Parser.bracketed_group(edit self) -> Group {
 
 // Reads `sc`, `2 sc`, `sc 2` or `sc x2`.
 fn Parser.run(edit self) -> Run {
+  claim if tidy_run(old @rest) is some(tidy) {
+    succeeds and [result.stitch].repeat(result.count) == tidy.stitches and @rest == tidy.rest
+  }
+
   match @rest {
     [:number(count), :stitch(stitch), ..] => {
       @skip(2)
