@@ -2,8 +2,9 @@
 import ./jar { Jar }
 import ./pattern { Pattern, may_follow }
 import ./pattern_file { Design }
-import ./round { Count, Round, can_make, max_stitches }
-import ./shorthand
+import ./round { Count, Round, can_make, max_stitches, spelled }
+import ./shorthand { Entry }
+import ./spread { is_even }
 import ./suggestion
 import ./wall
 
@@ -30,6 +31,15 @@ pub fn App.submit(edit self) {
     @pattern.rounds == old @pattern.rounds + [entry.round] and @complaint is none
   } else {
     @complaint is not none and self == App { ..old self, complaint: @complaint }
+  }
+
+  // A round that the program wrote out, as `suggest` and `unravel` do, goes in stitch for stitch.
+  claim every round: Round {
+    if old @draft == spelled(round.groups) and may_follow(old @pattern.rounds, Entry { round }) {
+      @complaint is none
+        and @pattern.rounds.last() is some(last)
+        and last.stitches == round.stitches
+    }
   }
 
   // An accepted round takes the place of one that was taken back, and the next of those is offered.
@@ -72,6 +82,12 @@ pub fn App.set_draft(edit self, take text: Text) {
 
 // The pattern's rounds, and then the draft if it would be accepted.
 pub fn App.rounds_with_draft(self) -> List<Round> {
+  claim if shorthand.parse(@draft) returns entry and may_follow(@pattern.rounds, entry) {
+    result == @pattern.rounds + [entry.round]
+  } else {
+    result == @pattern.rounds
+  }
+
   if @acceptable_draft() is some(round) { @pattern.rounds + [round] } else { @pattern.rounds }
 }
 
@@ -83,11 +99,44 @@ fn App.acceptable_draft(self) -> Round? {
 // The draft as a bare number, which asks for a round that makes that many.
 pub fn App.typed_count(self) -> Int? { @draft.trim().parse_digits(10) }
 
-// Replaces the draft with an even round. It makes what the draft asks for or would make, or else
-// what the outline needs.
+// The count to suggest a round for: what the draft asks for or would make, or else what the outline
+// needs.
+fn App.wanted_count(self) -> Int? {
+  claim if @draft.trim().parse_digits(10) is some(typed) {
+    result == typed
+  } else if shorthand.parse(@draft) returns entry and may_follow(@pattern.rounds, entry) {
+    result == entry.round.makes
+  } else {
+    result == @aim()
+  }
+
+  @typed_count() else @acceptable_draft()?.makes else @aim()
+}
+
+// Whether the round after these could make this many stitches.
+spec fn is_within_reach(rounds: [Round], count: Int) -> Bool {
+  1 <= count <= max_stitches
+    and if rounds.last() is some(below) { below.makes <= 2 * count and count <= 2 * below.makes }
+}
+
+// Replaces the draft with an even round, or says why there isn't one.
 pub fn App.suggest(edit self) {
-  wanted = @typed_count() else @acceptable_draft()?.makes else @aim()
-  count = wanted else return @complain("The jar is finished. To go on, type a count and press Tab.")
+  claim if (old self).wanted_count() is some(count) and is_within_reach(@pattern.rounds, count) {
+    @complaint is none and any round: Round {
+      @draft == spelled(round.groups)
+        and may_follow(@pattern.rounds, Entry { round })
+        and round.makes == count
+        and is_even(round.stitches)
+        and not (round.stitches.has(:inc) and round.stitches.has(:dec))
+    }
+  } else {
+    @draft == old @draft and @complaint is not none
+  }
+
+  claim self == App { ..old self, draft: @draft, complaint: @complaint }
+
+  count = @wanted_count()
+    else return @complain("The jar is finished. To go on, type a count and press Tab.")
 
   below = @pattern.rounds.last() else {
     ring = Count.of(count) else return @complain_of_range(1, max_stitches)

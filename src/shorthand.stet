@@ -42,6 +42,18 @@ pub fn Mistake.message(self) -> Text {
 const ring_phrases = ["in a magic ring", "in magic ring", "in a ring", "in ring", "in mr"]
 
 pub fn parse(text: Str) -> Entry {
+  // A suggestion, or a round that's taken back, reaches the pattern as text that's read again.
+  claim every round: Round {
+    if text == spelled(round.groups) {
+      succeeds
+        and result.round.stitches == round.stitches
+        and not result.names_ring
+        and result.stated_count is none
+    }
+  } by {
+    shorthand_is_tidy(round)
+  }
+
   claim if tidy_entry(text) is some(tidy) and made_by(tidy.stitches) <= max_stitches {
     succeeds
       and result.round.stitches == tidy.stitches
@@ -58,16 +70,6 @@ pub fn parse(text: Str) -> Entry {
   var parser = Parser { rest: tokens }
   round = Round.new(parser.groups()) catch TooLarge(_) { fail Mistake.too_large }
   Entry { round, names_ring: ring_phrase is not none, stated_count }
-}
-
-// A suggestion, or a round that's taken back, reaches the pattern as text that's read again.
-pub proof fn reads_back(round: Round) {
-  claim parse(round.shorthand()) returns entry
-    and entry.round.stitches == round.stitches
-    and not entry.names_ring
-    and entry.stated_count is none
-
-  shorthand_is_tidy(round)
 }
 
 // Separates a closing `(18)`, `[18]` or `(18 sts)` from what comes before it.

@@ -12,7 +12,12 @@ pub fn round_after(below: Round, makes: Count) -> Round {
   written(spread.spread(below.makes, makes, best_phase(below, makes)))
 }
 
-pub fn first_round(makes: Count) -> Round { written(List.filled(makes, Stitch.sc)) }
+pub fn first_round(makes: Count) -> Round {
+  claim result.makes == makes and every stitch in result.stitches { stitch == :sc }
+  claim is_even(result.stitches)
+
+  written(List.filled(makes, Stitch.sc))
+}
 
 // The phase that puts the fewest shaping stitches on others of their kind, and then keeps the
 // nearest of them furthest away.
