@@ -3,7 +3,7 @@ import ./app { App }
 import ./jar { Fit, Jar }
 import ./round { Round }
 import ./shorthand
-import ./stacking
+import ./stacking { stacks_of }
 import ./wall
 
 pub type Tone = quiet | good | warning | bad
@@ -97,6 +97,9 @@ fn verdict(jar: Jar, rounds: [Round]) -> Remark {
 
 // A warning if the draft stacks its increases, or with no draft, if the last round did.
 pub fn on_stacking(app: App) -> Remark? {
+  claim (result is not none) == (stacks_of(app.rounds_with_draft(), 2) > 0)
+  claim (result?.tone == :bad) == (stacks_of(app.rounds_with_draft(), 3) > 0)
+
   rounds = app.rounds_with_draft()
   match try stacking.flag(rounds) {
     :stacked(count) => Remark {

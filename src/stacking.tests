@@ -1,5 +1,4 @@
-import ./round { Stitch }
-import ./samples { pattern_of }
+import ./samples { following, pattern_of }
 import ./shorthand
 
 fn flags(texts: [Str]) -> List<Flag?> {
@@ -32,6 +31,11 @@ test "a plain round ends a stack" {
   expect flags(["2 sc", "sc, inc", "3 sc", "2 sc, inc"])[3] is none
 }
 
+test "one corner is flagged as a corner, and the stacks beside it aren't counted" {
+  expect flags(["4 sc", "inc, 3 sc", "inc, 3 sc, inc", "inc, 5 sc, inc"])
+    == [none, none, :stacked(1), :corners(1)]
+}
+
 // The model follows the yarn down from one stitch, by counting from the start of each round.
 fn model_height(rounds: [Round], index: Size) -> Int {
   stitches = rounds[rounds.size - 1].stitches
@@ -49,21 +53,21 @@ fn model_height(rounds: [Round], index: Size) -> Int {
 test "stacks are those that following the yarn finds" (plans: List<List<Stitch>>) {
   var pattern = pattern_of(["5 sc"])
   for plan in plans.first_items(6) {
-    // Works the plan until it or the round runs out, and then finishes the round plain.
-    var names = List<Text>(), left: Int = pattern.available() else panic("it has a ring")
-    for stitch in plan {
-      if stitch.uses > left { break }
-      names.push("{stitch.name}")
-      left -= stitch.uses
-    }
-
-    if left > 0 { names.push("{left} sc") }
-    pattern.add(shorthand.parse(names.join(", ")))
+    available = pattern.available() else panic("it has a ring")
+    pattern.add(shorthand.parse(following(plan, available)))
 
     expected = List.filled_by(
       pattern.rounds[pattern.rounds.size - 1].stitches.size,
       index => min(model_height(pattern.rounds, index), 3),
     )
     expect heights(pattern.rounds).map(height => Int(height)) == expected
+
+    (pairs, corners) =
+      (expected.count(height => height == 2), expected.count(height => height == 3))
+    match flag(pattern.rounds) {
+      none => expect pairs == 0 and corners == 0
+      some(:stacked(count)) => expect count == pairs and pairs > 0 and corners == 0
+      some(:corners(count)) => expect count == corners and corners > 0
+    }
   }
 }

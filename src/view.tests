@@ -1,6 +1,8 @@
 // A Session runs the view with no terminal.
 import ./jar { Jar }
 import ./pattern_file
+import ./round { Stitch }
+import ./samples { following }
 
 // Types the keys, and returns the text on the screen.
 fn press(edit app: App, keys: Str, size: (Int, Int) = (80, 24)) -> Text {
@@ -89,6 +91,42 @@ test "stacked increases are flagged before and after Enter, and are still accept
   expect screen.contains("Round 5 stacks inc three deep, for 6 corners.")
   expect has_row(screen, ["stacked (24)"]) and has_row(screen, ["corners (30)"])
   expect not press(edit app, "(inc, 4 sc) x6").contains("stacks")
+}
+
+test "a single corner is called one, whatever else is stacked in its round" {
+  screen = screen_after("4 sc\rinc, 3 sc\rinc, 3 sc, inc\rinc, 5 sc, inc\r")
+  expect screen.contains("Round 4 stacks inc three deep, for 1 corner. Stagger them.")
+  expect has_row(screen, ["stacked (7)"]) and has_row(screen, ["corners (9)"])
+}
+
+// Whether each stitch is plain or an increase. With no decreases, stacks are common.
+type Plan = List<Bool> where it.size <= 8
+
+test "the screen shows a round's flag, and no other" (plans: [Plan; 4]) {
+  var app = App {}
+  _ = press(edit app, "3 sc\r")
+  for plan in plans {
+    stitches = plan.map(is_plain => if is_plain { Stitch.sc } else { Stitch.inc })
+    available = app.pattern.available() else panic("it has a ring")
+    screens = [following(stitches, available), "\r"].map(keys => press(edit app, keys, (160, 24)))
+
+    number = app.pattern.rounds.size
+    (warning, label) = match stacking.flag(app.pattern.rounds) {
+      none => ("", "")
+      some(:stacked(count)) => ("Round {number} stacks {count} inc on inc.", "stacked")
+      some(:corners(count)) =>
+        ("Round {number} stacks inc three deep, for {count} corner", "corners")
+    }
+
+    for screen in screens {
+      expect screen.contains(warning) and screen.contains(" stacks ") == (warning != "")
+    }
+
+    listed = " {number} {app.pattern.rounds[number - 1].shorthand()} "
+    for word in ["stacked", "corners"] {
+      expect has_row(screens[1], [listed, word]) == (word == label)
+    }
+  }
 }
 
 fn draft_after(keys: Str) -> Text {
