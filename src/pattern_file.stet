@@ -47,16 +47,45 @@ fn label(number: Int) -> Text { "Rnd {number}:" }
 
 pub data BadLine { number: Int, reason: Text }
 
+// Any line after the title is taken for a round, unless it's blank, the legend or the ending.
+spec fn is_round_line(line: [u8]) -> Bool {
+  words = line.trim()
+  words != "" and words != ending and words != legend[0] and words != legend[1]
+}
+
+// Whether the line has this round, under this number.
+spec fn has_round(line: Str, number: Int, round: Round) -> Bool {
+  line.strip_prefix(label(number)) is some(text)
+    and shorthand.parse(text) returns entry
+    and entry.round == round
+}
+
+// Whether these rounds are those on the lines after the title, with none left out or added.
+spec fn are_rounds_of(lines: [Str], rounds: [Round]) -> Bool {
+  require lines.size > 0
+
+  rounds.size == lines[1..].count(line => is_round_line(line)) and every index in 1..lines.size {
+    earlier = lines[1..index].count(line => is_round_line(line))
+    if is_round_line(lines[index]) {
+      earlier < rounds.size and has_round(lines[index].trim(), earlier + 1, rounds[earlier])
+    }
+  }
+}
+
 // Checks each round as if it were typed. A line that `write` wouldn't put back is refused, since
 // the next save would lose it.
 pub fn read(text: Str) -> Design {
-  all_lines = text.trim_prefix("\u{feff}").lines()
+  claim if succeeds and not text.is_blank() { are_rounds_of(text.lines(), result.pattern.rounds) }
+
+  all_lines = text.lines()
   if text.is_blank() { return Design {} }
   jar = Jar.all.first_where(jar => title(jar) == all_lines[0].trim())
     else fail BadLine { number: 1, reason: "That isn't the title of a jar pattern." }
 
   var pattern = Pattern.new()
   for index in 1..all_lines.size {
+    invariant are_rounds_of(all_lines[..index], pattern.rounds)
+
     line = all_lines[index].trim()
     if line.is_empty() or line == ending or legend.has(line) { continue }
     add_round(edit pattern, line, index + 1)
@@ -66,6 +95,12 @@ pub fn read(text: Str) -> Design {
 }
 
 fn add_round(edit pattern: Pattern, line: Str, number: Int) {
+  claim if succeeds {
+    pattern.rounds.last() is some(round)
+      and pattern.rounds == old pattern.rounds + [round]
+      and has_round(line, pattern.rounds.size, round)
+  }
+
   expected = label(pattern.rounds.size + 1)
   text = line.strip_prefix(expected)
     else fail BadLine { number, reason: "It should begin with \"{expected}\"." }

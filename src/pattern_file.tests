@@ -28,6 +28,13 @@ test "a pattern that reaches the rim is fastened off" {
   expect read(write(design)) == design
 }
 
+test "a round that's added by hand after the ending is kept, and other words there are refused" {
+  finished = write(Design { pattern: pattern_of(List.filled(17, "30 sc")) })
+  expect write(read("{finished}Rnd 18: dec x15\n"))
+    .ends_with("Rnd 17: 30 sc (30)\nRnd 18: 15 dec (15)\n\nFasten off.\n")
+  expect read("{finished}Weave in the ends.\n") fails BadLine { number: 25, .. }
+}
+
 test "a pattern reads back, even after an editor has changed its line ends" {
   text = each(small_pot, small_pot.replace("\n", " \r\n"), "\u{feff}{small_pot}\n\n")
   expect read(text) == small_design()
