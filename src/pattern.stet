@@ -3,6 +3,10 @@ import ./round { Count, Round, made_by, used_by }
 import ./shorthand { Entry }
 
 pub type Pattern { pub readonly rounds: List<Round> = [] }
+  claim if @rounds.first() is some(ring) {
+    every stitch in ring.stitches { stitch == :sc }
+  }
+
   // No stitch is ever left unworked, and none is worked that isn't there.
   claim every i in 1..@rounds.size {
     used_by(@rounds[i].stitches) == made_by(@rounds[i - 1].stitches)

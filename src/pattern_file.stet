@@ -1,8 +1,10 @@
 // The saved pattern, which is plain text to crochet from, and is read back to carry on.
+part proofs/pattern_file
+
 import ./jar { Jar }
-import ./pattern { Pattern }
+import ./pattern { Pattern, may_follow }
 import ./round { Round, made_by }
-import ./shorthand
+import ./shorthand { Entry, after_label }
 import ./wall
 
 pub data Design { jar: Jar = :honey_pot, pattern: Pattern = Pattern.new() }
@@ -16,17 +18,39 @@ const ending = "Fasten off."
 
 fn title(jar: Jar) -> Text { "Crochet a Jar by Numbers: {jar.title}" }
 
-pub fn write(design: Design) -> Text { "{lines(design).join("\n")}\n" }
+pub fn write(design: Design) -> Text {
+  claim shows(result.lines(), design)
+
+  all_lines = lines(design)
+  proof joined_lines_split(all_lines, design)
+  "{all_lines.join("\n")}\n"
+}
 
 // The title and the legend come before the rounds, each with a blank line.
 const lines_before_rounds = 5
 
+// Whether these are the lines of the design's file. Each round has one, in order, which ends with
+// the number of stitches that working it makes.
+pub spec fn shows(lines: [List<u8>], design: Design) -> Bool {
+  rounds = design.pattern.rounds
+  end = lines_before_rounds + rounds.size
+  (lines.size == end or (lines.size == end + 2 and lines[end] == "" and lines[end + 1] == ending))
+    and lines[0] == title(design.jar)
+    and lines[1] == ""
+    and lines[2] == legend[0]
+    and lines[3] == legend[1]
+    and lines[4] == ""
+    and every index, round in rounds {
+      lines[lines_before_rounds + index] == round_line(index + 1, round)
+    }
+}
+
+spec fn round_line(number: Int, round: Round) -> List<u8> {
+  "Rnd " + signed_decimal(number) + ":" + after_label(round, number == 1)
+}
+
 fn lines(design: Design) -> List<Text> {
-  // Each round has its line, in order, which ends with the stitches that working it makes.
-  claim every i, round in design.pattern.rounds {
-    result.get(lines_before_rounds + i) is some(line)
-      and line == "{instruction(i + 1, round)} ({made_by(round.stitches)})"
-  }
+  claim shows(result, design)
 
   rounds = design.pattern.rounds
   var lines: List<Text> = [title(design.jar), "", legend[0], legend[1], ""]
@@ -72,10 +96,26 @@ spec fn are_rounds_of(lines: [Str], rounds: [Round]) -> Bool {
   }
 }
 
+// Whether two designs have the same jar and the same stitches, however those are grouped.
+spec fn is_worked_like(one: Design, other: Design) -> Bool {
+  one.jar == other.jar
+    and one.pattern.rounds.size == other.pattern.rounds.size
+    and every index, round in one.pattern.rounds {
+      round.stitches == other.pattern.rounds[index].stitches
+    }
+}
+
+// The next run carries on from just what was saved.
+pub proof fn reads_back(design: Design) { claim is_worked_like(read(write(design)), design) }
+
 // Checks each round as if it were typed. A line that `write` wouldn't put back is refused, since
 // the next save would lose it.
 pub fn read(text: Str) -> Design {
   claim if succeeds and not text.is_blank() { are_rounds_of(text.lines(), result.pattern.rounds) }
+
+  claim every design: Design {
+    if shows(text.lines(), design) { succeeds and is_worked_like(result, design) }
+  }
 
   all_lines = text.lines()
   if text.is_blank() { return Design {} }
@@ -85,6 +125,19 @@ pub fn read(text: Str) -> Design {
   var pattern = Pattern.new()
   for index in 1..all_lines.size {
     invariant are_rounds_of(all_lines[..index], pattern.rounds)
+    invariant every design: Design {
+      if shows(all_lines, design) {
+        rounds = design.pattern.rounds
+        pattern.rounds.size == min(max(index - lines_before_rounds, 0), rounds.size)
+          and every i, round in pattern.rounds { round.stitches == rounds[i].stitches }
+      }
+    }
+
+    prove every design: Design {
+      if shows(all_lines, design) { is_read_as(all_lines[index].trim(), index, design) }
+    } by {
+      line_is_read(all_lines, index, design)
+    }
 
     line = all_lines[index].trim()
     if line.is_empty() or line == ending or legend.has(line) { continue }
@@ -99,6 +152,13 @@ fn add_round(edit pattern: Pattern, line: Str, number: Int) {
     pattern.rounds.last() is some(round)
       and pattern.rounds == old pattern.rounds + [round]
       and has_round(line, pattern.rounds.size, round)
+  }
+
+  claim every round: Round {
+    if line == round_line((old pattern.rounds).size + 1, round)
+        and may_follow(old pattern.rounds, Entry { round }) {
+      succeeds and pattern.rounds.last() is some(last) and last.stitches == round.stitches
+    }
   }
 
   expected = label(pattern.rounds.size + 1)

@@ -41,6 +41,12 @@ pub fn Mistake.message(self) -> Text {
 
 const ring_phrases = ["in a magic ring", "in magic ring", "in a ring", "in ring", "in mr"]
 
+// What follows `Rnd 1:` in a saved pattern, such as ` 6 sc in a magic ring (6)`.
+pub spec fn after_label(round: Round, names_ring: Bool) -> List<u8> {
+  place = if names_ring { " in a magic ring" } else { "" }
+  " " + spelled(round.groups) + place + " (" + decimal(made_by(round.stitches)) + ")"
+}
+
 pub fn parse(text: Str) -> Entry {
   // A suggestion, or a round that's taken back, reaches the pattern as text that's read again.
   claim every round: Round {
@@ -52,6 +58,21 @@ pub fn parse(text: Str) -> Entry {
     }
   } by {
     shorthand_is_tidy(round)
+  }
+
+  // So does each round of a saved pattern.
+  claim every round: Round {
+    every names_ring: Bool {
+      if text == after_label(round, names_ring) {
+        succeeds
+          and result.round.stitches == round.stitches
+          and result.names_ring == names_ring
+          and result.stated_count == round.makes
+      }
+    }
+  } by {
+    saved_round_is_tidy(round, true)
+    saved_round_is_tidy(round, false)
   }
 
   claim if tidy_entry(text) is some(tidy) and made_by(tidy.stitches) <= max_stitches {

@@ -284,7 +284,7 @@ proof fn run_scans(run: Run, rest: [u8], later: [Token]) {
   number_scans(run.count, " " + run.stitch.name + rest, [Token.stitch(run.stitch)] + later)
 }
 
-proof fn join_from_front(parts: [List<u8>], separator: [u8]) {
+pub proof fn join_from_front(parts: [List<u8>], separator: [u8]) {
   require parts.size > 1
   claim parts.join(separator) == parts[0] + separator + parts[1..].join(separator)
 
@@ -402,4 +402,37 @@ proof fn shorthand_is_tidy(round: Round) {
   groups_scan(round.groups, "")
   groups_parse(round.groups)
   prove spelled(round.groups).trim() == spelled(round.groups)
+}
+
+proof fn count_is_split_off(body: [u8], count: Count) {
+  require body.size > 0, body[0] > ' ', body[body.size - 1] > ' '
+  claim tidy_count((" " + body + " (" + decimal(count) + ")").trim()) is some((before, stated))
+    and before == body
+    and stated == count
+
+  text = body + " (" + decimal(count) + ")"
+  prove (" " + text).trim() == text
+  prove text[..text.size - 1][body.size + 1] == '('
+  prove text[..text.size - 1].find_last('(') == body.size + 1
+  prove text[body.size + 2..text.size - 1] == decimal(count)
+  number_reads_back(count, 0)
+  prove (body + " ").trim() == body
+}
+
+proof fn saved_round_is_tidy(round: Round, names_ring: Bool) {
+  claim tidy_entry(after_label(round, names_ring)) is some(tidy)
+    and tidy.stitches == round.stitches
+    and tidy.names_ring == names_ring
+    and tidy.stated_count == round.makes
+
+  round_is_plain(round)
+  groups_parse(round.groups)
+  prove is_lower_case(after_label(round, names_ring))
+  if names_ring {
+    count_is_split_off(spelled(round.groups) + " in a magic ring", round.makes)
+    groups_scan(round.groups, " ")
+  } else {
+    count_is_split_off(spelled(round.groups), round.makes)
+    groups_scan(round.groups, "")
+  }
 }
