@@ -5,6 +5,8 @@ import server/scenarios {
 }
 
 const quit = "\x11"
+const next_target = "\x14"
+const take_back = "\x1a"
 
 fn screen(app: HostProcess) -> Text {
   var pane = tui.Pane.new(80, 24, 0)
@@ -30,6 +32,18 @@ fn saved_rounds(name: Str = "jar.txt") -> List<Text> {
   text.lines().filter(line => line.starts_with("Rnd")).map(line => "{line}")
 }
 
+fn saved_title() -> Text? { "{try (try read_file("jar.txt")).lines().first()}" }
+
+// The disk fails once this many more syncs have worked. A save's second sync comes after the file
+// has been replaced.
+fn fail_after(good_syncs: Int) {
+  main_host().edit_disk(disk => disk.syncs_before_failure = good_syncs)
+}
+
+fn mend_disk() {
+  main_host().edit_disk(disk => disk.syncs_before_failure = none)
+}
+
 const ring = "Rnd 1: 6 sc in a magic ring (6)"
 
 test "each round is saved at once, and the next run carries on" with scenarios {
@@ -44,6 +58,18 @@ test "each round is saved at once, and the next run carries on" with scenarios {
     press(second, "\t\r", "Round 3")
     expect finish(second) == 0 and screen(second).contains("Your pattern is in pot.txt")
     expect saved_rounds("pot.txt") == [ring, "Rnd 2: 6 inc (12)"]
+  })
+}
+
+test "a change of target, or a round that's taken back, is saved at once" with scenarios {
+  scenarios.run(main, autostart: false, () => {
+    app = start()
+    press(app, "6 sc\r6 inc\r", "Round 3")
+    expect becomes_true(50ms, () => saved_rounds().size == 2)
+    press(app, next_target, "Jam jar")
+    expect becomes_true(50ms, () => saved_title() == "Crochet a Jar by Numbers: Jam jar")
+    press(app, take_back, "Round 2")
+    expect becomes_true(50ms, () => saved_rounds() == [ring])
   })
 }
 
@@ -96,17 +122,88 @@ test "a save that fails is reported, and the next one catches up" with scenarios
     press(app, "6 sc\r", "Round 2")
     expect becomes_true(1s, () => saved_rounds() == [ring])
 
-    // The second sync comes after the file has been replaced.
-    good_syncs = each(0, 1)
-    main_host().edit_disk(disk => disk.syncs_before_failure = good_syncs)
+    fail_after(each(0, 1))
     press(app, "6 inc\r", "Not saved")
-    main_host().edit_disk(disk => disk.syncs_before_failure = none)
+    mend_disk()
     press(app, "12 sc\r", "Round 4")
     expect becomes_true(
       1s,
       () => not screen(app).contains("Not saved") and saved_rounds().size == 3,
     )
     expect finish(app) == 0
+  })
+}
+
+// Saves the ring, and then fails to save a second round.
+fn start_with_failed_save(good_syncs: Int) -> HostProcess {
+  app = start()
+  press(app, "6 sc\r", "Round 2")
+  expect becomes_true(1s, () => saved_rounds() == [ring])
+  fail_after(good_syncs)
+  press(app, "6 inc\r", "Not saved")
+  app
+}
+
+test "a failed save is tried again, however the program is ended" with scenarios {
+  scenarios.run(main, autostart: false, () => {
+    app = start_with_failed_save(0)
+    mend_disk()
+    if each(true, false) {
+      app.signal(each(:term, :hup))
+    } else {
+      app.type_text(each(quit, "\x03"))
+    }
+
+    expect app.wait_for_exit(5s) is not none and saved_rounds() == [ring, "Rnd 2: 6 inc (12)"]
+  })
+}
+
+test "quitting undoes a failed save that replaced the file, if its round was taken back"
+    with scenarios {
+  scenarios.run(main, autostart: false, () => {
+    app = start_with_failed_save(1)
+    expect saved_rounds().size == 2
+
+    // The save of the shorter pattern either fails too, or hasn't begun.
+    is_hurried = each(true, false)
+    if not is_hurried {
+      press(app, take_back, "Round 2")
+      expect not becomes_true(1s, () => saved_rounds().size != 2)
+    }
+
+    mend_disk()
+    expect finish(app, if is_hurried { "{take_back}{quit}" } else { quit }) == 0
+    expect saved_rounds() == [ring]
+  })
+}
+
+test "a pattern that still can't be saved on quitting is printed" with scenarios {
+  scenarios.run(main, autostart: false, () => {
+    app = start_with_failed_save(0)
+    expect finish(app) == 1 and saved_rounds() == [ring]
+    expect screen(app).contains("{ring}\nRnd 2: 6 inc (12)")
+  })
+}
+
+test "a file that appears or changes during a run is left alone" with scenarios {
+  scenarios.run(main, autostart: false, () => {
+    app = start()
+    press(app, "", "Round 1")
+    if each(true, false) {
+      press(app, next_target, "Jam jar")
+      expect becomes_true(1s, () => saved_title() is not none)
+    }
+
+    write_file("jar.txt", "shopping list")
+    press(app, "6 sc\r", "Not saved: another program has changed jar.txt")
+    expect finish(app) == 1 and read_file("jar.txt") == "shopping list"
+  })
+}
+
+test "a file that can't be read isn't taken for an empty one" with scenarios {
+  scenarios.run(main, autostart: false, () => {
+    write_file("jar.txt", [u8(0xff), 0xfe])
+    expect start().wait_for_exit(5s) == 1
   })
 }
 
