@@ -12,6 +12,8 @@ import ./pattern_file { Design }
 import ./storage { Storage }
 import ./view
 
+claim never uses files except [Storage.open, Storage.save]
+
 // Write a crochet pattern for a jar, round by round.
 data Options {
   file: cli.File?,  // the pattern to start or carry on with, or else jar.txt
@@ -37,6 +39,12 @@ fn save_changes(path: Path, edit state: State) {
   state.storage.save(path, design) catch failure { state.app.save_problem = failure.message }
 }
 
+fn save_before_leaving(path: Path, edit storage: Storage, design: Design) {
+  claim succeeds == (storage.saved == design)
+
+  if storage.saved != design { storage.save(path, design) }
+}
+
 // Takes over the terminal, runs the view until it ends, and then puts the terminal back.
 fn run_on_screen(path: Path, edit state: State) -> ui.Ending {
   (ending, received) = terminal.full_screen(time_to_stop, screen => with ScreenIo = screen.io() {
@@ -54,22 +62,23 @@ fn run_on_screen(path: Path, edit state: State) -> ui.Ending {
 fn complain(message: Str) -> u8 { io.report(1, "jar: {system.unquoted_line(message)}") }
 
 fn main() -> u8 {
+  claim after run_on_screen(_, _) returned _ { result == 1 or save_before_leaving returned _ }
+
   options = cli.read<Options>("jar") catch e { return cli.report(e) }
   path: Path = if options.file is some(file) { file.path() } else { "jar.txt" }
   opened = Storage.open(path) catch failure { return complain(failure.message) }
 
-  app = App { jar: opened.saved.jar, pattern: opened.saved.pattern }
-  var state = State { app, offered: opened.saved, storage: opened }
+  found = opened.saved else panic("nothing has failed to be saved yet")
+  app = App { jar: found.jar, pattern: found.pattern }
+  var state = State { app, offered: found, storage: opened }
   ending = run_on_screen(path, edit state) catch e {
     return io.report(1, "jar: can't use the terminal: {e}")
   }
 
   design = state.app.design()
-  if state.app.save_problem is not none or design != state.storage.saved {
-    state.storage.save(path, design) catch failure {
-      Console.print(pattern_file.write(design))
-      return complain("can't save the pattern, so it's printed above: {failure.message}")
-    }
+  save_before_leaving(path, edit state.storage, design) catch failure {
+    Console.print(pattern_file.write(design))
+    return complain("can't save the pattern, so it's printed above: {failure.message}")
   }
 
   if design.pattern.rounds.size > 0 { Console.print("Your pattern is in {path.display()}") }

@@ -3,8 +3,8 @@ import io
 import ./pattern_file { Design }
 
 pub type Storage {
-  // The design that the file is known to hold.
-  pub readonly saved: Design,
+  // The design that the file is known to hold. After a save that failed, there's none.
+  pub readonly saved: Design?,
   // What the file may hold without anyone else having changed it. A save that fails may still have
   // replaced the file, so there can be several.
   own_contents: List<Text>,
@@ -14,6 +14,17 @@ pub data Failure { message: Text }
 
 // A missing file is an empty pattern, and isn't made until there's something to save.
 pub fn Storage.open(path: Path) -> Storage {
+  claim never uses files except [files.read]
+  claim if succeeds {
+    result.saved is some(saved) and match result.own_contents {
+      [] => io.read_text failed io.Error { reason: :missing, .. } and saved == Design {}
+      [own] => any io.read_text(from, _) returned text {
+        from == path and text == own and pattern_file.read(text) == saved
+      }
+      else => false
+    }
+  }
+
   text = io.read_text(path) catch e {
     if e.reason is :missing { return Storage { saved: Design {}, own_contents: [] } }
     fail Failure { message: e.unquoted() }
@@ -32,15 +43,17 @@ data ChangedElsewhere {}
 const longest_wait = 2s
 
 pub fn Storage.save(edit self, path: Path, design: Design) {
-  text = pattern_file.write(design)
-  @own_contents.push_unique(text)
-  io.update(path, wait: longest_wait, f: had => {
-    if had is some(bytes) and not @own_contents.any(own => own.bytes == bytes) {
-      fail ChangedElsewhere {}
-    }
+  claim never uses files except [io.update]
+  claim succeeds == io.update returned _
+  claim @saved == if succeeds { some(design) } else { none }
+  claim every own in @own_contents {
+    (old @own_contents).has(own) or own == pattern_file.write(design)
+  }
 
-    copy text.bytes
-  }) catch e {
+  text = pattern_file.write(design)
+  @saved = none
+  @own_contents.push_unique(text)
+  io.update(path, wait: longest_wait, f: had => @replacement(had, text)) catch e {
     fail Failure {
       message: match e {
         ChangedElsewhere(_) => "another program has changed {path.display()}"
@@ -50,4 +63,16 @@ pub fn Storage.save(edit self, path: Path, design: Design) {
   }
 
   self = Storage { saved: design, own_contents: [text] }
+}
+
+// The file's new contents, unless someone else put the old ones there.
+fn Storage.replacement(self, had: [u8]?, text: Str) -> List<u8> {
+  claim fails == (had is some(bytes) and every own in @own_contents { own.bytes != bytes })
+  claim if succeeds { result == text.bytes }
+
+  if had is some(bytes) and not @own_contents.any(own => own.bytes == bytes) {
+    fail ChangedElsewhere {}
+  }
+
+  copy text.bytes
 }
