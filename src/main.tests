@@ -1,4 +1,5 @@
 // These tests run the real main on a simulated machine.
+import tasks
 import extra/tui
 import server/scenarios {
   HostProcess, becomes_true, main_host, read_file, start_command, write_file,
@@ -20,6 +21,12 @@ fn start(arguments: Str = "") -> HostProcess { start_command(arguments, has_term
 fn press(app: HostProcess, keys: Str, expected: Str) {
   app.type_text(keys)
   expect becomes_true(5s, () => screen(app).contains(expected))
+}
+
+// Types the keys, and leaves time for the save that may follow.
+fn press_and_settle(app: HostProcess, keys: Str) {
+  app.type_text(keys)
+  _ = tasks.sleep(100ms)
 }
 
 fn finish(app: HostProcess, keys: Str = quit) -> Int? {
@@ -216,6 +223,98 @@ test "a crash or a failing disk leaves a whole pattern" with scenarios {
     saved = saved_rounds()
     expect saved.size >= 1 and saved == rounds[..saved.size]
     if exit_code == 0 { expect saved == rounds }
+  })
+}
+
+// What the learner should have, worked out from counts alone.
+data ModelRound { typed: Text, makes: Int }
+data Model { jar: Int = 0, rounds: List<ModelRound> = [] }
+
+const jar_titles = ["Honey pot", "Jam jar", "Ginger jar", "Bud vase"]
+
+fn Model.is_in_file(self) -> Bool {
+  var lines = List<Text>()
+  for index, round in @rounds {
+    place = if index == 0 { " in a magic ring" } else { "" }
+    lines.push("Rnd {index + 1}: {round.typed}{place} ({round.makes})")
+  }
+
+  title = saved_title() else return self == Model {}
+  title.ends_with(jar_titles[@jar]) and saved_rounds() == lines
+}
+
+type Shaping = plain | increase | decrease
+
+// A round that uses this many stitches, with one increase or decrease at most.
+fn model_round(uses: Int, shaping: Shaping) -> ModelRound {
+  match shaping {
+    :plain => ModelRound { typed: "{uses} sc", makes: uses }
+    :increase => ModelRound { typed: "inc, {uses - 1} sc", makes: uses + 1 }
+    :decrease => ModelRound { typed: "{uses - 2} sc, dec", makes: uses - 1 }
+  }
+}
+
+type Edit = work(Shaping) | miscount(Shaping) | unravel | retarget
+
+// Makes the edit in the model, and returns the keys that make it in the program.
+fn Model.apply(edit self, change: Edit) -> Text {
+  clear_draft = "\x15"
+  available = @rounds.last()?.makes
+  match change {
+    :work(shaping) => {
+      round = if available is some(uses) {
+        model_round(uses, shaping)
+      } else {
+        model_round(30, :plain)
+      }
+
+      @rounds.push(round)
+      "{clear_draft}{round.typed}\r"
+    }
+    :miscount(shaping) => {
+      uses = available else return "{clear_draft}30 sc (31)\r"
+      "{clear_draft}{model_round(uses + 1, shaping).typed}\r"
+    }
+    :unravel => {
+      _ = @rounds.pop()
+      take_back
+    }
+    :retarget => {
+      @jar = (@jar + 1) % jar_titles.size
+      next_target
+    }
+  }
+}
+
+type Edits = List<Edit> where it.size <= 4
+
+// In an `outage` the disk fails while the edits are made, and is mended just before quitting.
+type Action = change(Edit) | crash | outage(replaces_file: Bool, Edits)
+type Actions = List<Action> where it.size <= 10
+
+test "the file follows a plain list of rounds, through crashes and failed saves" (actions: Actions)
+    with scenarios {
+  scenarios.run(main, autostart: false, () => {
+    var app = start(), model = Model {}
+    for action in actions {
+      press(app, "", "Round {model.rounds.size + 1}")
+      match action {
+        :change(change) => press_and_settle(app, model.apply(change))
+        :crash => {
+          app.signal(:kill)
+          app = start()
+        }
+        :outage(replaces_file, changes) => {
+          fail_after(Int(replaces_file))
+          for change in changes { press_and_settle(app, model.apply(change)) }
+          mend_disk()
+          expect finish(app) == 0
+          app = start()
+        }
+      }
+
+      expect model.is_in_file()
+    }
   })
 }
 
