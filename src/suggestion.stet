@@ -1,5 +1,7 @@
 // Writes a round for the learner: evenly spread, staggered against the round below, and in groups.
-import ./round { Count, Group, Round, Run, Stitch, can_make, made_by, used_by }
+part proofs/suggestion
+
+import ./round { Count, Group, Round, Run, Stitch, can_make, made_by, used_by, worked, worked_once }
 import ./spread { is_even }
 
 // A round that goes on top of `below` and makes this many stitches.
@@ -69,14 +71,15 @@ fn distances_from(shaping: Stitch, round: Round) -> List<Int> {
 fn written(stitches: [Stitch]) -> Round {
   claim result.stitches == stitches
 
-  round = Round.new(groups_of(stitches)) catch _ { panic("a suggestion is never too large") }
-  if round.stitches != stitches { panic("grouping a round's stitches changed them") }
-  round
+  Round.new(groups_of(stitches)) catch _ { panic("a suggestion is never too large") }
 }
 
 fn groups_of(stitches: [Stitch]) -> List<Group> {
+  claim worked(result) == stitches
+
   period = period_of(stitches)
   if 1 < period < stitches.size {
+    proof repeats_its_period(stitches, period, stitches.size / period)
     return [Group { runs: runs_of(stitches[..period]), times: stitches.size / period }]
   }
 
@@ -84,10 +87,20 @@ fn groups_of(stitches: [Stitch]) -> List<Group> {
   runs = runs_of(stitches)
   var groups = List<Group>(), at = 0
   while at < runs.size {
+    invariant 0 <= at <= runs.size and worked(groups) == worked_once(runs[..at])
+
     pair = runs[at..].first_items(2)
     var times = 1
-    while runs[at + times * pair.size..].first_items(2) == pair { times += 1 }
+    while runs[at + times * pair.size..].first_items(2) == pair {
+      invariant times >= 1
+        and at + times * pair.size <= runs.size
+        and runs[at..at + times * pair.size] == pair.repeat(times)
+
+      times += 1
+    }
+
     repeated = if times > 1 { pair } else { pair[..1] }
+    proof group_works_its_runs(runs, at, repeated, times)
     groups.push(Group { runs: copy repeated, times })
     at += repeated.size * times
   }
@@ -97,6 +110,11 @@ fn groups_of(stitches: [Stitch]) -> List<Group> {
 
 // The length of the shortest piece that the stitches are a whole number of repeats of.
 fn period_of(stitches: [Stitch]) -> Size {
+  claim result == stitches.size
+    or (0 < result < stitches.size
+      and stitches.size % result == 0
+      and stitches[result..] == stitches[..stitches.size - result])
+
   size = stitches.size
   for period in 1..size {
     if size % period == 0 and stitches[period..] == stitches[..size - period] { return period }
@@ -106,8 +124,12 @@ fn period_of(stitches: [Stitch]) -> Size {
 }
 
 fn runs_of(stitches: [Stitch]) -> List<Run> {
+  claim worked_once(result) == stitches
+
   var runs = List<Run>()
-  for stitch in stitches {
+  for done, stitch in stitches {
+    invariant worked_once(runs) == stitches[..done]
+
     if edit runs.last() is some(run) and run.stitch == stitch {
       run.count += 1
     } else {
