@@ -1,6 +1,7 @@
 // What the program says to the learner about the round in hand.
 import ./app { App }
 import ./jar { Fit, Jar }
+import ./pattern { may_follow }
 import ./round { Round }
 import ./shorthand
 import ./stacking { stacks_of }
@@ -12,6 +13,11 @@ pub data Remark { tone: Tone, text: Text }
 
 // The arithmetic of the draft as it stands.
 pub fn on_arithmetic(app: App) -> Remark {
+  // It only says to press Enter if `App.submit` would accept the round.
+  claim if result.tone == :good {
+    shorthand.parse(app.draft) returns entry and may_follow(app.pattern.rounds, entry)
+  }
+
   if app.complaint is some(text) { return Remark { tone: :bad, text } }
   if app.draft.is_blank() { return Remark { tone: :quiet, text: task(app) } }
 

@@ -27,6 +27,10 @@ test "a wall that has strayed is led to the rim" (jar: Jar, count: Stray, tenths
   if start.height < 50.0 { expect jar.fit(edges[edges.size - 1]) is :on_outline }
 }
 
+test "aiming never ruffles or puckers" (jar: Jar, count: Stray, tenths: u16) {
+  expect (jar.aim(Edge { count, height: F64(tenths % 900) / 10.0 }) - count).abs() <= 6
+}
+
 test "a round is wide or narrow once it's three stitches out" {
   fit_of = [39, 40, 44, 45].map(count => Jar.jam_jar.fit(Edge { count, height: 40.0 }))
   expect fit_of == [:narrow(3), :on_outline, :on_outline, :wide(3)]

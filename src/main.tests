@@ -90,7 +90,7 @@ test "nothing is saved until there's a change" with scenarios {
 
 test "a round that's typed just before quitting is saved" with scenarios {
   scenarios.run(main, autostart: false, () => {
-    (key, exit_code) = each((quit, 0), ("\x03", 130))
+    (key, exit_code) = each((quit, 0), ("?{quit}", 0), ("\x03", 130))
     app = start()
     press(app, "", "Round 1")
     expect finish(app, "6 sc\r{key}") == exit_code and saved_rounds() == [ring]
@@ -210,6 +210,7 @@ test "a file that appears or changes during a run is left alone" with scenarios 
 test "a file that can't be read isn't taken for an empty one" with scenarios {
   scenarios.run(main, autostart: false, () => {
     write_file("jar.txt", [u8(0xff), 0xfe])
+    if each(true, false) { main_host().edit_disk(disk => disk.denied = ["jar.txt"]) }
     expect start().wait_for_exit(5s) == 1
   })
 }

@@ -32,6 +32,7 @@ test "the arithmetic follows the typing" {
   expect screen_after("6 sc\r(sc, inc").contains("Close the bracket")
   expect screen_after("6 sc\r(sc, inc) x2").contains("but the last round made 6: 2 left over.")
   expect screen_after("6 sc\r(sc, inc) x3").contains("Uses all 6 and makes 9.")
+  expect screen_after("6 sc\r(sc, inc) x3 (8)").contains("You counted 8, but that round makes 9.")
 }
 
 test "a refused round stays to be mended" {
@@ -59,6 +60,7 @@ test "the learner is told what the outline needs, and what the draft would do" {
   expect screen_after("6 sc\r6 sc")
     .contains("It climbs straight up, and is 31 stitches too narrow.")
   expect screen_after("8 sc\r8 inc").contains("It ruffles")
+  expect screen_after("14 sc\r7 dec").contains("It puckers, since only 6 decreases can lie flat.")
 }
 
 test "Ctrl-T changes the target, and keeps the rounds" {
