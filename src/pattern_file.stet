@@ -55,16 +55,23 @@ fn lines(design: Design) -> List<Text> {
   rounds = design.pattern.rounds
   var lines: List<Text> = [title(design.jar), "", legend[0], legend[1], ""]
   for index, round in rounds {
-    lines.push("{instruction(index + 1, round)} ({round.makes})")
+    invariant lines.size == lines_before_rounds + index
+    invariant every done in 0..index {
+      lines[lines_before_rounds + done] == round_line(done + 1, rounds[done])
+    }
+
+    lines.push(line_for(index + 1, round))
   }
 
   if design.jar.is_reached_by(wall.top(rounds)) { lines.append(["", ending]) }
   lines
 }
 
-fn instruction(number: Int, round: Round) -> Text {
+fn line_for(number: Int, round: Round) -> Text {
+  claim result == round_line(number, round)
+
   place = if number == 1 { " in a magic ring" } else { "" }
-  "{label(number)} {round.shorthand()}{place}"
+  "{label(number)} {round.shorthand()}{place} ({round.makes})"
 }
 
 fn label(number: Int) -> Text { "Rnd {number}:" }
