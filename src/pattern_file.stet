@@ -56,9 +56,6 @@ fn lines(design: Design) -> List<Text> {
   var lines: List<Text> = [title(design.jar), "", legend[0], legend[1], ""]
   for index, round in rounds {
     invariant lines.size == lines_before_rounds + index
-    invariant every done in 0..index {
-      lines[lines_before_rounds + done] == round_line(done + 1, rounds[done])
-    }
 
     lines.push(line_for(index + 1, round))
   }

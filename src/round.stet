@@ -124,7 +124,7 @@ pub spec fn spelled_run(run: Run) -> List<u8> {
 
 // Whether some round uses `uses` stitches and makes `makes`. At most it can double or halve them.
 pub fn can_make(uses: Size, makes: Int) -> Bool {
-  // `spread` shows the converse, by making such a round.
+  // No real round is ruled out. `spread` shows the converse, by making such a round.
   claim every round: Round {
     if round.uses == uses and round.makes == makes { result }
   }

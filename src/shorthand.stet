@@ -75,6 +75,7 @@ pub fn parse(text: Str) -> Entry {
     saved_round_is_tidy(round, false)
   }
 
+  // Both of those follow from this.
   claim if tidy_entry(text) is some(tidy) and made_by(tidy.stitches) <= max_stitches {
     succeeds
       and result.round.stitches == tidy.stitches
@@ -116,6 +117,8 @@ fn tokenize(text: Str) -> List<Token> {
   claim if tidy_tokens(text) is some(tidy) { succeeds and result == tidy }
 
   var scanner = scan.new(text), tokens = List<Token>()
+
+  // What was left before the loop's condition skipped a space.
   spec var unread = text.bytes
   while scanner.skip_to_token() is some(first) {
     invariant unread == scanner.rest

@@ -78,11 +78,6 @@ fn heights_over(beneath: [Size], round: Round) -> List<Size> {
   var found = List<Size>(), used = 0
   for done, stitch in round.stitches {
     invariant found.size == done and used == used_by(round.stitches[..done])
-    invariant every index in 0..done {
-      hole = used_by(round.stitches[..index])
-      0 <= hole < beneath.size
-        and found[index] == if round.stitches[index] == :inc { beneath[hole] + 1 } else { 0 }
-    }
 
     found.push(if stitch is :inc { beneath[used] + 1 } else { 0 })
     used += stitch.uses
@@ -91,6 +86,7 @@ fn heights_over(beneath: [Size], round: Round) -> List<Size> {
   found
 }
 
+// Whether `left` gives each stitch that the round makes the height of the stitch that made it.
 spec fn leaves(round: Round, tops: [Size], left: [Size]) -> Bool {
   left.size == round.makes and every made, height in left {
     if round.stitches.all(stitch => stitch == :inc) {

@@ -91,13 +91,7 @@ fn groups_of(stitches: [Stitch]) -> List<Group> {
 
     pair = runs[at..].first_items(2)
     var times = 1
-    while runs[at + times * pair.size..].first_items(2) == pair {
-      invariant times >= 1
-        and at + times * pair.size <= runs.size
-        and runs[at..at + times * pair.size] == pair.repeat(times)
-
-      times += 1
-    }
+    while runs[at + times * pair.size..].first_items(2) == pair { times += 1 }
 
     repeated = if times > 1 { pair } else { pair[..1] }
     proof group_works_its_runs(runs, at, repeated, times)

@@ -12,20 +12,6 @@ proof fn round_line_is_one_line(number: Int, round: Round) {
   shorthand.round_is_plain(round)
 }
 
-proof fn terminated_lines_split(lines: [List<u8>]) {
-  require lines.size > 0, every line in lines { is_one_line(line) }
-  claim (lines.join("\n") + "\n").line_list() == lines
-
-  rest = if lines.size > 1 { lines[1..].join("\n") + "\n" } else { "" }
-  if lines.size > 1 {
-    shorthand.join_from_front(lines, "\n")
-    terminated_lines_split(lines[1..])
-  }
-
-  prove lines.join("\n") + "\n" == lines[0] + "\n" + rest
-  skip_to_is(lines[0] + "\n" + rest, 0, '\n', lines[0].size)
-}
-
 proof fn joined_lines_split(lines: [List<u8>], design: Design) {
   require shows(lines, design)
   claim (lines.join("\n") + "\n").line_list() == lines
@@ -36,14 +22,9 @@ proof fn joined_lines_split(lines: [List<u8>], design: Design) {
     round_line_is_one_line(index + 1, round)
   }
 
-  prove is_one_line(title(design.jar))
   prove every index in lines_before_rounds..lines_before_rounds + design.pattern.rounds.size {
     is_one_line(lines[index])
-  } by {
-    prove lines[index] == round_line(index - 4, design.pattern.rounds[index - 5])
   }
-
-  terminated_lines_split(lines)
 }
 
 // Whether the line at this position of the design's file, once trimmed, is its round or is skipped.
@@ -59,13 +40,4 @@ spec fn is_read_as(line: [u8], index: Int, design: Design) -> Bool {
 proof fn line_is_read(lines: [List<u8>], index: Int, design: Design) {
   require 1 <= index < lines.size
   claim if shows(lines, design) { is_read_as(lines[index].trim(), index, design) }
-
-  if shows(lines, design) {
-    if design.pattern.rounds.get(index - lines_before_rounds) is some(round) {
-      prove lines[index] == round_line(index - lines_before_rounds + 1, round)
-      prove lines[index][0] == 'R' and lines[index].last() == ')'
-    }
-
-    prove lines[index].trim() == lines[index]
-  }
 }

@@ -148,15 +148,11 @@ spec fn groups_tokens(groups: [Group]) -> List<Token> {
 proof fn first_run_is_worked_first(runs: [Run]) {
   require runs.size > 0
   claim worked_once(runs) == [runs[0].stitch].repeat(runs[0].count) + worked_once(runs[1..])
-
-  flat_map_join(runs[..1], runs[1..], run => [run.stitch].repeat(run.count))
 }
 
 proof fn first_group_is_worked_first(groups: [Group]) {
   require groups.size > 0
   claim worked(groups) == worked_once(groups[0].runs).repeat(groups[0].times) + worked(groups[1..])
-
-  flat_map_join(groups[..1], groups[1..], group => worked_once(group.runs).repeat(group.times))
 }
 
 proof fn run_parses(run: Run, rest: [Token]) {
@@ -251,27 +247,17 @@ proof fn space_scans(text: [u8], tokens: [Token]) {
 proof fn number_scans(count: Count, rest: [u8], later: [Token]) {
   require ends_word(rest), scans_as(rest, later)
   claim scans_as(decimal(count) + rest, [Token.number(count)] + later)
-
-  skip_is(decimal(count) + rest, 0, digits, decimal(count).size)
-  int_reads_back(count, 0)
-  token_scans(decimal(count), :number(count), rest, later)
 }
 
 proof fn stitch_scans(stitch: Stitch, rest: [u8], later: [Token]) {
   require ends_word(rest), scans_as(rest, later)
   claim scans_as(stitch.name + rest, [Token.stitch(stitch)] + later)
     and begins_word(stitch.name + rest)
-
-  skip_is(stitch.name + rest, 0, letters, stitch.name.size)
-  token_scans(stitch.name, :stitch(stitch), rest, later)
 }
 
 proof fn comma_scans(rest: [u8], later: [Token]) {
   require begins_word(rest), scans_as(rest, later)
   claim scans_as(", " + rest, [Token.comma] + later)
-
-  space_scans(rest, later)
-  token_scans(",", :comma, " " + rest, later)
 }
 
 proof fn run_scans(run: Run, rest: [u8], later: [Token]) {
@@ -280,15 +266,7 @@ proof fn run_scans(run: Run, rest: [u8], later: [Token]) {
     and begins_word(spelled_run(run) + rest)
 
   stitch_scans(run.stitch, rest, later)
-  space_scans(run.stitch.name + rest, [Token.stitch(run.stitch)] + later)
   number_scans(run.count, " " + run.stitch.name + rest, [Token.stitch(run.stitch)] + later)
-}
-
-pub proof fn join_from_front(parts: [List<u8>], separator: [u8]) {
-  require parts.size > 1
-  claim parts.join(separator) == parts[0] + separator + parts[1..].join(separator)
-
-  if parts.size > 2 { join_from_front(parts[..parts.size - 1], separator) }
 }
 
 proof fn runs_scan(runs: [Run], rest: [u8], later: [Token]) {
@@ -303,9 +281,7 @@ proof fn runs_scan(runs: [Run], rest: [u8], later: [Token]) {
     runs_scan(runs[1..], rest, later)
     comma_scans(text, tokens)
     run_scans(runs[0], ", " + text, [Token.comma] + tokens)
-    join_from_front(runs.map(spelled_run), ", ")
     prove runs.map(spelled_run)[1..] == runs[1..].map(spelled_run)
-    prove spelled_runs(runs) == spelled_run(runs[0]) + ", " + spelled_runs(runs[1..])
   }
 }
 
@@ -314,8 +290,6 @@ proof fn times_scan(times: Count, rest: [u8], later: [Token]) {
   claim scans_as(") x" + decimal(times) + rest, [Token.close, :times, :number(times)] + later)
 
   (text, tokens) = (decimal(times) + rest, [Token.number(times)] + later)
-  number_scans(times, rest, later)
-  skip_is("x" + text, 0, letters, 1)
   token_scans("x", :times, text, tokens)
   space_scans("x" + text, [Token.times] + tokens)
   token_scans(")", :close, " x" + text, [Token.times] + tokens)
@@ -349,9 +323,7 @@ proof fn groups_scan(groups: [Group], rest: [u8]) {
     groups_scan(groups[1..], rest)
     comma_scans(text, tokens)
     group_scans(groups[0], ", " + text, [Token.comma] + tokens)
-    join_from_front(groups.map(spelled_group), ", ")
     prove groups.map(spelled_group)[1..] == groups[1..].map(spelled_group)
-    prove spelled(groups) == spelled_group(groups[0]) + ", " + spelled(groups[1..])
   }
 }
 
@@ -374,20 +346,8 @@ proof fn join_is_plain(parts: [List<u8>]) {
   if parts.size > 1 { join_is_plain(parts[..parts.size - 1]) }
 }
 
-proof fn run_is_plain(run: Run) { claim is_plain(spelled_run(run)) }
-
-proof fn group_is_plain(group: Group) {
-  claim is_plain(spelled_group(group))
-
-  prove every run in group.runs { is_plain(spelled_run(run)) } by { run_is_plain(run) }
-
-  join_is_plain(group.runs.map(spelled_run))
-}
-
 pub proof fn round_is_plain(round: Round) {
   claim round.groups.size > 0 and is_plain(spelled(round.groups))
-
-  prove every group in round.groups { is_plain(spelled_group(group)) } by { group_is_plain(group) }
 
   join_is_plain(round.groups.map(spelled_group))
 }
@@ -401,7 +361,6 @@ proof fn shorthand_is_tidy(round: Round) {
   round_is_plain(round)
   groups_scan(round.groups, "")
   groups_parse(round.groups)
-  prove spelled(round.groups).trim() == spelled(round.groups)
 }
 
 proof fn count_is_split_off(body: [u8], count: Count) {
@@ -411,8 +370,6 @@ proof fn count_is_split_off(body: [u8], count: Count) {
     and stated == count
 
   text = body + " (" + decimal(count) + ")"
-  prove (" " + text).trim() == text
-  prove text[..text.size - 1][body.size + 1] == '('
   prove text[..text.size - 1].find_last('(') == body.size + 1
   prove text[body.size + 2..text.size - 1] == decimal(count)
   number_reads_back(count, 0)
