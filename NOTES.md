@@ -10,6 +10,9 @@
   below is flagged as stacked, and a third on top is flagged as a corner. Nothing stacks on a round
   of increases alone, since that's the same all the way around. A flag never refuses a round.
   So the common `sc, inc, (2 sc, inc) x5, sc` after `(sc, inc) x6` is stacked, but is no corner.
+- **Should quitting look at the file again?** Another program's change is only noticed at a save. If
+  the file is changed or deleted after the last save, quitting leaves it so, and still says that the
+  pattern is in it. Saving again could undo a change that the learner meant to make.
 
 ## What must always hold
 1. My round is accepted if, and only if, it uses exactly the stitches that the round before made.
@@ -38,6 +41,6 @@
 - No file is made until something changes. A file may be edited by hand between runs, and its rounds
   are checked as if typed. If one fails, or a line isn't part of a pattern, the program names the
   line and exits with 1.
-- If a save fails, or another program has changed the file, the screen says so. The save is tried
-  again at the next change and on quitting. If it still fails, the pattern is printed, and the exit
-  code is 1. Otherwise that's 0 after Ctrl-Q, and 130 after Ctrl-C.
+- If a save fails, or finds that another program has changed the file, the screen says so. The save
+  is tried again at the next change and on quitting. If it still fails, the pattern is printed, and
+  the exit code is 1. Otherwise that's 0 after Ctrl-Q, and 130 after Ctrl-C.

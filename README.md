@@ -30,17 +30,34 @@ end is optional, and has to be right.
 | Ctrl-Q, Ctrl-C | Quit |
 
 ## What's proved
-- In every pattern, each round after the first uses exactly the stitches that the one before made.
-  Such a round is always accepted, unless it ends with a wrong count or names the ring. A refused
-  round changes nothing in the pattern. Reading what you typed as stitches is only tested.
-- A suggested round after the first uses exactly the last round's stitches, makes the count that was
-  asked for, and never mixes increases with decreases. Every stretch of it has its fair share of
-  them, rounded up or down. That its groups stand for those same stitches is checked on every call.
-  Turning the groups into text is only tested.
-- The pattern's text has a line for each round, in order, which ends with the number of stitches
-  that the round makes. Writing those lines to the file and reading them back are only tested.
+Each proof covers the calls that finish, and doesn't rule out a panic. If a key causes one, the
+screen says so and that key is undone.
+
+- **Accepting.** In every pattern, round 1 is plain, and each later round uses exactly the stitches
+  that the one before made. Enter adds such a round, unless it ends with a wrong count or names the
+  ring after round 1. A round is too large only if it makes more than 9,999 stitches. A refusal
+  changes nothing but the message, and taking a round back keeps it to be worked again.
+- **Reading.** A round in the spelling that the program writes is read as the same stitches, and in a
+  saved line, as the same count. Reading the other spellings is only tested.
+- **Suggesting.** If any round could make the count that's wanted, Tab offers one that does, and
+  Enter accepts it stitch for stitch. It never mixes increases with decreases, and every stretch of
+  it has its fair share of them, rounded up or down. Tab never changes the pattern. The count that
+  the outline needs, and staggering, are only tested.
+- **Flags.** A round is flagged exactly when an increase is stacked, as NOTES.md defines that. It's
+  flagged for corners exactly when one is three deep, and the flag has the right number. The coach
+  has a warning exactly then. Its wording, the labels in the list and the chart are only tested.
+- **The pattern's text.** It has a line for each round, in order, with the round's shorthand and the
+  number of stitches that it makes. It reads back as the same jar and the same stitches. A file
+  that's been edited by hand is either refused, or read with none of its rounds left out.
+- **Saving.** Only opening and saving touch a file, and opening changes none. The check before a save
+  passes only a missing file, or one whose text this run read as a pattern or wrote itself. After a
+  save fails, the file is never assumed to hold the pattern, so quitting saves again, or else exits
+  with 1. That each save goes through that check, and is given the current pattern, is only tested.
 
 ## What's only tested
-The flags on stacked increases are compared with a plain model. Choosing a count and staggering a
-suggestion, the wall's shape, the screen and the keys are tested by example and on generated input.
-Saving is tested with crashes, a failing disk and two runs on one file.
+- The other spellings are generated, and compared with the stitches and the count that were meant.
+- Which key does what, what the screen shows and the wall's shape are tested by example and on
+  generated input. The flags are also compared with a plain model.
+- The file is compared with a plain list of rounds after each change, through crashes and failed
+  saves. Saving is also tested with signals, another program's changes and two runs on one file.
+- Scripts run the built program on a terminal, with the largest rounds.
