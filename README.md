@@ -44,8 +44,9 @@ screen says so and that key is undone.
   it has its fair share of them, rounded up or down. Tab never changes the pattern. The count that
   the outline needs, and staggering, are only tested.
 - **Flags.** A round is flagged exactly when an increase is stacked, as NOTES.md defines that. It's
-  flagged for corners exactly when one is three deep, and the flag has the right number. The coach
-  has a warning exactly then. Its wording, the labels in the list and the chart are only tested.
+  flagged for corners exactly when one is three deep, and the flag has the right number. There's a
+  warning for the newest round if, and only if, it's flagged. Its wording, the labels in the list
+  and the chart are only tested.
 - **The pattern's text.** It has a line for each round, in order, with the round's shorthand and the
   number of stitches that it makes. It reads back as the same jar and the same stitches. A file
   that's been edited by hand is either refused, or read with none of its rounds left out.
