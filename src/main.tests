@@ -2,7 +2,7 @@
 import tasks
 import extra/tui
 import server/scenarios {
-  HostProcess, becomes_true, main_host, read_file, start_command, write_file,
+  HostProcess, becomes_true, main_host, read_file, remove_file, start_command, write_file,
 }
 
 const quit = "\x11"
@@ -204,6 +204,20 @@ test "a file that appears or changes during a run is left alone" with scenarios 
     write_file("jar.txt", "shopping list")
     press(app, "6 sc\r", "Not saved: another program has changed jar.txt")
     expect finish(app) == 1 and read_file("jar.txt") == "shopping list"
+  })
+}
+
+test "a pattern that's gone from its file since the last save is printed on quitting"
+    with scenarios {
+  scenarios.run(main, autostart: false, () => {
+    app = start()
+    press_and_settle(app, "6 sc\r")
+    expect saved_rounds() == [ring]
+
+    left: Text? = each(none, some("shopping list"))
+    if left is some(text) { write_file("jar.txt", text) } else { remove_file("jar.txt") }
+    expect finish(app) == 1 and read_file("jar.txt") == left
+    expect screen(app).contains(ring) and not screen(app).contains("Your pattern is in")
   })
 }
 
