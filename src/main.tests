@@ -247,15 +247,19 @@ data Model { jar: Int = 0, rounds: List<ModelRound> = [] }
 
 const jar_titles = ["Honey pot", "Jam jar", "Ginger jar", "Bud vase"]
 
-fn Model.is_in_file(self) -> Bool {
+fn Model.lines(self) -> List<Text> {
   var lines = List<Text>()
   for index, round in @rounds {
     place = if index == 0 { " in a magic ring" } else { "" }
     lines.push("Rnd {index + 1}: {round.typed}{place} ({round.makes})")
   }
 
+  lines
+}
+
+fn Model.is_in_file(self) -> Bool {
   title = saved_title() else return self == Model {}
-  title.ends_with(jar_titles[@jar]) and saved_rounds() == lines
+  title.ends_with(jar_titles[@jar]) and saved_rounds() == @lines()
 }
 
 type Shaping = plain | increase | decrease
@@ -329,6 +333,41 @@ test "the file follows a plain list of rounds, through crashes and failed saves"
       }
 
       expect model.is_in_file()
+    }
+  })
+}
+
+// What can happen to a file that two runs have open.
+type Event = first_run(Edit) | second_run(Edit) | removed | overwritten
+type Events = List<Event> where it.size <= 8
+
+test "whatever happens to the file, quitting leaves each pattern in it or prints it" (
+  events: Events,
+) with scenarios {
+  scenarios.run(main, autostart: false, () => {
+    runs = [start(), start()]
+    var models = [Model {}, Model {}]
+    for app in runs { press(app, "", "Round 1") }
+    for event in events {
+      match event {
+        :first_run(change) => press_and_settle(runs[0], models[0].apply(change))
+        :second_run(change) => press_and_settle(runs[1], models[1].apply(change))
+        :removed => remove_file("jar.txt")
+        :overwritten => write_file("jar.txt", "shopping list")
+      }
+    }
+
+    for index, model in models {
+      before = read_file("jar.txt")
+      exit_code = finish(runs[index])
+      said = screen(runs[index])
+      if before is not none { expect read_file("jar.txt") == before }
+      if model.rounds.is_empty() { continue }
+
+      is_kept = model.is_in_file()
+      expect exit_code == if is_kept { 0 } else { 1 }
+      expect said.contains("Your pattern is in jar.txt") == is_kept
+      expect said.contains(model.lines().join("\n")) == not is_kept
     }
   })
 }
