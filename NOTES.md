@@ -10,9 +10,9 @@
   below is flagged as stacked, and a third on top is flagged as a corner. Nothing stacks on a round
   of increases alone, since that's the same all the way around. A flag never refuses a round.
   So the common `sc, inc, (2 sc, inc) x5, sc` after `(sc, inc) x6` is stacked, but is no corner.
-- **Should quitting look at the file again?** Another program's change is only noticed at a save. If
-  the file is changed or deleted after the last save, quitting leaves it so, and still says that the
-  pattern is in it. Saving again could undo a change that the learner meant to make.
+- **Should quitting put back a deleted file?** If the file is changed or deleted after the last save,
+  quitting leaves it so, prints the pattern and exits with 1. Saving again could undo a change that
+  the learner meant to make, but nobody sees the print if the terminal was closed.
 
 ## What must always hold
 1. My round is accepted if, and only if, it uses exactly the stitches that the round before made.
@@ -43,4 +43,4 @@
   line and exits with 1.
 - If a save fails, or finds that another program has changed the file, the screen says so. The save
   is tried again at the next change and on quitting. If it still fails, the pattern is printed, and
-  the exit code is 1. Otherwise that's 0 after Ctrl-Q, and 130 after Ctrl-C.
+  the exit code is 1. With the pattern in its file, that's 0 after Ctrl-Q, and 130 after Ctrl-C.

@@ -50,7 +50,7 @@ screen says so and that key is undone.
 - **The pattern's text.** It has a line for each round, in order, with the round's shorthand and the
   number of stitches that it makes. It reads back as the same jar and the same stitches. A file
   that's been edited by hand is either refused, or read with none of its rounds left out.
-- **Saving.** Only opening and saving touch a file, and opening changes none. The check before a save
+- **Saving.** Only saving changes a file. The check before a save
   passes only a missing file, or one whose text this run read as a pattern or wrote itself. After a
   save fails, the file is never assumed to hold the pattern, so quitting saves again, or else exits
   with 1. That each save goes through that check, and is given the current pattern, is only tested.

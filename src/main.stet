@@ -9,10 +9,10 @@ import terminal
 import extra/term_ui as ui
 import ./app { App }
 import ./pattern_file { Design }
-import ./storage { Storage }
+import ./storage { Failure, Storage }
 import ./view
 
-claim never uses files except [Storage.open, Storage.save]
+claim never uses files except [Storage.open, Storage.save, Storage.confirm]
 
 // Write a crochet pattern for a jar, round by round.
 data Options {
@@ -61,6 +61,12 @@ fn run_on_screen(path: Path, edit state: State) -> ui.Ending {
 
 fn complain(message: Str) -> u8 { io.report(1, "jar: {system.unquoted_line(message)}") }
 
+// The run is about to end, and may have the only copy of the design.
+fn print_instead(design: Design, problem: Str, failure: Failure) -> u8 {
+  Console.print(pattern_file.write(design))
+  complain("{problem}, so it's printed above: {failure.message}")
+}
+
 fn main() -> u8 {
   claim after run_on_screen(_, _) returned _ { result == 1 or save_before_leaving returned _ }
 
@@ -77,11 +83,17 @@ fn main() -> u8 {
 
   design = state.app.design()
   save_before_leaving(path, edit state.storage, design) catch failure {
-    Console.print(pattern_file.write(design))
-    return complain("can't save the pattern, so it's printed above: {failure.message}")
+    return print_instead(design, "can't save the pattern", failure)
   }
 
-  if design.pattern.rounds.size > 0 { Console.print("Your pattern is in {path.display()}") }
+  if design.pattern.rounds.size > 0 {
+    state.storage.confirm(path) catch failure {
+      return print_instead(design, "the file may have lost the pattern", failure)
+    }
+
+    Console.print("Your pattern is in {path.display()}")
+  }
+
   match ending {
     :quit => 0
     :interrupted => 130  // as a shell reports Ctrl-C

@@ -37,6 +37,20 @@ pub fn Storage.open(path: Path) -> Storage {
   Storage { saved, own_contents: [text] }
 }
 
+// Fails unless the file is still as this run last read or saved it.
+pub fn Storage.confirm(self, path: Path) {
+  claim never uses files except [files.read]
+  claim succeeds
+    == any io.read_text(from, _) returned text { from == path and @own_contents.has(text) }
+
+  text = io.read_text(path) catch e { fail Failure { message: e.unquoted() } }
+  if not @own_contents.has(text) { fail changed_elsewhere(path) }
+}
+
+fn changed_elsewhere(path: Path) -> Failure {
+  Failure { message: "another program has changed {path.display()}" }
+}
+
 data ChangedElsewhere {}
 
 // The screen stands still during a save, so it doesn't wait long for another program's.
@@ -54,11 +68,9 @@ pub fn Storage.save(edit self, path: Path, design: Design) {
   @saved = none
   @own_contents.push_unique(text)
   io.update(path, wait: longest_wait, f: had => @replacement(had, text)) catch e {
-    fail Failure {
-      message: match e {
-        ChangedElsewhere(_) => "another program has changed {path.display()}"
-        io.Error(error) => error.unquoted()
-      },
+    match e {
+      ChangedElsewhere(_) => fail changed_elsewhere(path)
+      io.Error(error) => fail Failure { message: error.unquoted() }
     }
   }
 
