@@ -123,6 +123,21 @@ test "of two runs on one file, one saves and the other prints its pattern" with 
   })
 }
 
+test "a refused save doesn't let a run overwrite the same text from another run" with scenarios {
+  scenarios.run(main, autostart: false, () => {
+    (first, second) = (start(), start())
+    for app in [first, second] { press(app, "", "Round 1") }
+    press_and_settle(first, "8 sc\r")
+    press(second, "6 sc\r", "Not saved")
+    press_and_settle(second, "6 sc\r")
+
+    press_and_settle(first, "{take_back}\x156 sc\r")
+    expect saved_rounds() == [ring]
+    press_and_settle(second, "6 inc\r")
+    expect saved_rounds() == [ring] and screen(second).contains("Not saved")
+  })
+}
+
 test "a save that fails is reported, and the next one catches up" with scenarios {
   scenarios.run(main, autostart: false, () => {
     app = start()
