@@ -60,8 +60,11 @@ pub fn Storage.save(edit self, path: Path, design: Design) {
   claim never uses files except [io.update]
   claim succeeds == io.update returned _
   claim @saved == if succeeds { some(design) } else { none }
+
+  // A text only counts as this run's own once the check has let it into the file.
   claim every own in @own_contents {
-    (old @own_contents).has(own) or own == pattern_file.write(design)
+    (old @own_contents).has(own)
+      or (own == pattern_file.write(design) and (succeeds or Storage.replacement returned _))
   }
 
   text = pattern_file.write(design)
