@@ -51,8 +51,8 @@ screen says so and that key is undone.
   number of stitches that it makes. It reads back as the same jar and the same stitches. A file
   that's been edited by hand is either refused, or read with none of its rounds left out.
 - **Saving.** Only saving changes a file. The check before a save
-  passes only a missing file, or one whose text this run read as a pattern or wrote itself. After a
-  save fails, the file is never assumed to hold the pattern, so quitting saves again, or else exits
+  passes only a missing file, one that already has the new text, or one whose text this run read as
+  a pattern or began to write. After a save fails, the file is never assumed to hold the pattern, so quitting saves again, or else exits
   with 1. That each save goes through that check, and is given the current pattern, is only tested.
 
 ## What's only tested

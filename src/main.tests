@@ -123,6 +123,19 @@ test "of two runs on one file, one saves and the other prints its pattern" with 
   })
 }
 
+test "a save isn't refused if another run has already saved the same pattern" with scenarios {
+  scenarios.run(main, autostart: false, () => {
+    runs = [start(), start()]
+    for app in runs { press(app, "", "Round 1") }
+    for app in runs { press_and_settle(app, "6 sc\r") }
+    for app in runs {
+      expect not screen(app).contains("Not saved") and finish(app) == 0
+    }
+
+    expect saved_rounds() == [ring]
+  })
+}
+
 test "a refused save doesn't let a run overwrite the same text from another run" with scenarios {
   scenarios.run(main, autostart: false, () => {
     (first, second) = (start(), start())

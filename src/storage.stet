@@ -69,8 +69,11 @@ pub fn Storage.save(edit self, path: Path, design: Design) {
 
   text = pattern_file.write(design)
   @saved = none
-  @own_contents.push_unique(text)
-  io.update(path, wait: longest_wait, f: had => @replacement(had, text)) catch e {
+  io.update(path, wait: longest_wait, f: had => {
+    contents = @replacement(had, text)
+    @own_contents.push_unique(text)
+    contents
+  }) catch e {
     match e {
       ChangedElsewhere(_) => fail changed_elsewhere(path)
       io.Error(error) => fail Failure { message: error.unquoted() }
@@ -80,12 +83,17 @@ pub fn Storage.save(edit self, path: Path, design: Design) {
   self = Storage { saved: design, own_contents: [text] }
 }
 
-// The file's new contents, unless someone else put the old ones there.
+// The file's new contents, unless they would replace something else that isn't this run's own.
 fn Storage.replacement(self, had: [u8]?, text: Str) -> List<u8> {
-  claim fails == (had is some(bytes) and every own in @own_contents { own.bytes != bytes })
+  claim fails
+    == (had is some(bytes)
+      and bytes != text.bytes
+      and every own in @own_contents { own.bytes != bytes })
   claim if succeeds { result == text.bytes }
 
-  if had is some(bytes) and not @own_contents.any(own => own.bytes == bytes) {
+  if had is some(bytes)
+      and bytes != text.bytes
+      and not @own_contents.any(own => own.bytes == bytes) {
     fail ChangedElsewhere {}
   }
 
