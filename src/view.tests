@@ -162,6 +162,12 @@ test "suggestions alone make each jar, on its outline and with nothing stacked" 
   for end in 1..=rounds.size { expect stacking.flag(rounds[..end]) is none }
 }
 
+test "Tab doesn't make a corner that the same round would miss from another start" {
+  keys = each("\x14\x145 sc\r" + "\t\r".repeat(4), "6\t\r10\t\r14\t\r20\t\r")
+  screen = screen_after(keys)
+  expect screen.contains("stacks 2 inc on inc.") and not screen.contains("corners")
+}
+
 const take_back = "\x1a"
 
 fn shorthands(app: App) -> List<Text> { app.pattern.rounds.map(round => round.shorthand()) }
