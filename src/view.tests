@@ -1,8 +1,9 @@
 // A Session runs the view with no terminal.
 import ./jar { Jar }
 import ./pattern_file
-import ./round { Stitch }
+import ./round { Round, Stitch }
 import ./samples { following }
+import ./shorthand
 
 // Types the keys, and returns the text on the screen.
 fn press(edit app: App, keys: Str, size: (Int, Int) = (80, 24)) -> Text {
@@ -166,6 +167,36 @@ test "Tab doesn't make a corner that the same round would miss from another star
   keys = each("\x14\x145 sc\r" + "\t\r".repeat(4), "6\t\r10\t\r14\t\r20\t\r")
   screen = screen_after(keys)
   expect screen.contains("stacks 2 inc on inc.") and not screen.contains("corners")
+}
+
+// How many of the last round's increases are stacked, and how many of those are corners.
+fn stacks_and_corners(rounds: [Round]) -> (Int, Int) {
+  heights = stacking.heights(rounds)
+  (heights.count(height => height >= 2), heights.count(height => height >= 3))
+}
+
+test "no other start for Tab's round stacks fewer, or as many with fewer corners" (
+  plans: [Plan; 3],
+) {
+  var app = App {}
+  _ = press(edit app, "5 sc\r")
+  for plan in plans {
+    stitches = plan.map(is_plain => if is_plain { Stitch.sc } else { Stitch.inc })
+    app.set_draft(following(stitches, app.pattern.available() else panic("it has a ring")))
+    app.submit()
+  }
+
+  available = app.pattern.available() else panic("it has a ring")
+  for count in available + 1..=2 * available {
+    app.set_draft("{count}")
+    app.suggest()
+    chosen = shorthand.parse(app.draft).round.stitches
+    found = stacks_and_corners(app.rounds_with_draft())
+    for start in 0..chosen.size {
+      turned = shorthand.parse(following(chosen[start..] + chosen[..start], available)).round
+      expect found <= stacks_and_corners(app.pattern.rounds + [turned])
+    }
+  }
 }
 
 const take_back = "\x1a"
