@@ -147,7 +147,7 @@ pub fn App.suggest(edit self) {
     return @complain_of_range(below.makes.ceil_div(2), min(2 * below.makes, max_stitches))
   }
 
-  @set_draft(suggestion.round_after(below, count).shorthand())
+  @set_draft(suggestion.round_after(@pattern.rounds, count).shorthand())
 }
 
 // The count that the outline needs next, or none once the wall has reached the rim.

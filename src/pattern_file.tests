@@ -63,7 +63,10 @@ test "any pattern shows its counts and reads back" (jar: Jar, changes: List<Chan
   for change in changes.first_items(25) {
     below = pattern.rounds[pattern.rounds.size - 1]
     if not can_make(below.makes, below.makes + change) { continue }
-    pattern.add(shorthand.Entry { round: suggestion.round_after(below, below.makes + change) })
+    pattern.add(shorthand.Entry {
+      round: suggestion.round_after(pattern.rounds, below.makes + change),
+    })
+
     counts.push(below.makes + change)
   }
 

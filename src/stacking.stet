@@ -117,6 +117,12 @@ fn heights_left_by(round: Round, tops: [Size]) -> List<Size> {
   left
 }
 
+// The height of the stack at each stitch that the round after these would use.
+pub fn heights_beneath_next(rounds: [Round]) -> List<Size> {
+  top = rounds.last() else return []
+  heights_left_by(top, heights(rounds))
+}
+
 // The worst that a round's increases do, and how many of them do it.
 pub type Flag = stacked(Size) | corners(Size)
 

@@ -3,15 +3,17 @@ part proofs/suggestion
 
 import ./round { Count, Group, Round, Run, Stitch, can_make, made_by, used_by, worked, worked_once }
 import ./spread { is_even }
+import ./stacking { corner_height }
 
-// A round that goes on top of `below` and makes this many stitches.
-pub fn round_after(below: Round, makes: Count) -> Round {
-  require can_make(below.makes, makes)
-  claim used_by(result.stitches) == made_by(below.stitches) and result.makes == makes
+// A round that goes on top of these and makes this many stitches.
+pub fn round_after(rounds: [Round], makes: Count) -> Round {
+  require rounds.last() is some(below) and can_make(below.makes, makes)
+  claim used_by(result.stitches) == made_by(rounds[rounds.size - 1].stitches)
+  claim result.makes == makes
   claim is_even(result.stitches)
   claim not (result.stitches.has(:inc) and result.stitches.has(:dec))
 
-  written(spread.spread(below.makes, makes, best_phase(below, makes)))
+  written(spread.spread(rounds[rounds.size - 1].makes, makes, best_phase(rounds, makes)))
 }
 
 pub fn first_round(makes: Count) -> Round {
@@ -21,29 +23,34 @@ pub fn first_round(makes: Count) -> Round {
   written(List.filled(makes, Stitch.sc))
 }
 
-// The phase that puts the fewest shaping stitches on others of their kind, and then keeps the
-// nearest of them furthest away.
-fn best_phase(below: Round, makes: Count) -> Size {
+// The phase that puts the fewest shaping stitches on others of their kind, then makes the fewest
+// corners, and then keeps the nearest of them furthest away.
+fn best_phase(rounds: [Round], makes: Count) -> Size {
+  below = rounds[rounds.size - 1]
   shaping: Stitch = if makes > below.makes { :inc } else { :dec }
   clearance = distances_from(shaping, below)
+  beneath = stacking.heights_beneath_next(rounds)
   phases = List.filled_by(spread.size(below.makes, makes), phase => Size(phase))
-  best = phases.min_by(phase => crowding(spread.spread(below.makes, makes, phase), clearance))
+  best =
+    phases.min_by(phase => crowding(spread.spread(below.makes, makes, phase), clearance, beneath))
   best else panic("a round has at least one phase")
 }
 
-// Less is better. `clearance` has a distance for each stitch that the round uses.
-fn crowding(stitches: [Stitch], clearance: [Int]) -> (Int, Int) {
-  var stacked = 0, nearest = clearance.size, used = 0
+// Less is better. For each stitch that the round uses, `clearance` has a distance, and `beneath`
+// has the height of the stack there.
+fn crowding(stitches: [Stitch], clearance: [Int], beneath: [Size]) -> (Int, Int, Int) {
+  var stacked = 0, corners = 0, nearest = clearance.size, used = 0
   for stitch in stitches {
     if stitch is not :sc {
       distance = min(clearance[used], clearance[used + stitch.uses - 1])
       if distance == 0 { stacked += 1 } else { nearest = min(nearest, distance) }
+      if stitch is :inc and beneath[used] + 1 >= corner_height { corners += 1 }
     }
 
     used += stitch.uses
   }
 
-  (stacked, -nearest)
+  (stacked, corners, -nearest)
 }
 
 // For each stitch that a round makes, how far around it is from one that `shaping` made. If there's

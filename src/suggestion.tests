@@ -3,7 +3,7 @@ import ./shorthand
 import ./stacking
 
 fn suggested(below: Str, makes: Count) -> Text {
-  round_after(shorthand.parse(below).round, makes).shorthand()
+  round_after([shorthand.parse(below).round], makes).shorthand()
 }
 
 test "a suggestion is written in groups" {
@@ -22,7 +22,7 @@ test "shaping goes halfway between the shaping below" {
 test "a suggested flat circle never stacks" {
   var pattern = pattern_of(["6 sc"])
   for number in 2..=20 {
-    round = round_after(pattern.rounds[number - 2], 6 * number)
+    round = round_after(pattern.rounds, 6 * number)
     pattern.add(shorthand.Entry { round })
     expect stacking.flag(pattern.rounds) is none
   }
@@ -30,7 +30,7 @@ test "a suggested flat circle never stacks" {
 
 test "where every even round stacks, the suggestion stays even and stacks the fewest" {
   var pattern = pattern_of(["12 sc", "(sc, inc) x6"])
-  pattern.add(shorthand.Entry { round: round_after(pattern.rounds[1], 23) })
+  pattern.add(shorthand.Entry { round: round_after(pattern.rounds, 23) })
   expect stacking.flag(pattern.rounds) == :stacked(3)
 }
 
@@ -40,7 +40,7 @@ fn stacks(below: Round, above: Round) -> Int {
 
 test "no other starting point would stack fewer increases" (plan: List<Stitch>, extra: u8) {
   below = written([Stitch.sc] + plan.first_items(30))
-  chosen = round_after(below, below.makes + 1 + extra % below.makes)
+  chosen = round_after([below], below.makes + 1 + extra % below.makes)
   for start in 0..chosen.stitches.size {
     turned = written(chosen.stitches[start..] + chosen.stitches[..start])
     expect stacks(below, chosen) <= stacks(below, turned)
@@ -49,9 +49,9 @@ test "no other starting point would stack fewer increases" (plan: List<Stitch>, 
 
 test "every suggestion up to 60 stitches reads back from its shorthand" {
   for uses in 1..=60 {
-    below = round_after(first_round(uses - uses / 7), uses)
+    below = round_after([first_round(uses - uses / 7)], uses)
     for makes in uses.ceil_div(2)..=2 * uses {
-      round = round_after(below, makes)
+      round = round_after([below], makes)
       expect shorthand.parse(round.shorthand()).round.stitches == round.stitches
     }
   }
