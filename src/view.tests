@@ -70,6 +70,13 @@ test "Ctrl-T changes the target, and keeps the rounds" {
   expect screen_after("\x14".repeat(4)).contains("Honey pot")
 }
 
+test "a finished jar isn't called finished once the target is taller" {
+  keys = "\t\r".repeat(23) + "\t"
+  expect screen_after(keys).contains("The jar is finished.")
+  screen = screen_after("{keys}\x14\x14")
+  expect screen.contains("To follow the outline") and not screen.contains("The jar is finished.")
+}
+
 test "a wall that reaches the rim gets its score" {
   screen = screen_after("\x14" + "42 sc\r".repeat(17))
   expect screen.contains("Your jar has reached the rim!")
