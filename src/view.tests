@@ -2,7 +2,7 @@
 import ./jar { Jar }
 import ./pattern_file
 import ./round { Round, Stitch }
-import ./samples { following }
+import ./samples { following, pattern_of }
 import ./shorthand
 
 // Types the keys, and returns the text on the screen.
@@ -257,6 +257,24 @@ test "whatever is pressed, the pattern can be saved and read back" (choices: Lis
   keys = choices.first_items(25).map(choice => some_keys[choice % some_keys.size])
   _ = press(edit app, keys.join(""), (40, 16))
   expect pattern_file.read(pattern_file.write(app.design())) == app.design()
+}
+
+// What Enter, Tab and Ctrl-Z would each complain of now.
+fn fresh_complaints(app: App) -> List<Text?> {
+  ["\r", "\t", take_back].map(key => {
+    var fresh = App { ..app, complaint: none }
+    _ = press(edit fresh, key, (40, 16))
+    fresh.complaint
+  })
+}
+
+test "whatever is pressed, a complaint is only shown while it's true" (choices: List<u8>) {
+  // Seventeen rounds reach the rim of the two shorter jars, and not of the others.
+  var app = App { jar: each(Jar.all), pattern: pattern_of(List.filled(each(0, 17), "30 sc")) }
+  for choice in choices.first_items(10) {
+    _ = press(edit app, some_keys[choice % some_keys.size], (40, 16))
+    if app.complaint is not none { expect fresh_complaints(app).has(app.complaint) }
+  }
 }
 
 test "? shows the help, which leaves the draft alone" {
