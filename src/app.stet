@@ -16,7 +16,7 @@ pub data App {
   // The rounds that were taken back, with the next one to work last. Each is offered as the draft
   // in its turn, so mending an early round doesn't mean typing the later ones again.
   unravelled: List<Round> = [],
-  // Why the last key did nothing, until the learner types again.
+  // Why the last key did nothing, until the draft or the target changes.
   complaint: Text? = none,
   // Why the last change isn't in the file.
   save_problem: Text? = none,
@@ -69,6 +69,11 @@ pub fn App.unravel(edit self) {
   round = @pattern.remove_last() else return @complain("There's no round to take back.")
   @set_draft(round.shorthand())
   @unravelled.push(round)
+}
+
+pub fn App.change_target(edit self) {
+  @jar = @jar.next()
+  @complaint = none
 }
 
 fn App.refuse(edit self, reason: Str) { @complain("Not accepted. {reason}") }

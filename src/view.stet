@@ -50,7 +50,7 @@ pub fn show(edit app: App, file_name: Str) {
 fn shortcuts(edit app: App) {
   if ui.is_pressed(:tab, help: "suggest") { app.suggest() }
   if ui.is_pressed(:char('z'), mods: :ctrl, help: "take back") { app.unravel() }
-  if ui.is_pressed(:char('t'), mods: :ctrl, help: "target") { app.jar = app.jar.next() }
+  if ui.is_pressed(:char('t'), mods: :ctrl, help: "target") { app.change_target() }
   if ui.is_pressed(:char('q'), mods: :ctrl, help: "quit") { ui.quit() }
 
   // The input would take a question mark, which is never part of a round.
