@@ -34,7 +34,8 @@
   narrower than the jar's. The jar is finished within half a round of the rim, and the file then
   ends with "Fasten off." More rounds may still be added.
 - Evenness comes before staggering. A suggestion stacks as few increases as an even round can, with
-  the fewest corners among those, and is flagged like any other. Suggestions alone make each jar with nothing stacked.
+  the fewest corners among those, and is flagged like any other. Decreases are staggered too,
+  but are never flagged. Suggestions alone make each jar with nothing stacked.
 - Tab replaces whatever has been typed. It never adds the round by itself.
 - Ctrl-Z takes a round back, and doesn't suspend the program. Rounds that were taken back are
   offered again in order, but leave the file at once, and are forgotten on quitting.

@@ -47,6 +47,27 @@ test "no other starting point would stack fewer increases" (plan: List<Stitch>, 
   }
 }
 
+// How many decreases of `above` take in a stitch that a decrease of `below` made.
+fn stacked_decreases(below: Round, above: [Stitch]) -> Int {
+  makers = below.stitches.flat_map(stitch => [stitch].repeat(stitch.makes))
+  var found = 0, used = 0
+  for stitch in above {
+    if stitch is :dec and makers[used..used + 2].has(:dec) { found += 1 }
+    used += stitch.uses
+  }
+
+  found
+}
+
+test "no other starting point would stack fewer decreases" (plan: List<Stitch>, fewer: u8) {
+  below = written([Stitch.sc, Stitch.sc] + plan.first_items(30))
+  chosen = round_after([below], below.makes - 1 - fewer % (below.makes / 2)).stitches
+  for start in 0..chosen.size {
+    turned = chosen[start..] + chosen[..start]
+    expect stacked_decreases(below, chosen) <= stacked_decreases(below, turned)
+  }
+}
+
 test "every suggestion up to 60 stitches reads back from its shorthand" {
   for uses in 1..=60 {
     below = round_after([first_round(uses - uses / 7)], uses)
