@@ -13,6 +13,12 @@
 - **Should quitting put back a deleted file?** If the file is changed or deleted after the last save,
   quitting leaves it so, prints the pattern and exits with 1. Saving again could undo a change that
   the learner meant to make, but nobody sees the print if the terminal was closed.
+- **Should quitting keep rounds that were taken back?** To mend round 4 of 23, I take back 20. If I
+  quit or close the terminal before working them again, they're gone, with no warning. Quitting could
+  ask first, or print them.
+- **Is one corner worse than two stacks?** Tab puts the fewest stacks first. For the counts 6, 9, 13
+  and 16, its last round has one stack, which is a corner, where another even round has two stacks
+  and no corner. It could put the fewest corners first.
 
 ## What must always hold
 1. My round is accepted if, and only if, it uses exactly the stitches that the round before made.
@@ -36,7 +42,8 @@
 - Evenness comes before staggering. A suggestion stacks as few increases as an even round can, with
   the fewest corners among those, and is flagged like any other. Decreases are staggered too,
   but are never flagged. Suggestions alone make each jar with nothing stacked.
-- Tab replaces whatever has been typed. It never adds the round by itself.
+- Tab and Ctrl-Z replace whatever has been typed. Tab never adds the round by itself, and follows the
+  outline unless what's typed is plain digits or a round that Enter would accept.
 - Ctrl-Z takes a round back, and doesn't suspend the program. Rounds that were taken back are
   offered again in order, but leave the file at once, and are forgotten on quitting.
 - No file is made until something changes. A file may be edited by hand between runs, and its rounds

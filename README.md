@@ -36,7 +36,8 @@ screen says so and that key is undone.
 - **Accepting.** In every pattern, round 1 is plain, and each later round uses exactly the stitches
   that the one before made. Enter adds such a round, unless it ends with a wrong count or names the
   ring after round 1. A round is too large only if it makes more than 9,999 stitches. A refusal
-  changes nothing but the message, and taking a round back keeps it to be worked again.
+  changes nothing but the message, and a round that's taken back is kept to be worked again, until
+  you quit.
 - **Reading.** A round in the spelling that the program writes is read as the same stitches, and in a
   saved line, as the same count. Reading the other spellings is only tested.
 - **Suggesting.** If any round could make the count that's wanted, Tab offers one that does, and
@@ -50,15 +51,17 @@ screen says so and that key is undone.
 - **The pattern's text.** It has a line for each round, in order, with the round's shorthand and the
   number of stitches that it makes. It reads back as the same jar and the same stitches. A file
   that's been edited by hand is either refused, or read with none of its rounds left out.
-- **Saving.** Only saving changes a file. The check before a save
-  passes only a missing file, one that already has the new text, or one whose text this run read as
-  a pattern or began to write. After a save fails, the file is never assumed to hold the pattern, so quitting saves again, or else exits
-  with 1. That each save goes through that check, and is given the current pattern, is only tested.
+- **Saving.** Only saving changes a file. The check before a save passes a file only if it's missing,
+  already has the new text, or has a text that this run read as a pattern or began to write. After a
+  save fails, the file is never assumed to hold the pattern, so quitting saves again, or else exits
+  with 1. It's only tested that each save goes through that check and is given the current pattern,
+  and that quitting prints a pattern that isn't in its file.
 
 ## What's only tested
 - The other spellings are generated, and compared with the stitches and the count that were meant.
 - Which key does what, what the screen shows and the wall's shape are tested by example and on
-  generated input. The flags are also compared with a plain model.
+  generated input. The flags are also compared with a plain model, and Tab's round with every other
+  place that it could start.
 - The file is compared with a plain list of rounds after each change, through crashes and failed
   saves. Saving is also tested with signals, another program's changes and two runs on one file.
 - Scripts run the built program on a terminal, with the largest rounds.
