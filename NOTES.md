@@ -1,15 +1,6 @@
 # Notes
 
 ## Open questions
-- **How large may a round be?** The spec gives no limit. Each stitch is worked out, so a slip such
-  as `99999999999 sc` would use up the memory. A round that makes more than 9,999 stitches, which is
-  a jar some 16 m across, is refused with a message.
-- **What does round 1 use?** It has no previous round. It's worked into a magic ring, which takes
-  any number of plain stitches, and no increases or decreases.
-- **When does a stack make a corner?** An increase that's worked into an increase of the round just
-  below is flagged as stacked, and a third on top is flagged as a corner. Nothing stacks on a round
-  of increases alone, since that's the same all the way around. A flag never refuses a round.
-  So the common `sc, inc, (2 sc, inc) x5, sc` after `(sc, inc) x6` is stacked, but is no corner.
 - **Should quitting put back a deleted file?** If the file is changed or deleted after the last save,
   quitting leaves it so, prints the pattern and exits with 1. Saving again could undo a change that
   the learner meant to make, but nobody sees the print if the terminal was closed.
@@ -31,6 +22,12 @@
    hasn't read as a pattern.
 
 ## Other rules
+- A round makes 9,999 stitches at most. A larger one is refused with a message.
+- Round 1 is worked into a magic ring, which takes plain stitches, and no increases or decreases.
+- An increase that's worked into an increase of the round just below is flagged as stacked, even in
+  the common `sc, inc, (2 sc, inc) x5, sc` after `(sc, inc) x6`. A third on top is flagged as a
+  corner. Nothing stacks on a round of increases alone, since that's the same all the way around.
+  A flag never refuses a round.
 - A count may come before or after its stitch, as in `2 sc`, `sc 2` or `sc x2`. Case doesn't matter,
   `[ ]` is `( )`, and `*` or `×` is `x`. Commas are optional, except where `sc 2 inc` could be read
   in two ways. A group can't hold another. Rounds are listed and saved in one tidy spelling.

@@ -1,6 +1,6 @@
 // One round of crochet: the groups that it's written as, and the stitches that those stand for.
 
-// The most stitches that one round may make. See the open questions in NOTES.md.
+// The most stitches that one round may make. This limit comes from NOTES.md.
 pub const max_stitches = 9_999
 
 pub type Count = Int where 1 <= it <= max_stitches
