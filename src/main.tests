@@ -80,6 +80,36 @@ test "a change of target, or a round that's taken back, is saved at once" with s
   })
 }
 
+fn saved_text() -> Text { read_file("jar.txt") else panic("there's no file") }
+
+const four_rounds = "6 sc\r6 inc\r(sc, inc) x6\r(inc, 2 sc) x6\r"
+
+const two_waiting = """
+  Rnd 1: 6 sc in a magic ring (6)
+  Rnd 2: 6 inc (12)
+
+  Taken back, to work again:
+  - (sc, inc) x6
+  - (inc, 2 sc) x6
+
+  """
+
+test "rounds that were taken back are saved, and the next run offers them" with scenarios {
+  scenarios.run(main, autostart: false, () => {
+    first = start()
+    press_and_settle(first, four_rounds)
+    whole = saved_text()
+    expect finish(first, "{take_back}{take_back}{quit}") == 0
+    expect saved_text().ends_with(two_waiting)
+
+    second = start()
+    press(second, "", "Round 3")
+    expect screen(second).contains("(sc, inc) x6")
+    press_and_settle(second, "\r\r")
+    expect saved_text() == whole
+  })
+}
+
 test "nothing is saved until there's a change" with scenarios {
   scenarios.run(main, autostart: false, () => {
     app = start()
