@@ -300,8 +300,15 @@ test "a crash or a failing disk leaves a whole pattern" with scenarios {
 }
 
 // What the learner should have, worked out from counts alone.
-data ModelRound { typed: Text, makes: Int }
-data Model { jar: Int = 0, rounds: List<ModelRound> = [] }
+data ModelRound { typed: Text, uses: Int, makes: Int }
+
+data Model {
+  jar: Int = 0,
+  rounds: List<ModelRound> = [],
+  waiting: List<ModelRound> = [],
+  // Otherwise the draft is the first waiting round, or is empty.
+  is_draft_miscounted: Bool = false,
+}
 
 const jar_titles = ["Honey pot", "Jam jar", "Ginger jar", "Bud vase"]
 
@@ -312,12 +319,14 @@ fn Model.lines(self) -> List<Text> {
     lines.push("Rnd {index + 1}: {round.typed}{place} ({round.makes})")
   }
 
-  lines
+  if @waiting.size > 0 { lines.append(["", "Taken back, to work again:"]) }
+  lines + @waiting.map(round => "- {round.typed}")
 }
 
 fn Model.is_in_file(self) -> Bool {
-  title = saved_title() else return self == Model {}
-  title.ends_with(jar_titles[@jar]) and saved_rounds() == @lines()
+  title = saved_title() else return @jar == 0 and @lines().is_empty()
+  lines = saved_text().lines().map(line => "{line}")
+  title.ends_with(jar_titles[@jar]) and lines[5..] == @lines()
 }
 
 type Shaping = plain | increase | decrease
@@ -325,13 +334,19 @@ type Shaping = plain | increase | decrease
 // A round that uses this many stitches, with one increase or decrease at most.
 fn model_round(uses: Int, shaping: Shaping) -> ModelRound {
   match shaping {
-    :plain => ModelRound { typed: "{uses} sc", makes: uses }
-    :increase => ModelRound { typed: "inc, {uses - 1} sc", makes: uses + 1 }
-    :decrease => ModelRound { typed: "{uses - 2} sc, dec", makes: uses - 1 }
+    :plain => ModelRound { typed: "{uses} sc", uses, makes: uses }
+    :increase => ModelRound { typed: "inc, {uses - 1} sc", uses, makes: uses + 1 }
+    :decrease => ModelRound { typed: "{uses - 2} sc, dec", uses, makes: uses - 1 }
   }
 }
 
-type Edit = work(Shaping) | miscount(Shaping) | unravel | retarget
+type Edit = work(Shaping) | miscount(Shaping) | unravel | work_again | retarget
+
+fn Model.accept(edit self, round: ModelRound) {
+  @rounds.push(round)
+  if @waiting.size > 0 { _ = @waiting.remove(0) }
+  @is_draft_miscounted = false
+}
 
 // Makes the edit in the model, and returns the keys that make it in the program.
 fn Model.apply(edit self, change: Edit) -> Text {
@@ -345,16 +360,31 @@ fn Model.apply(edit self, change: Edit) -> Text {
         model_round(30, :plain)
       }
 
-      @rounds.push(round)
+      @accept(round)
       "{clear_draft}{round.typed}\r"
     }
     :miscount(shaping) => {
+      @is_draft_miscounted = true
       uses = available else return "{clear_draft}30 sc (31)\r"
       "{clear_draft}{model_round(uses + 1, shaping).typed}\r"
     }
     :unravel => {
-      _ = @rounds.pop()
+      if @rounds.pop() is some(round) {
+        @waiting.insert(0, round)
+        @is_draft_miscounted = false
+      }
+
       take_back
+    }
+    :work_again => {
+      // A round fits the ring if it makes what it uses, since it's then plain.
+      if not @is_draft_miscounted
+          and @waiting.first() is some(round)
+          and round.uses == (available else round.makes) {
+        @accept(round)
+      }
+
+      "\r"
     }
     :retarget => {
       @jar = (@jar + 1) % jar_titles.size
@@ -366,7 +396,7 @@ fn Model.apply(edit self, change: Edit) -> Text {
 type Edits = List<Edit> where it.size <= 4
 
 // In an `outage` the disk fails while the edits are made, and is mended just before quitting.
-type Action = change(Edit) | crash | outage(replaces_file: Bool, Edits)
+type Action = change(Edit) | restart | crash | outage(replaces_file: Bool, Edits)
 type Actions = List<Action> where it.size <= 10
 
 test "the file follows a plain list of rounds, through crashes and failed saves" (actions: Actions)
@@ -377,17 +407,19 @@ test "the file follows a plain list of rounds, through crashes and failed saves"
       press(app, "", "Round {model.rounds.size + 1}")
       match action {
         :change(change) => press_and_settle(app, model.apply(change))
-        :crash => {
-          app.signal(:kill)
-          app = start()
-        }
+        :restart => expect finish(app) == 0
+        :crash => app.signal(:kill)
         :outage(replaces_file, changes) => {
           fail_after(Int(replaces_file))
           for change in changes { press_and_settle(app, model.apply(change)) }
           mend_disk()
           expect finish(app) == 0
-          app = start()
         }
+      }
+
+      if action is not :change(_) {
+        app = start()
+        model.is_draft_miscounted = false
       }
 
       expect model.is_in_file()
@@ -420,7 +452,7 @@ test "whatever happens to the file, quitting leaves each pattern in it or prints
       exit_code = finish(runs[index])
       said = screen(runs[index])
       if before is not none { expect read_file("jar.txt") == before }
-      if model.rounds.is_empty() { continue }
+      if model.lines().is_empty() { continue }
 
       is_kept = model.is_in_file()
       expect exit_code == if is_kept { 0 } else { 1 }
