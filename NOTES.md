@@ -4,9 +4,6 @@
 - **Should quitting put back a deleted file?** If the file is changed or deleted after the last save,
   quitting leaves it so, prints the pattern and exits with 1. Saving again could undo a change that
   the learner meant to make, but nobody sees the print if the terminal was closed.
-- **Should quitting keep rounds that were taken back?** To mend round 4 of 23, I take back 20. If I
-  quit or close the terminal before working them again, they're gone, with no warning. Quitting could
-  ask first, or print them.
 - **Is one corner worse than two stacks?** Tab puts the fewest stacks first. For the counts 6, 9, 13
   and 16, its last round has one stack, which is a corner, where another even round has two stacks
   and no corner. It could put the fewest corners first.
@@ -20,6 +17,8 @@
 5. I'm told whenever my increases stack, and never when they don't.
 6. I don't lose an accepted round unless I take it back, and no file is overwritten that the program
    hasn't read as a pattern.
+7. Quitting and starting again loses no round, whether worked or waiting, and keeps their order.
+8. A waiting round joins my pattern only if Enter accepts it.
 
 ## Other rules
 - A round makes 9,999 stitches at most. A larger one is refused with a message.
@@ -41,8 +40,12 @@
   but are never flagged. Suggestions alone make each jar with nothing stacked.
 - Tab and Ctrl-Z replace whatever has been typed. Tab never adds the round by itself, and follows the
   outline unless what's typed is plain digits or a round that Enter would accept.
-- Ctrl-Z takes a round back, and doesn't suspend the program. Rounds that were taken back are
-  offered again in order, but leave the file at once, and are forgotten on quitting.
+- Ctrl-Z takes a round back, and doesn't suspend the program. Each accepted round takes the place
+  of one waiting round. A waiting round needn't fit the round before it until Enter is pressed.
+- If rounds are waiting, the file ends, after any "Fasten off.", with a blank line, the line
+  `Taken back, to work again:`, and a line such as `- 6 inc` for each, next first. One that's edited
+  by hand is refused if it isn't shorthand, is too large or ends with a wrong count. A right count
+  or a ring is read, and isn't written back. No `Rnd` line may follow that heading.
 - No file is made until something changes. A file may be edited by hand between runs, and its rounds
   are checked as if typed. If one fails, or a line isn't part of a pattern, the program names the
   line and exits with 1.

@@ -18,6 +18,9 @@ It looks best at 80 by 24 or larger, in a font that has Braille. Try these, with
 `sc` is a plain stitch, `inc` makes two from one, and `dec` joins two. A count in brackets at the
 end is optional, and has to be right.
 
+Rounds that you take back wait to be worked again, and each is offered in its turn. They're saved at
+the end of the file, so they're still there after you quit.
+
 | Key | What it does |
 |-|-|
 | Enter | Adds the round, if it uses exactly the stitches that the last one made |
@@ -36,8 +39,8 @@ screen says so and that key is undone.
 - **Accepting.** In every pattern, round 1 is plain, and each later round uses exactly the stitches
   that the one before made. Enter adds such a round, unless it ends with a wrong count or names the
   ring after round 1. A round is too large only if it makes more than 9,999 stitches. A refusal
-  changes nothing but the message, and a round that's taken back is kept to be worked again, until
-  you quit.
+  changes nothing but the message, and a round that's taken back waits ahead of any others. Each
+  accepted round takes the place of the first that's waiting, and the next is offered.
 - **Reading.** A round in the spelling that the program writes is read as the same stitches, and in a
   saved line, as the same count. Reading the other spellings is only tested.
 - **Suggesting.** If any round could make the count that's wanted, Tab offers one that does, and
@@ -49,8 +52,9 @@ screen says so and that key is undone.
   warning for the newest round if, and only if, it's flagged. Its wording, the labels in the list
   and the chart are only tested.
 - **The pattern's text.** It has a line for each round, in order, with the round's shorthand and the
-  number of stitches that it makes. It reads back as the same jar and the same stitches. A file
-  that's been edited by hand is either refused, or read with none of its rounds left out.
+  number of stitches that it makes. The waiting rounds follow. It reads back as the same jar and the
+  same stitches, worked and waiting, in the same order. A file that's been edited by hand is either
+  refused, or read with none of its rounds left out, and no waiting round taken for a worked one.
 - **Saving.** Only saving changes a file. The check before a save passes a file only if it's missing,
   already has the new text, or has a text that this run read as a pattern or began to write. After a
   save fails, the file is never assumed to hold the pattern, so quitting saves again, or else exits

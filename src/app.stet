@@ -13,9 +13,9 @@ pub data App {
   pattern: Pattern = Pattern.new(),
   // The round that's being typed.
   draft: Text = "",
-  // The rounds that were taken back, with the next one to work last. Each is offered as the draft
+  // The rounds that were taken back, with the next one to work first. Each is offered as the draft
   // in its turn, so mending an early round doesn't mean typing the later ones again.
-  unravelled: List<Round> = [],
+  waiting: List<Round> = [],
   // Why the last key did nothing, until the draft or the target changes.
   complaint: Text? = none,
   // Why the last change isn't in the file.
@@ -23,7 +23,25 @@ pub data App {
   shows_help: Bool = false,
 }
 
-pub fn App.design(self) -> Design { Design { jar: @jar, pattern: @pattern } }
+// What's saved.
+pub fn App.design(self) -> Design { Design { jar: @jar, pattern: @pattern, waiting: @waiting } }
+
+// Carries on from what was saved.
+pub fn App.resume(design: Design) -> App {
+  claim result.design() == design and offers_next(result)
+
+  var app = App { jar: design.jar, pattern: design.pattern, waiting: design.waiting }
+  app.offer_next()
+  app
+}
+
+spec fn offers_next(app: App) -> Bool {
+  if app.waiting.size > 0 { app.draft == spelled(app.waiting[0].groups) } else { app.draft == "" }
+}
+
+fn App.offer_next(edit self) {
+  @set_draft(if @waiting.first() is some(next) { next.shorthand() } else { "" })
+}
 
 // Adds the draft to the pattern, or leaves it to be mended and says what's wrong.
 pub fn App.submit(edit self) {
@@ -44,22 +62,22 @@ pub fn App.submit(edit self) {
 
   // An accepted round takes the place of one that was taken back, and the next of those is offered.
   claim if @complaint is none {
-    @unravelled == (old @unravelled).first_items(max((old @unravelled).size - 1, 0))
+    @waiting == (old @waiting).last_items(max((old @waiting).size - 1, 0))
       and @jar == old @jar
-      and if @unravelled.last() is some(next) { @draft == next.shorthand() } else { @draft == "" }
+      and offers_next(self)
   }
 
   entry = shorthand.parse(@draft) catch mistake { return @refuse(mistake.message()) }
   @pattern.add(entry) catch refusal { return @refuse(refusal.message()) }
-  _ = @unravelled.pop()
-  @set_draft(if @unravelled.last() is some(next) { next.shorthand() } else { "" })
+  if @waiting.size > 0 { _ = @waiting.remove(0) }
+  @offer_next()
 }
 
 // Takes the last round out of the pattern, and makes it the draft.
 pub fn App.unravel(edit self) {
   claim if (old @pattern.rounds).last() is some(last) {
     @pattern.rounds + [last] == old @pattern.rounds
-      and @unravelled == old @unravelled + [last]
+      and @waiting == [last] + old @waiting
       and @draft == last.shorthand()
       and @jar == old @jar
   } else {
@@ -67,8 +85,8 @@ pub fn App.unravel(edit self) {
   }
 
   round = @pattern.remove_last() else return @complain("There's no round to take back.")
-  @set_draft(round.shorthand())
-  @unravelled.push(round)
+  @waiting.insert(0, round)
+  @offer_next()
 }
 
 pub fn App.change_target(edit self) {

@@ -75,8 +75,7 @@ fn main() -> u8 {
   opened = Storage.open(path) catch failure { return complain(failure.message) }
 
   found = opened.saved else panic("nothing has failed to be saved yet")
-  app = App { jar: found.jar, pattern: found.pattern }
-  var state = State { app, offered: found, storage: opened }
+  var state = State { app: App.resume(found), offered: found, storage: opened }
   ending = run_on_screen(path, edit state) catch e {
     return io.report(1, "jar: can't use the terminal: {e}")
   }
@@ -86,7 +85,7 @@ fn main() -> u8 {
     return print_instead(design, "can't save the pattern", failure)
   }
 
-  if design.pattern.rounds.size > 0 {
+  if design.has_rounds() {
     state.storage.confirm(path) catch failure {
       return print_instead(design, "the file may have lost the pattern", failure)
     }

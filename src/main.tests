@@ -110,6 +110,23 @@ test "rounds that were taken back are saved, and the next run offers them" with 
   })
 }
 
+test "round 1 can wait too, and its line is checked when it's read" with scenarios {
+  scenarios.run(main, autostart: false, () => {
+    first = start()
+    expect finish(first, "6 sc\r{take_back}{quit}") == 0
+    expect screen(first).contains("Your pattern is in jar.txt")
+    saved = saved_text()
+    expect saved_rounds() == [] and saved.ends_with("\n- 6 sc\n")
+    expect finish(start(), "\r{quit}") == 0 and saved_text().ends_with("{ring}\n")
+
+    edited = saved.replace("- 6 sc", "- 6 dc")
+    write_file("jar.txt", edited)
+    refused = start()
+    expect refused.wait_for_exit(5s) == 1 and saved_text() == edited
+    expect screen(refused).contains("jar.txt, line 8: \"dc\" isn't a stitch.")
+  })
+}
+
 test "nothing is saved until there's a change" with scenarios {
   scenarios.run(main, autostart: false, () => {
     app = start()

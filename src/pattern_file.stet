@@ -2,12 +2,19 @@
 part proofs/pattern_file
 
 import ./jar { Jar }
-import ./pattern { Pattern, may_follow }
-import ./round { Round, made_by }
+import ./pattern { Pattern, Refusal, may_follow }
+import ./round { Round, made_by, spelled }
 import ./shorthand { Entry, after_label }
 import ./wall
 
-pub data Design { jar: Jar = :honey_pot, pattern: Pattern = Pattern.new() }
+pub data Design {
+  jar: Jar = :honey_pot,
+  pattern: Pattern = Pattern.new(),
+  // The rounds that were taken back, with the next one to work first.
+  waiting: List<Round> = [],
+}
+
+pub fn Design.has_rounds(self) -> Bool { @pattern.rounds.size > 0 or @waiting.size > 0 }
 
 const legend = [
   "sc: one single crochet. inc: two in the same stitch. dec: two stitches joined into one.",
@@ -15,6 +22,9 @@ const legend = [
 ]
 
 const ending = "Fasten off."
+
+const waiting_heading = "Taken back, to work again:"
+const bullet = "- "
 
 fn title(jar: Jar) -> Text { "Crochet a Jar by Numbers: {jar.title}" }
 
@@ -30,11 +40,13 @@ pub fn write(design: Design) -> Text {
 const lines_before_rounds = 5
 
 // Whether these are the lines of the design's file. Each round has one, in order, which ends with
-// the number of stitches that working it makes.
+// the number of stitches that working it makes. Any waiting rounds come last, under their heading.
 pub spec fn shows(lines: [List<u8>], design: Design) -> Bool {
   rounds = design.pattern.rounds
   end = lines_before_rounds + rounds.size
-  (lines.size == end or (lines.size == end + 2 and lines[end] == "" and lines[end + 1] == ending))
+  first_waiting = lines.size - design.waiting.size
+  size = if design.waiting.size > 0 { first_waiting - 2 } else { lines.size }
+  (size == end or (size == end + 2 and lines[end] == "" and lines[end + 1] == ending))
     and lines[0] == title(design.jar)
     and lines[1] == ""
     and lines[2] == legend[0]
@@ -43,11 +55,15 @@ pub spec fn shows(lines: [List<u8>], design: Design) -> Bool {
     and every index, round in rounds {
       lines[lines_before_rounds + index] == round_line(index + 1, round)
     }
+    and (design.waiting.size == 0 or (lines[size] == "" and lines[size + 1] == waiting_heading))
+    and every index, round in design.waiting { lines[first_waiting + index] == waiting_line(round) }
 }
 
 spec fn round_line(number: Int, round: Round) -> List<u8> {
   "Rnd " + signed_decimal(number) + ":" + after_label(round, number == 1)
 }
+
+spec fn waiting_line(round: Round) -> List<u8> { "- " + spelled(round.groups) }
 
 fn lines(design: Design) -> List<Text> {
   claim shows(result, design)
@@ -61,6 +77,8 @@ fn lines(design: Design) -> List<Text> {
   }
 
   if design.jar.is_reached_by(wall.top(rounds)) { lines.append(["", ending]) }
+  if design.waiting.size > 0 { lines.append(["", waiting_heading]) }
+  lines.append(design.waiting.map(round => "{bullet}{round.shorthand()}"))
   lines
 }
 
@@ -75,15 +93,19 @@ fn label(number: Int) -> Text { "Rnd {number}:" }
 
 pub data BadLine { number: Int, reason: Text }
 
-// Any line after the title is taken for a round, unless it's blank, the legend or the ending.
+// Any line after the title is taken for a round, unless it's blank or is one of the fixed lines.
 spec fn is_round_line(line: [u8]) -> Bool {
   words = line.trim()
-  words != "" and words != ending and words != legend[0] and words != legend[1]
+  words != ""
+    and words != ending
+    and words != waiting_heading
+    and words != legend[0]
+    and words != legend[1]
 }
 
-// Whether the line has this round, under this number.
-spec fn has_round(line: Str, number: Int, round: Round) -> Bool {
-  line.strip_prefix(label(number)) is some(text)
+// Whether the line has this round, after this label or bullet.
+spec fn has_round(line: Str, prefix: Str, round: Round) -> Bool {
+  line.strip_prefix(prefix) is some(text)
     and shorthand.parse(text) returns entry
     and entry.round == round
 }
@@ -95,18 +117,31 @@ spec fn are_rounds_of(lines: [Str], rounds: [Round]) -> Bool {
   rounds.size == lines[1..].count(line => is_round_line(line)) and every index in 1..lines.size {
     earlier = lines[1..index].count(line => is_round_line(line))
     if is_round_line(lines[index]) {
-      earlier < rounds.size and has_round(lines[index].trim(), earlier + 1, rounds[earlier])
+      earlier < rounds.size and has_round(lines[index].trim(), label(earlier + 1), rounds[earlier])
     }
   }
 }
 
-// Whether two designs have the same jar and the same stitches, however those are grouped.
+// Whether these waiting rounds are those on the lines, with none left out or added.
+spec fn are_waiting_in(lines: [Str], waiting: [Round]) -> Bool {
+  waiting.size == lines.count(line => is_round_line(line)) and every index in 0..lines.size {
+    earlier = lines[..index].count(line => is_round_line(line))
+    if is_round_line(lines[index]) {
+      earlier < waiting.size and has_round(lines[index].trim(), "- ", waiting[earlier])
+    }
+  }
+}
+
+// Whether the rounds have the same stitches, however those are grouped.
+spec fn are_worked_alike(rounds: [Round], others: [Round]) -> Bool {
+  rounds.size == others.size
+    and every index, round in rounds { round.stitches == others[index].stitches }
+}
+
 spec fn is_worked_like(one: Design, other: Design) -> Bool {
   one.jar == other.jar
-    and one.pattern.rounds.size == other.pattern.rounds.size
-    and every index, round in one.pattern.rounds {
-      round.stitches == other.pattern.rounds[index].stitches
-    }
+    and are_worked_alike(one.pattern.rounds, other.pattern.rounds)
+    and are_worked_alike(one.waiting, other.waiting)
 }
 
 // The next run carries on from just what was saved.
@@ -115,7 +150,11 @@ pub proof fn reads_back(design: Design) { claim is_worked_like(read(write(design
 // Checks each round as if it were typed. A line that `write` wouldn't put back is refused, since
 // the next save would lose it.
 pub fn read(text: Str) -> Design {
-  claim if succeeds and not text.is_blank() { are_rounds_of(text.lines(), result.pattern.rounds) }
+  claim if succeeds and not text.is_blank() {
+    heading = find_heading(text.lines())
+    are_rounds_of(text.lines()[..heading], result.pattern.rounds)
+      and are_waiting_in(text.lines()[heading..], result.waiting)
+  }
 
   claim every design: Design {
     if shows(text.lines(), design) { succeeds and is_worked_like(result, design) }
@@ -126,11 +165,51 @@ pub fn read(text: Str) -> Design {
   jar = Jar.all.first_where(jar => title(jar) == all_lines[0].trim())
     else fail BadLine { number: 1, reason: "That isn't the title of a jar pattern." }
 
-  var pattern = Pattern.new()
+  heading = find_heading(all_lines)
+  Design {
+    jar,
+    pattern: read_worked(all_lines, heading),
+    waiting: read_waiting(all_lines, heading),
+  }
+}
+
+// The position of the waiting rounds' heading, or the number of lines if there's none.
+fn find_heading(all_lines: [Str]) -> Size {
+  claim min(1, all_lines.size) <= result <= all_lines.size
+  claim every index in 1..result { all_lines[index].trim() != waiting_heading }
+  claim result == all_lines.size or all_lines[result].trim() == waiting_heading
+  claim every design: Design {
+    if shows(all_lines, design) { result == heading_of(all_lines.size, design) }
+  } by {
+    line_is_read(all_lines, result, design)
+    line_is_read(all_lines, heading_of(all_lines.size, design), design)
+  }
+
   for index in 1..all_lines.size {
+    if all_lines[index].trim() == waiting_heading { return index }
+  }
+
+  all_lines.size
+}
+
+fn is_skipped(line: Str) -> Bool {
+  line.is_empty() or line == ending or line == waiting_heading or legend.has(line)
+}
+
+fn read_worked(all_lines: [Str], heading: Size) -> Pattern {
+  require 1 <= heading <= all_lines.size
+  claim if succeeds { are_rounds_of(all_lines[..heading], result.rounds) }
+  claim every design: Design {
+    if shows(all_lines, design) and heading == heading_of(all_lines.size, design) {
+      succeeds and are_worked_alike(result.rounds, design.pattern.rounds)
+    }
+  }
+
+  var pattern = Pattern.new()
+  for index in 1..heading {
     invariant are_rounds_of(all_lines[..index], pattern.rounds)
     invariant every design: Design {
-      if shows(all_lines, design) {
+      if shows(all_lines, design) and heading == heading_of(all_lines.size, design) {
         rounds = design.pattern.rounds
         pattern.rounds.size == min(max(index - lines_before_rounds, 0), rounds.size)
           and every i, round in pattern.rounds { round.stitches == rounds[i].stitches }
@@ -138,24 +217,61 @@ pub fn read(text: Str) -> Design {
     }
 
     prove every design: Design {
-      if shows(all_lines, design) { is_read_as(all_lines[index].trim(), index, design) }
+      if shows(all_lines, design) {
+        is_read_as(all_lines[index].trim(), index, all_lines.size, design)
+      }
     } by {
       line_is_read(all_lines, index, design)
     }
 
     line = all_lines[index].trim()
-    if line.is_empty() or line == ending or legend.has(line) { continue }
+    if is_skipped(line) { continue }
     add_round(edit pattern, line, index + 1)
   }
 
-  Design { jar, pattern }
+  pattern
+}
+
+fn read_waiting(all_lines: [Str], heading: Size) -> List<Round> {
+  require 1 <= heading <= all_lines.size
+  claim if succeeds { are_waiting_in(all_lines[heading..], result) }
+  claim every design: Design {
+    if shows(all_lines, design) and heading == heading_of(all_lines.size, design) {
+      succeeds and are_worked_alike(result, design.waiting)
+    }
+  }
+
+  var waiting = List<Round>()
+  for index in heading..all_lines.size {
+    invariant are_waiting_in(all_lines[heading..index], waiting)
+    invariant every design: Design {
+      if shows(all_lines, design) and heading == heading_of(all_lines.size, design) {
+        waiting.size == max(index - heading - 1, 0)
+          and every i, round in waiting { round.stitches == design.waiting[i].stitches }
+      }
+    }
+
+    prove every design: Design {
+      if shows(all_lines, design) {
+        is_read_as(all_lines[index].trim(), index, all_lines.size, design)
+      }
+    } by {
+      line_is_read(all_lines, index, design)
+    }
+
+    line = all_lines[index].trim()
+    if is_skipped(line) { continue }
+    waiting.push(waiting_round(line, index + 1))
+  }
+
+  waiting
 }
 
 fn add_round(edit pattern: Pattern, line: Str, number: Int) {
   claim if succeeds {
     pattern.rounds.last() is some(round)
       and pattern.rounds == old pattern.rounds + [round]
-      and has_round(line, pattern.rounds.size, round)
+      and has_round(line, label(pattern.rounds.size), round)
   }
 
   claim every round: Round {
@@ -165,9 +281,29 @@ fn add_round(edit pattern: Pattern, line: Str, number: Int) {
     }
   }
 
-  expected = label(pattern.rounds.size + 1)
-  text = line.strip_prefix(expected)
-    else fail BadLine { number, reason: "It should begin with \"{expected}\"." }
-  entry = shorthand.parse(text) catch mistake { fail BadLine { number, reason: mistake.message() } }
+  entry = entry_after(label(pattern.rounds.size + 1), line, number)
   pattern.add(entry) catch refusal { fail BadLine { number, reason: refusal.message() } }
+}
+
+// It isn't compared with any other round until Enter is pressed on it.
+fn waiting_round(line: Str, number: Int) -> Round {
+  claim if succeeds { has_round(line, "- ", result) }
+  claim every round: Round {
+    if line == waiting_line(round) { succeeds and result.stitches == round.stitches }
+  }
+
+  entry = entry_after(bullet, line, number)
+
+  // The count isn't kept, so Enter couldn't check it.
+  if entry.stated_count is some(stated) and stated != entry.round.makes {
+    fail BadLine { number, reason: Refusal.wrong_count(stated, entry.round.makes).message() }
+  }
+
+  entry.round
+}
+
+fn entry_after(prefix: Str, line: Str, number: Int) -> Entry {
+  text = line.strip_prefix(prefix)
+    else fail BadLine { number, reason: "It should begin with \"{prefix}\"." }
+  shorthand.parse(text) catch mistake { fail BadLine { number, reason: mistake.message() } }
 }

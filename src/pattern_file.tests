@@ -56,6 +56,37 @@ test "a file that's been changed for the worse is refused, with its line" {
   }
 }
 
+const heading = "\nTaken back, to work again:\n"
+
+fn rounds_of(texts: [Str]) -> List<Round> { texts.map(text => shorthand.parse(text).round) }
+
+test "waiting rounds follow the ending, and needn't fit" {
+  pattern = pattern_of(List.filled(17, "30 sc"))
+  design = Design { pattern, waiting: rounds_of(["sc 6 in mr (6)", "[sc dec]*4"]) }
+  expect write(design).ends_with("(30)\n\nFasten off.\n{heading}- 6 sc\n- (sc, dec) x4\n")
+  expect read(write(design)) == design
+}
+
+test "waiting rounds that were edited by hand are tidied" {
+  edited = "{small_pot}{heading}\r\n  -  INC x6 (12) \r\n\n- 6 sc in mr\nFasten off."
+  expect write(read(edited)) == "{small_pot}{heading}- 6 inc\n- 6 sc\n"
+  expect read("{small_pot}{heading}") == small_design()
+}
+
+test "a bad waiting line is refused, with its line" {
+  (line, reason) = each(
+    ("- 6 dc", "\"dc\" isn't a stitch. The stitches are sc, inc and dec."),
+    ("- 5000 inc", "A round can't make more than 9,999 stitches."),
+    ("- 6 inc (13)", "You counted 13, but that round makes 12."),
+    ("Rnd 5: 15 sc (15)", "It should begin with \"- \"."),
+  )
+  expect read("{small_pot}{heading}- 15 sc\n{line}\n") fails BadLine { number: 13, reason }
+}
+
+test "a waiting line without its heading is refused" {
+  expect read("{small_pot}- 15 sc\n") fails BadLine { number: 10, .. }
+}
+
 type Change = Int where -9 <= it <= 9
 
 test "any pattern shows its counts and reads back" (jar: Jar, changes: List<Change>) {

@@ -25,19 +25,39 @@ proof fn joined_lines_split(lines: [List<u8>], design: Design) {
   prove every index in lines_before_rounds..lines_before_rounds + design.pattern.rounds.size {
     is_one_line(lines[index])
   }
+
+  prove every round in design.waiting { is_one_line(waiting_line(round)) } by {
+    shorthand.round_is_plain(round)
+  }
+
+  prove every index in lines.size - design.waiting.size..lines.size { is_one_line(lines[index]) }
+}
+
+// Where the heading is in the design's file of this many lines, or its end if nothing waits.
+spec fn heading_of(size: Int, design: Design) -> Int {
+  if design.waiting.size > 0 { size - design.waiting.size - 1 } else { size }
 }
 
 // Whether the line at this position of the design's file, once trimmed, is its round or is skipped.
-spec fn is_read_as(line: [u8], index: Int, design: Design) -> Bool {
-  is_skipped = line == "" or line == ending or line == legend[0] or line == legend[1]
-  if design.pattern.rounds.get(index - lines_before_rounds) is some(round) {
-    not is_skipped and line == round_line(index - lines_before_rounds + 1, round)
-  } else {
-    is_skipped
-  }
+spec fn is_read_as(line: [u8], index: Int, size: Int, design: Design) -> Bool {
+  heading = heading_of(size, design)
+  is_fixed = line == "" or line == ending or line == legend[0] or line == legend[1]
+  (line == waiting_heading) == (index == heading)
+    and if design.pattern.rounds.get(index - lines_before_rounds) is some(round) {
+      not is_fixed and line == round_line(index - lines_before_rounds + 1, round)
+    } else if design.waiting.get(index - heading - 1) is some(round) {
+      not is_fixed and line == waiting_line(round)
+    } else {
+      is_fixed or index == heading
+    }
 }
 
 proof fn line_is_read(lines: [List<u8>], index: Int, design: Design) {
-  require 1 <= index < lines.size
-  claim if shows(lines, design) { is_read_as(lines[index].trim(), index, design) }
+  claim if shows(lines, design) and 1 <= index < lines.size {
+    is_read_as(lines[index].trim(), index, lines.size, design)
+  }
+
+  if design.waiting.get(index - heading_of(lines.size, design) - 1) is some(round) {
+    shorthand.round_is_plain(round)
+  }
 }
