@@ -18,14 +18,15 @@ It looks best at 80 by 24 or larger, in a font that has Braille. Try these, with
 `sc` is a plain stitch, `inc` makes two from one, and `dec` joins two. A count in brackets at the
 end is optional, and has to be right.
 
-Rounds that you take back wait to be worked again, and each is offered in its turn. They're saved at
-the end of the file, so they're still there after you quit.
+Rounds that you take back wait to be worked again, and each is offered in its turn. The screen says
+how many are waiting. They're saved at the end of the file, so they're still there after you quit.
 
 | Key | What it does |
 |-|-|
 | Enter | Adds the round, if it uses exactly the stitches that the last one made |
 | Tab | Suggests a round that follows the outline. After a number, such as `28`, it suggests one that makes that many. After a round of your own, it evens that out |
 | Ctrl-Z | Takes back the last round, to mend it or to work it again with Enter |
+| Ctrl-X | Drops all the waiting rounds, and clears the draft. With none waiting, it does nothing |
 | Up, Down | Bring back earlier rounds to type over |
 | Page Up, Page Down | Scroll the pattern |
 | Ctrl-T | Changes the target: a honey pot, a jam jar, a ginger jar or a bud vase |

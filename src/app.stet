@@ -89,6 +89,11 @@ pub fn App.unravel(edit self) {
   @offer_next()
 }
 
+pub fn App.drop_waiting(edit self) {
+  @waiting.clear()
+  @set_draft("")
+}
+
 pub fn App.change_target(edit self) {
   @jar = @jar.next()
   @complaint = none

@@ -16,4 +16,5 @@ To stagger them, follow (3 sc, inc) x6 with (sc, inc, 3 sc) x6.
 Tab      suggests a round, or evens out yours. Try 40 and Tab.
 Up       brings back an earlier round. PgUp scrolls the pattern.
 Ctrl-Z   takes a round back. Enter works it again.
+Ctrl-X   drops all the rounds that you took back.
 Ctrl-T   changes the target jar, and keeps your rounds.

@@ -8,6 +8,7 @@ import server/scenarios {
 const quit = "\x11"
 const next_target = "\x14"
 const take_back = "\x1a"
+const drop_waiting = "\x18"
 
 fn screen(app: HostProcess) -> Text {
   var pane = tui.Pane.new(80, 24, 0)
@@ -104,9 +105,26 @@ test "rounds that were taken back are saved, and the next run offers them" with 
 
     second = start()
     press(second, "", "Round 3")
-    expect screen(second).contains("(sc, inc) x6")
+    expect screen(second).contains("(sc, inc) x6") and screen(second).contains("2 waiting")
     press_and_settle(second, "\r\r")
-    expect saved_text() == whole
+    expect saved_text() == whole and not screen(second).contains("waiting")
+  })
+}
+
+test "a waiting round that no longer fits still waits, until it's dropped" with scenarios {
+  scenarios.run(main, autostart: false, () => {
+    expect finish(start(), "{four_rounds}{take_back}{take_back}{quit}") == 0
+    expect finish(start(), "\x1512 sc\r{quit}") == 0
+    saved = saved_text()
+    expect saved.ends_with("Rnd 3: 12 sc (12)\n\nTaken back, to work again:\n- (inc, 2 sc) x6\n")
+
+    app = start()
+    press_and_settle(app, "\r")
+    expect screen(app).contains("Not accepted. That uses 18 stitches, but the last round made 12")
+    expect screen(app).contains("1 waiting") and saved_text() == saved
+    press_and_settle(app, drop_waiting)
+    expect not screen(app).contains("(inc, 2 sc) x6")
+      and saved_text().ends_with("Rnd 3: 12 sc (12)\n")
   })
 }
 
@@ -357,7 +375,7 @@ fn model_round(uses: Int, shaping: Shaping) -> ModelRound {
   }
 }
 
-type Edit = work(Shaping) | miscount(Shaping) | unravel | work_again | retarget
+type Edit = work(Shaping) | miscount(Shaping) | unravel | work_again | drop_all | retarget
 
 fn Model.accept(edit self, round: ModelRound) {
   @rounds.push(round)
@@ -402,6 +420,11 @@ fn Model.apply(edit self, change: Edit) -> Text {
       }
 
       "\r"
+    }
+    :drop_all => {
+      if @waiting.size > 0 { @is_draft_miscounted = false }
+      @waiting.clear()
+      drop_waiting
     }
     :retarget => {
       @jar = (@jar + 1) % jar_titles.size

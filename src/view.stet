@@ -27,7 +27,7 @@ pub fn show(edit app: App, file_name: Str) {
     })
   })
 
-  ui.panel("Round {app.pattern.rounds.size + 1}", padding: (1, 0), () => {
+  ui.panel(draft_title(app), padding: (1, 0), () => {
     draft_input(edit app)
     remark(coach.on_arithmetic(app))
     remark(coach.on_shape(app))
@@ -50,6 +50,10 @@ pub fn show(edit app: App, file_name: Str) {
 fn shortcuts(edit app: App) {
   if ui.is_pressed(:tab, help: "suggest") { app.suggest() }
   if ui.is_pressed(:char('z'), mods: :ctrl, help: "take back") { app.unravel() }
+  if app.waiting.size > 0 and ui.is_pressed(:char('x'), mods: :ctrl, help: "drop") {
+    app.drop_waiting()
+  }
+
   if ui.is_pressed(:char('t'), mods: :ctrl, help: "target") { app.change_target() }
   if ui.is_pressed(:char('q'), mods: :ctrl, help: "quit") { ui.quit() }
 
@@ -93,6 +97,11 @@ fn round_list(app: App) {
       ui.label("({round.makes})", style: Style { bold: true })
     })
   })
+}
+
+fn draft_title(app: App) -> Text {
+  title = "Round {app.pattern.rounds.size + 1}"
+  if app.waiting.is_empty() { title } else { "{title} ({app.waiting.size} waiting)" }
 }
 
 fn draft_input(edit app: App) {

@@ -207,6 +207,7 @@ test "no other start for Tab's round stacks fewer, or as many with fewer corners
 }
 
 const take_back = "\x1a"
+const drop_waiting = "\x18"
 
 fn shorthands(app: App) -> List<Text> { app.pattern.rounds.map(round => round.shorthand()) }
 
@@ -232,6 +233,24 @@ test "a refused round leaves the rounds that were taken back waiting" {
   expect shorthands(app) == ["6 sc", "6 inc", "6 dec"]
 }
 
+test "the screen says how many rounds are waiting, while any are" {
+  var app = App {}
+  screen = press(edit app, "\t\r".repeat(23) + take_back.repeat(20))
+  expect screen.contains("Round 4 (20 waiting)") and has_row(screen, ["ctrl+x drop", "ctrl+q quit"])
+  expect press(edit app, "\r".repeat(19)).contains("Round 23 (1 waiting)")
+  expect not press(edit app, "\r").contains("waiting")
+}
+
+test "Ctrl-X drops the waiting rounds and the draft, and with none waiting does nothing" {
+  var app = App {}
+  _ = press(edit app, "6 sc\r6 inc\r6 dec\r{take_back.repeat(2)}, sc\r{drop_waiting}")
+  expect app == App { pattern: pattern_of(["6 sc"]) }
+
+  screen = press(edit app, "5 inc\r")
+  expect press(edit app, drop_waiting) == screen and app.draft == "5 inc"
+  expect screen_after("?").contains("Ctrl-X   drops")
+}
+
 test "Up brings back an earlier round" {
   expect draft_after("6 sc\r3 dec\r\x1b[A") == "3 dec"
     and draft_after("6 sc\r3 dec\r\x1b[A\x1b[A") == "6 sc"
@@ -242,6 +261,7 @@ const some_keys = [
   "\r",
   "\t\r",
   take_back,
+  drop_waiting,
   "\x14",
   "\x15",
   "\x1b[A",
