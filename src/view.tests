@@ -176,6 +176,12 @@ test "Tab doesn't make a corner that the same round would miss from another star
   expect screen.contains("stacks 2 inc on inc.") and not screen.contains("corners")
 }
 
+test "Tab takes two stacks over one corner" {
+  screen = screen_after("6 sc\r(sc, inc) x3\r(sc, inc) x2, 2 sc, inc, sc, inc\r16\t")
+  expect screen.contains("Uses all 13 and makes 16.")
+  expect screen.contains("Round 4 stacks 2 inc on inc. One more layer would make a corner.")
+}
+
 // How many of the last round's increases are stacked, and how many of those are corners.
 fn stacks_and_corners(rounds: [Round]) -> (Int, Int) {
   heights = stacking.heights(rounds)
