@@ -182,15 +182,30 @@ test "Tab takes two stacks over one corner" {
   expect screen.contains("Round 4 stacks 2 inc on inc. One more layer would make a corner.")
 }
 
-// How many of the last round's increases are stacked, and how many of those are corners.
-fn stacks_and_corners(rounds: [Round]) -> (Int, Int) {
+// How many of the last round's increases are corners, and how many are stacked at all.
+fn corners_and_stacks(rounds: [Round]) -> (Int, Int) {
   heights = stacking.heights(rounds)
-  (heights.count(height => height >= 2), heights.count(height => height >= 3))
+  (heights.count(height => height >= 3), heights.count(height => height >= 2))
 }
 
-test "no other start for Tab's round stacks fewer, or as many with fewer corners" (
-  plans: [Plan; 3],
-) {
+// Every way to put this many increases among `size` stitches, so that each stretch has its share.
+// It tries both stitches in each place, and doesn't use src/spread.stet.
+fn even_rounds(size: Int, increases: Int) -> List<List<Stitch>> {
+  var starts: List<List<Stitch>> = [[]]
+  for length in 1..=size {
+    starts = starts.flat_map(start => [start + [Stitch.sc], start + [Stitch.inc]])
+    for stretch in 1..=length {
+      starts.retain(start => {
+        found = start.last_items(stretch).count(stitch => stitch is :inc)
+        stretch * increases / size <= found <= (stretch * increases).ceil_div(size)
+      })
+    }
+  }
+
+  starts
+}
+
+test "no even round has fewer corners than Tab's, or as many with fewer stacks" (plans: [Plan; 3]) {
   var app = App {}
   _ = press(edit app, "5 sc\r")
   for plan in plans {
@@ -203,11 +218,12 @@ test "no other start for Tab's round stacks fewer, or as many with fewer corners
   for count in available + 1..=2 * available {
     app.set_draft("{count}")
     app.suggest()
-    chosen = shorthand.parse(app.draft).round.stitches
-    found = stacks_and_corners(app.rounds_with_draft())
-    for start in 0..chosen.size {
-      turned = shorthand.parse(following(chosen[start..] + chosen[..start], available)).round
-      expect found <= stacks_and_corners(app.pattern.rounds + [turned])
+    choices = even_rounds(available, count - available)
+    expect choices.has(shorthand.parse(app.draft).round.stitches)
+    found = corners_and_stacks(app.rounds_with_draft())
+    for stitches in choices {
+      other = shorthand.parse(following(stitches, available)).round
+      expect found <= corners_and_stacks(app.pattern.rounds + [other])
     }
   }
 }
