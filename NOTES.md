@@ -4,15 +4,12 @@
 - **Should quitting put back a deleted file?** If the file is changed or deleted after the last save,
   quitting leaves it so, prints the pattern and exits with 1. Saving again could undo a change that
   the learner meant to make, but nobody sees the print if the terminal was closed.
-- **Is one corner worse than two stacks?** Tab puts the fewest stacks first. For the counts 6, 9, 13
-  and 16, its last round has one stack, which is a corner, where another even round has two stacks
-  and no corner. It could put the fewest corners first.
 
 ## What must always hold
 1. My round is accepted if, and only if, it uses exactly the stitches that the round before made.
 2. A refused round changes nothing that I've already made.
 3. A suggested round is always one that's accepted, and its increases or decreases are spread as
-   evenly as whole stitches allow.
+   evenly as whole stitches allow. No even round with that count makes fewer corners.
 4. My saved pattern shows the correct count after every round.
 5. I'm told whenever my increases stack, and never when they don't.
 6. I don't lose an accepted round unless I take it back, and no file is overwritten that the program
@@ -35,9 +32,10 @@
 - A round is on the outline if it's within 2 stitches of it, or is part of a flat base that's
   narrower than the jar's. The jar is finished within half a round of the rim, and the file then
   ends with "Fasten off." More rounds may still be added.
-- Evenness comes before staggering. A suggestion stacks as few increases as an even round can, with
-  the fewest corners among those, and is flagged like any other. Decreases are staggered too,
-  but are never flagged. Suggestions alone make each jar with nothing stacked.
+- Evenness comes before staggering, and an even round never mixes increases with decreases. Among
+  even rounds, a suggestion has the fewest corners, and then the fewest stacks. It's flagged like any
+  other. Decreases are staggered too, but are never flagged. Suggestions alone make each jar with
+  nothing stacked.
 - Tab and Ctrl-Z replace whatever has been typed. Tab never adds the round by itself, and follows the
   outline unless what's typed is plain digits or a round that Enter would accept.
 - Ctrl-Z takes a round back, and doesn't suspend the program. Each accepted round takes the place

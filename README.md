@@ -66,7 +66,7 @@ screen says so and that key is undone.
 - The other spellings are generated, and compared with the stitches and the count that were meant.
 - Which key does what, what the screen shows and the wall's shape are tested by example and on
   generated input. The flags are also compared with a plain model, and Tab's round with every other
-  place that it could start.
+  even round.
 - The file is compared with a plain list of rounds after each change, through crashes and failed
   saves. Saving is also tested with signals, another program's changes and two runs on one file.
 - Scripts run the built program on a terminal, with the largest rounds.

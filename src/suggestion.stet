@@ -23,8 +23,8 @@ pub fn first_round(makes: Count) -> Round {
   written(List.filled(makes, Stitch.sc))
 }
 
-// The phase that puts the fewest shaping stitches on others of their kind, then makes the fewest
-// corners, and then keeps the nearest of them furthest away.
+// The phase that makes the fewest corners, then puts the fewest shaping stitches on others of their
+// kind, and then keeps the nearest of them furthest away.
 fn best_phase(rounds: [Round], makes: Count) -> Size {
   below = rounds[rounds.size - 1]
   shaping: Stitch = if makes > below.makes { :inc } else { :dec }
@@ -50,7 +50,7 @@ fn crowding(stitches: [Stitch], clearance: [Int], beneath: [Size]) -> (Int, Int,
     used += stitch.uses
   }
 
-  (stacked, corners, -nearest)
+  (corners, stacked, -nearest)
 }
 
 // For each stitch that a round makes, how far around it is from one that `shaping` made. If there's
