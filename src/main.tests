@@ -145,6 +145,12 @@ test "round 1 can wait too, and its line is checked when it's read" with scenari
   })
 }
 
+test "a round that's pasted with a no-break space is saved with a plain one" with scenarios {
+  scenarios.run(main, autostart: false, () => {
+    expect finish(start(), "\x1b[200~6\u{a0}sc\x1b[201~\r{quit}") == 0 and saved_rounds() == [ring]
+  })
+}
+
 test "nothing is saved until there's a change" with scenarios {
   scenarios.run(main, autostart: false, () => {
     app = start()
