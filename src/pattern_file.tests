@@ -1,5 +1,5 @@
 import ./round { Count, can_make }
-import ./samples { pattern_of }
+import ./samples { Space, pattern_of, respaced }
 import ./suggestion
 
 const small_pot = """
@@ -85,6 +85,11 @@ test "a bad waiting line is refused, with its line" {
 
 test "a waiting line without its heading is refused" {
   expect read("{small_pot}- 15 sc\n") fails BadLine { number: 10, .. }
+}
+
+test "a file is read the same with any kind of space" (spaces: [Space; 3]) {
+  tidy = "{small_pot}{heading}- (2 sc, inc) x5\n"
+  expect write(read(respaced(tidy.replace("\n", " \n "), spaces))) == tidy
 }
 
 type Change = Int where -9 <= it <= 9

@@ -22,3 +22,20 @@ pub fn following(plan: [Stitch], available: Int) -> Text {
   if left > 0 { names.push("{left} sc") }
   names.join(", ")
 }
+
+pub table Space | text: Str {
+  plain         | " "
+  no_break      | "\u{a0}"
+  narrow        | "\u{202f}"
+}
+
+// The text with these spaces, in turn, in place of its own.
+pub fn respaced(text: Str, spaces: [Space; 3]) -> Text {
+  var changed = ""
+  for index, part in text.split(' ').list() {
+    if index > 0 { changed.add(spaces[index % spaces.size].text) }
+    changed.add(part)
+  }
+
+  changed
+}

@@ -1,6 +1,7 @@
 // Types generated rounds in every spelling that NOTES.md allows. The text is put together without
 // `Round.shorthand`, and the stitches that it means are listed without `Round.new`.
 import ./round { Count, Stitch }
+import ./samples { Space, respaced }
 import ./shorthand { Mistake, parse }
 
 // Most counts are small, so that most rounds fit, but every length of number is drawn.
@@ -123,6 +124,7 @@ test "a round in any spelling is read as the stitches and the count that were me
   ring: Ring?,
   closing: ClosingCount?,
   styles: [WordStyle; 5],
+  spaces: [Space; 3],
 ) {
   var writing = Writing {}
   for piece in pieces {
@@ -139,7 +141,7 @@ test "a round in any spelling is read as the stitches and the count that were me
     writing.words.push(end.brackets.close)
   }
 
-  text = joined(writing.words, styles)
+  text = respaced(joined(writing.words, styles), spaces)
   makes = writing.stitches.size + writing.stitches.count(stitch => stitch == :inc)
   if writing.is_ambiguous {
     expect parse(text) fails Mistake.needs_comma

@@ -2,7 +2,7 @@
 import ./jar { Jar }
 import ./pattern_file
 import ./round { Round, Stitch }
-import ./samples { following, pattern_of }
+import ./samples { Space, following, pattern_of, respaced }
 import ./shorthand
 
 // Types the keys, and returns the text on the screen.
@@ -154,6 +154,12 @@ test "Tab works out a round for a count, or evens out the learner's own" {
   expect draft_after("8\t") == "8 sc"
   expect draft_after("12 sc\r15\t") == "(3 sc, inc) x3"
   expect draft_after("12 sc\r3 inc, 9 sc\t\t") == "(3 sc, inc) x3"
+}
+
+test "Enter and Tab treat a draft the same with any kind of space" (spaces: [Space; 3]) {
+  draft = each(" 15 ", " 3 inc, 9 sc ( 15 sts ) ")
+  keys = "12 sc\r{draft}{each("\r", "\t")}"
+  expect screen_after(respaced(keys, spaces)) == screen_after(keys)
 }
 
 test "Tab says so if no round can make the count" {
