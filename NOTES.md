@@ -27,6 +27,8 @@
 - A count may come before or after its stitch, as in `2 sc`, `sc 2` or `sc x2`. Case doesn't matter,
   `[ ]` is `( )`, and `*` or `×` is `x`. Commas are optional, except where `sc 2 inc` could be read
   in two ways. A group can't hold another. Rounds are listed and saved in one tidy spelling.
+- The no-break spaces U+00A0 and U+202F are read as spaces, in the draft and anywhere in the file.
+  Only plain spaces are written.
 - Round 1 may end with `in a magic ring`, `in ring` or `in mr`. No later round may.
 - Six increases or decreases in a round lie flat. More are accepted with a warning, and drawn flat.
 - A round is on the outline if it's within 2 stitches of it, or is part of a flat base that's

@@ -4,7 +4,7 @@ part proofs/pattern_file
 import ./jar { Jar }
 import ./pattern { Pattern, Refusal, may_follow }
 import ./round { Round, made_by, spelled }
-import ./shorthand { Entry, after_label }
+import ./shorthand { Entry, after_label, is_ascii, with_plain_spaces }
 import ./wall
 
 pub data Design {
@@ -29,7 +29,7 @@ const bullet = "- "
 fn title(jar: Jar) -> Text { "Crochet a Jar by Numbers: {jar.title}" }
 
 pub fn write(design: Design) -> Text {
-  claim shows(result.lines(), design)
+  claim shows(result.lines(), design) and is_ascii(result)
 
   all_lines = lines(design)
   proof joined_lines_split(all_lines, design)
@@ -149,7 +149,9 @@ pub proof fn reads_back(design: Design) { claim is_worked_like(read(write(design
 
 // Checks each round as if it were typed. A line that `write` wouldn't put back is refused, since
 // the next save would lose it.
-pub fn read(text: Str) -> Design {
+pub fn read(text: Str) -> Design { read_plain(with_plain_spaces(text)) }
+
+fn read_plain(text: Str) -> Design {
   claim if succeeds and not text.is_blank() {
     heading = find_heading(text.lines())
     are_rounds_of(text.lines()[..heading], result.pattern.rounds)

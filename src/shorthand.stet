@@ -47,6 +47,13 @@ pub spec fn after_label(round: Round, names_ring: Bool) -> List<u8> {
   " " + spelled(round.groups) + place + " (" + decimal(made_by(round.stitches)) + ")"
 }
 
+// Text from a web page often has no-break spaces, which look just like plain ones.
+pub fn with_plain_spaces(text: Str) -> Text {
+  claim if is_ascii(text) { result == text }
+
+  text.replace("\u{a0}", " ").replace("\u{202f}", " ")
+}
+
 pub fn parse(text: Str) -> Entry {
   // A suggestion, or a round that's taken back, reaches the pattern as text that's read again.
   claim every round: Round {
@@ -83,7 +90,7 @@ pub fn parse(text: Str) -> Entry {
       and result.stated_count == tidy.stated_count
   }
 
-  lowered = text.lower_ascii()
+  lowered = with_plain_spaces(text).lower_ascii()
   prove if tidy_entry(text) is not none { lowered == text }
   (body, stated_count) = split_off_count(lowered.trim())
   ring_phrase = ring_phrases.first_where(phrase => body.ends_with(phrase))

@@ -159,7 +159,10 @@ test "Tab works out a round for a count, or evens out the learner's own" {
 test "Enter and Tab treat a draft the same with any kind of space" (spaces: [Space; 3]) {
   draft = each(" 15 ", " 3 inc, 9 sc ( 15 sts ) ")
   keys = "12 sc\r{draft}{each("\r", "\t")}"
-  expect screen_after(respaced(keys, spaces)) == screen_after(keys)
+  screen = screen_after(respaced(keys, spaces))
+
+  // A draft that's refused stays as it was typed.
+  expect screen.replace("\u{a0}", " ").replace("\u{202f}", " ") == screen_after(keys)
 }
 
 test "Tab says so if no round can make the count" {

@@ -15,6 +15,7 @@ proof fn round_line_is_one_line(number: Int, round: Round) {
 proof fn joined_lines_split(lines: [List<u8>], design: Design) {
   require shows(lines, design)
   claim (lines.join("\n") + "\n").line_list() == lines
+  claim is_ascii(lines.join("\n"))
 
   prove every index, round in design.pattern.rounds {
     is_one_line(round_line(index + 1, round))

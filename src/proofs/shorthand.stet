@@ -97,10 +97,14 @@ spec fn tidy_word(word: [u8]) -> Token? {
   if word == "," { :comma } else { none }
 }
 
+pub spec fn is_ascii(text: [u8]) -> Bool {
+  every byte in text { byte < 128 }
+}
+
 spec data TidyEntry { stitches: List<Stitch>, names_ring: Bool, stated_count: Int? }
 
 spec fn tidy_entry(text: [u8]) -> TidyEntry? {
-  if text.any(byte => 'A' <= byte <= 'Z') { return none }
+  if not is_ascii(text) or text.any(byte => 'A' <= byte <= 'Z') { return none }
   (body, stated_count) = try tidy_count(text.trim())
   names_ring = body.ends_with("in a magic ring")
   if not names_ring and body.last() is some('g' | 'r') { return none }
