@@ -306,16 +306,34 @@ test "a file that appears or changes during a run is left alone" with scenarios 
   })
 }
 
-test "a pattern that's gone from its file since the last save is printed on quitting"
-    with scenarios {
+test "a file that's been deleted since the last save is put back on quitting" with scenarios {
   scenarios.run(main, autostart: false, () => {
     app = start()
     press_and_settle(app, "6 sc\r")
-    expect saved_rounds() == [ring]
+    remove_file("jar.txt")
+    expect finish(app) == 0 and saved_rounds() == [ring]
+    expect screen(app).trim() == "Your pattern is in jar.txt"
+  })
+}
 
-    left: Text? = each(none, some("shopping list"))
-    if left is some(text) { write_file("jar.txt", text) } else { remove_file("jar.txt") }
+test "a pattern is printed on quitting if its file was changed, or can't be put back"
+    with scenarios {
+  scenarios.run(main, autostart: false, () => {
+    app = start()
+    press_and_settle(app, each("6 sc\r", "6 sc\r6 inc\r{take_back}"))
+    expect saved_rounds() == [ring]
+    saved = saved_text()
+
+    left: Text? = each(none, some("hello"))
+    if left is some(text) {
+      write_file("jar.txt", text)
+    } else {
+      remove_file("jar.txt")
+      fail_after(0)
+    }
+
     expect finish(app) == 1 and read_file("jar.txt") == left
+    expect app.terminal_output().replace("\r", "").contains(saved)
     expect screen(app).contains(ring) and not screen(app).contains("Your pattern is in")
   })
 }
