@@ -495,8 +495,11 @@ test "the file follows a plain list of rounds, through crashes and failed saves"
 type Event = first_run(Edit) | second_run(Edit) | removed | overwritten
 type Events = List<Event> where it.size <= 8
 
+type Leaving = ctrl_q | ctrl_c | hangup | terminate
+
 test "whatever happens to the file, quitting leaves each pattern in it or prints it" (
   events: Events,
+  leaving: Leaving,
 ) with scenarios {
   scenarios.run(main, autostart: false, () => {
     runs = [start(), start()]
@@ -513,13 +516,31 @@ test "whatever happens to the file, quitting leaves each pattern in it or prints
 
     for index, model in models {
       before = read_file("jar.txt")
-      exit_code = finish(runs[index])
+      match leaving {
+        :ctrl_q => runs[index].type_text(quit)
+        :ctrl_c => runs[index].type_text("\x03")
+        :hangup => runs[index].signal(:hup)
+        :terminate => runs[index].signal(:term)
+      }
+
+      exit_code = runs[index].wait_for_exit(5s)
       said = screen(runs[index])
-      if before is not none { expect read_file("jar.txt") == before }
+      if before is none and model.lines().size > 0 {
+        expect model.is_in_file()
+      } else {
+        expect read_file("jar.txt") == before
+      }
+
       if model.lines().is_empty() { continue }
 
       is_kept = model.is_in_file()
-      expect exit_code == if is_kept { 0 } else { 1 }
+      expect exit_code == match leaving {
+        :ctrl_q => if is_kept { 0 } else { 1 }
+        :ctrl_c => if is_kept { 130 } else { 1 }
+        :hangup => 129
+        :terminate => 143
+      }
+
       expect said.contains("Your pattern is in jar.txt") == is_kept
       expect said.contains(model.lines().join("\n")) == not is_kept
     }
