@@ -1,9 +1,7 @@
 # Notes
 
 ## Open questions
-- **Should quitting put back a deleted file?** If the file is changed or deleted after the last save,
-  quitting leaves it so, prints the pattern and exits with 1. Saving again could undo a change that
-  the learner meant to make, but nobody sees the print if the terminal was closed.
+None.
 
 ## What must always hold
 1. My round is accepted if, and only if, it uses exactly the stitches that the round before made.
@@ -52,3 +50,6 @@
 - If a save fails, or finds that another program has changed the file, the screen says so. The save
   is tried again at the next change and on quitting. If it still fails, the pattern is printed, and
   the exit code is 1. With the pattern in its file, that's 0 after Ctrl-Q, and 130 after Ctrl-C.
+- If any round is worked or waiting, quitting puts back a file that's missing, even if the terminal
+  was closed. If that fails, or the file is there but changed, the whole text is printed, and the
+  exit code is 1. After a signal, such as a closed terminal's, the program ends by that signal.

@@ -60,7 +60,7 @@ screen says so and that key is undone.
   already has the new text, or has a text that this run read as a pattern or began to write. After a
   save fails, the file is never assumed to hold the pattern, so quitting saves again, or else exits
   with 1. It's only tested that each save goes through that check and is given the current pattern,
-  and that quitting prints a pattern that isn't in its file.
+  and that quitting puts back a deleted file, or else prints a pattern that isn't in its file.
 
 ## What's only tested
 - The other spellings are generated, and compared with the stitches and the count that were meant.
@@ -69,4 +69,4 @@ screen says so and that key is undone.
   even round.
 - The file is compared with a plain list of rounds after each change, through crashes and failed
   saves. Saving is also tested with signals, another program's changes and two runs on one file.
-- Scripts run the built program on a terminal, with the largest rounds.
+- Scripts run the built program on a terminal, with the largest rounds, and close that terminal.

@@ -9,10 +9,10 @@ import terminal
 import extra/term_ui as ui
 import ./app { App }
 import ./pattern_file { Design }
-import ./storage { Failure, Storage }
+import ./storage { Failure, Storage, is_missing }
 import ./view
 
-claim never uses files except [Storage.open, Storage.save, Storage.confirm]
+claim never uses files except [Storage.open, Storage.save, Storage.confirm, is_missing]
 
 // Write a crochet pattern for a jar, round by round.
 data Options {
@@ -42,7 +42,9 @@ fn save_changes(path: Path, edit state: State) {
 fn save_before_leaving(path: Path, edit storage: Storage, design: Design) {
   claim succeeds == (storage.saved == design)
 
-  if storage.saved != design { storage.save(path, design) }
+  if storage.saved != design or (design.has_rounds() and is_missing(path)) {
+    storage.save(path, design)
+  }
 }
 
 // Takes over the terminal, runs the view until it ends, and then puts the terminal back.

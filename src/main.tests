@@ -316,6 +316,18 @@ test "a file that's been deleted since the last save is put back on quitting" wi
   })
 }
 
+test "with no rounds, a deleted file only comes back if a save is still owed" with scenarios {
+  scenarios.run(main, autostart: false, () => {
+    app = start()
+    press(app, "", "Round 1")
+    is_refused = each(true, false)
+    if is_refused { write_file("jar.txt", "hello") }
+    press_and_settle(app, next_target)
+    remove_file("jar.txt")
+    expect finish(app) == 0 and (saved_title() is not none) == is_refused
+  })
+}
+
 test "a pattern is printed on quitting if its file was changed, or can't be put back"
     with scenarios {
   scenarios.run(main, autostart: false, () => {
@@ -525,15 +537,11 @@ test "whatever happens to the file, quitting leaves each pattern in it or prints
 
       exit_code = runs[index].wait_for_exit(5s)
       said = screen(runs[index])
-      if before is none and model.lines().size > 0 {
-        expect model.is_in_file()
-      } else {
-        expect read_file("jar.txt") == before
-      }
-
+      if before is not none { expect read_file("jar.txt") == before }
       if model.lines().is_empty() { continue }
 
       is_kept = model.is_in_file()
+      if before is none { expect is_kept }
       expect exit_code == match leaving {
         :ctrl_q => if is_kept { 0 } else { 1 }
         :ctrl_c => if is_kept { 130 } else { 1 }

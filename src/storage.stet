@@ -37,6 +37,14 @@ pub fn Storage.open(path: Path) -> Storage {
   Storage { saved, own_contents: [text] }
 }
 
+// A file that can't be looked at isn't known to be missing. `confirm` says what's wrong with it.
+pub fn is_missing(path: Path) -> Bool {
+  claim never uses files except [files.read]
+
+  stat = io.stat(path) catch _ { return false }
+  stat is none
+}
+
 // Fails unless the file is still as this run last read or saved it.
 pub fn Storage.confirm(self, path: Path) {
   claim never uses files except [files.read]
