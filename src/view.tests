@@ -170,6 +170,15 @@ test "Tab says so if no round can make the count" {
   expect screen_after("{each(0, 10_000)}\t").contains("can only make from 1 to 9,999 stitches.")
 }
 
+test "a count for Tab may have commas, or be huge" {
+  expect draft_after("600 sc\r1,000\t") == draft_after("600 sc\r1000\t")
+
+  count = each("1,000", "9".repeat(25))
+  var app = App {}
+  screen = press(edit app, "6 sc\r{count}\t")
+  expect screen.contains("This round can only make from 3 to 12 stitches.") and app.draft == count
+}
+
 test "suggestions alone make each jar, on its outline and with nothing stacked" {
   var app = App { jar: each(Jar.all) }
   _ = press(edit app, "\t\r".repeat(30))
