@@ -179,6 +179,41 @@ test "a count for Tab may have commas, or be huge" {
   expect screen.contains("This round can only make from 3 to 12 stitches.") and app.draft == count
 }
 
+fn after_tab(draft: Str) -> App {
+  var app = App { draft }
+  app.suggest()
+  app
+}
+
+test "Tab makes every count that a round can have, with or without its comma" {
+  for count in 1..=9_999 {
+    for draft in ["{count}", count.with_commas()] {
+      expect after_tab(draft).draft == if count == 1 { "sc" } else { "{count} sc" }
+    }
+  }
+}
+
+type Leading = Int where 10 <= it <= 999
+type Thousands = Int where 0 <= it <= 999
+
+test "a count is a count however large it is" (
+  first: Leading,
+  last: Thousands,
+  middle: List<Thousands>,
+) {
+  groups = ["{first}"] + (middle + [last]).map(group => group.zero_pad(3))
+  draft = groups.join(each("", ","))
+  expect coach.on_arithmetic(App { draft }).text.ends_with("a round that makes {draft}.")
+  expect after_tab(draft)
+    == App { draft, complaint: "This round can only make from 1 to 9,999 stitches." }
+}
+
+test "digits with a comma anywhere else aren't a count" {
+  draft =
+    each("8,", ",8", ",008", "1,0", "1,00", "1,0000", "1000,000", "1,,000", "1, 000", "+8", ",")
+  expect after_tab(draft).draft == "6 sc"
+}
+
 test "suggestions alone make each jar, on its outline and with nothing stacked" {
   var app = App { jar: each(Jar.all) }
   _ = press(edit app, "\t\r".repeat(30))
