@@ -24,7 +24,7 @@ how many are waiting. They're saved at the end of the file, so they're still the
 | Key | What it does |
 |-|-|
 | Enter | Adds the round, if it uses exactly the stitches that the last one made |
-| Tab | Suggests a round that follows the outline. After a number, such as `28`, it suggests one that makes that many. After a round of your own, it evens that out |
+| Tab | Suggests a round that follows the outline. After a number, such as `28` or `1,000`, it suggests one that makes that many. After a round of your own, it evens that out |
 | Ctrl-Z | Takes back the last round, to mend it or to work it again with Enter |
 | Ctrl-X | Drops all the waiting rounds, and clears the draft. With none waiting, it does nothing |
 | Up, Down | Bring back earlier rounds to type over |
@@ -46,8 +46,8 @@ screen says so and that key is undone.
   saved line, as the same count. Reading the other spellings is only tested.
 - **Suggesting.** If any round could make the count that's wanted, Tab offers one that does, and
   Enter accepts it stitch for stitch. It never mixes increases with decreases, and every stretch of
-  it has its fair share of them, rounded up or down. Tab never changes the pattern. The count that
-  the outline needs, and staggering, are only tested.
+  it has its fair share of them, rounded up or down. Tab never changes the pattern. Reading a count
+  with commas, the count that the outline needs, and staggering, are only tested.
 - **Flags.** A round is flagged exactly when an increase is stacked, as NOTES.md defines that. It's
   flagged for corners exactly when one is three deep, and the flag has the right number. There's a
   warning for the newest round if, and only if, it's flagged. Its wording, the labels in the list

@@ -125,12 +125,12 @@ fn App.acceptable_draft(self) -> Round? {
 }
 
 // The draft as a bare number, which asks for a round that makes that many.
-pub fn App.typed_count(self) -> Int? { shorthand.with_plain_spaces(@draft).trim().parse_digits(10) }
+pub fn App.typed_count(self) -> Int? { shorthand.parse_count(@draft) }
 
 // The count to suggest a round for: what the draft asks for or would make, or else what the outline
 // needs.
 fn App.wanted_count(self) -> Int? {
-  claim if shorthand.with_plain_spaces(@draft).trim().parse_digits(10) is some(typed) {
+  claim if shorthand.parse_count(@draft) is some(typed) {
     result == typed
   } else if shorthand.parse(@draft) returns entry and may_follow(@pattern.rounds, entry) {
     result == entry.round.makes

@@ -1,8 +1,9 @@
 // What the program says to the learner about the round in hand.
+import unicode
 import ./app { App }
 import ./jar { Fit, Jar }
 import ./pattern { may_follow }
-import ./round { Round }
+import ./round { Round, max_stitches }
 import ./shorthand
 import ./stacking { stacks_of }
 import ./wall
@@ -22,9 +23,11 @@ pub fn on_arithmetic(app: App) -> Remark {
   if app.draft.is_blank() { return Remark { tone: :quiet, text: task(app) } }
 
   if app.typed_count() is some(count) {
+    // A huge count isn't read exactly, so one that no round could make is shown as it was typed.
+    shown = if count <= max_stitches { "{count}" } else { "{unicode.trim(app.draft)}" }
     return Remark {
       tone: :quiet,
-      text: "Add a stitch, or press Tab for a round that makes {count}.",
+      text: "Add a stitch, or press Tab for a round that makes {shown}.",
     }
   }
 

@@ -101,6 +101,21 @@ pub fn parse(text: Str) -> Entry {
   Entry { round, names_ring: ring_phrase is not none, stated_count }
 }
 
+// Reads digits alone, with or without commas between the thousands. A count that's too large for a
+// Size is read as the largest one, which is just as far out of any round's reach.
+pub fn parse_count(text: Str) -> Size? {
+  claim if with_plain_spaces(text).trim().parse_size_clamped() is some(count) { result == count }
+  claim if result is not none {
+    every byte in with_plain_spaces(text).trim().bytes { byte.is_digit() or byte == ',' }
+  }
+
+  plain = with_plain_spaces(text)
+  typed = plain.trim()
+  bare = typed.replace(",", "")
+  count = try bare.parse_size_clamped()
+  if typed == bare or typed == bare.with_commas() { count } else { none }
+}
+
 // Separates a closing `(18)`, `[18]` or `(18 sts)` from what comes before it.
 fn split_off_count(text: Str) -> (Str, Int?) {
   claim if tidy_count(text) is some((body, count)) { result.0 == body and result.1 == count }
