@@ -80,4 +80,11 @@ def closing_the_terminal_puts_back_a_deleted_file():
     assert RING in file.read_text()
 
 
+def a_named_pipe_is_refused():
+    os.mkfifo("pipe")
+    run = Run("pipe")
+    assert run.wait_for_exit() == 1 and run.output.startswith("jar: pipe: "), run.output
+
+
 closing_the_terminal_puts_back_a_deleted_file()
+a_named_pipe_is_refused()
