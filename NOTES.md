@@ -1,7 +1,8 @@
 # Notes
 
 ## Open questions
-None.
+- **Should a link that leads nowhere be refused as FILE?** It isn't a link to an ordinary file, but
+  nothing exists where it leads. It counts as a missing file, and the first save makes its target.
 
 ## What must always hold
 1. My round is accepted if, and only if, it uses exactly the stitches that the round before made.
@@ -46,6 +47,8 @@ None.
   `Taken back, to work again:`, and a line such as `- 6 inc` for each, next first. One that's edited
   by hand is refused if it isn't shorthand, is too large or ends with a wrong count. A right count
   or a ring is read, and isn't written back. No `Rnd` line may follow that heading.
+- A FILE that exists and isn't an ordinary file or a link to one, such as a pipe or a device, is
+  named on standard error, and the exit code is 1.
 - No file is made until something changes. A file may be edited by hand between runs, and its rounds
   are checked as if typed. If one fails, or a line isn't part of a pattern, the program names the
   line and exits with 1.

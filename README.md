@@ -69,4 +69,5 @@ screen says so and that key is undone.
   even round.
 - The file is compared with a plain list of rounds after each change, through crashes and failed
   saves. Saving is also tested with signals, another program's changes and two runs on one file.
-- Scripts run the built program on a terminal, with the largest rounds, and close that terminal.
+- Scripts run the built program on a terminal, with the largest rounds, a terminal that's closed,
+  and links, pipes and devices in place of the file.

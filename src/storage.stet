@@ -25,7 +25,7 @@ pub fn Storage.open(path: Path) -> Storage {
     }
   }
 
-  text = io.read_text(path) catch e {
+  text = read_ordinary_file(path) catch e {
     if e.reason is :missing { return Storage { saved: Design {}, own_contents: [] } }
     fail Failure { message: e.unquoted() }
   }
@@ -35,6 +35,15 @@ pub fn Storage.open(path: Path) -> Storage {
   }
 
   Storage { saved, own_contents: [text] }
+}
+
+// Reading a pipe or a device might never end. `io.read_text` refuses a folder by itself.
+fn read_ordinary_file(path: Path) -> Text {
+  if io.stat(path) is some(stat) and stat.kind is not :file | :folder {
+    fail io.error(path, :not_file)
+  }
+
+  io.read_text(path)
 }
 
 // A file that can't be looked at isn't known to be missing. `confirm` says what's wrong with it.
@@ -51,7 +60,7 @@ pub fn Storage.confirm(self, path: Path) {
   claim succeeds
     == any io.read_text(from, _) returned text { from == path and @own_contents.has(text) }
 
-  text = io.read_text(path) catch e { fail Failure { message: e.unquoted() } }
+  text = read_ordinary_file(path) catch e { fail Failure { message: e.unquoted() } }
   if not @own_contents.has(text) { fail changed_elsewhere(path) }
 }
 
