@@ -40,14 +40,17 @@ screen says so and that key is undone.
 - **Accepting.** In every pattern, round 1 is plain, and each later round uses exactly the stitches
   that the one before made. Enter adds such a round, unless it ends with a wrong count or names the
   ring after round 1. A round is too large only if it makes more than 9,999 stitches. A refusal
-  changes nothing but the message, and a round that's taken back waits ahead of any others. Each
-  accepted round takes the place of the first that's waiting, and the next is offered.
+  changes nothing but the message.
+- **Waiting.** A round that's taken back waits ahead of any others. Each accepted round takes the
+  place of the first that's waiting, and the next is offered. Ctrl-X and the number on the screen are
+  only tested.
 - **Reading.** A round in the spelling that the program writes is read as the same stitches, and in a
-  saved line, as the same count. Reading the other spellings is only tested.
+  saved line, as the same count. Reading the other spellings, and no-break spaces, is only tested.
 - **Suggesting.** If any round could make the count that's wanted, Tab offers one that does, and
-  Enter accepts it stitch for stitch. It never mixes increases with decreases, and every stretch of
-  it has its fair share of them, rounded up or down. Tab never changes the pattern. Reading a count
-  with commas, the count that the outline needs, and staggering, are only tested.
+  Enter accepts it stitch for stitch. It's even: it never mixes increases with decreases, and every
+  stretch of it has its fair share of them, rounded up or down. No even round with that count makes
+  fewer corners. Tab never changes the pattern. Reading a count with commas, the count that the
+  outline needs, and the rest of staggering are only tested.
 - **Flags.** A round is flagged exactly when an increase is stacked, as NOTES.md defines that. It's
   flagged for corners exactly when one is three deep, and the flag has the right number. There's a
   warning for the newest round if, and only if, it's flagged. Its wording, the labels in the list
@@ -60,14 +63,16 @@ screen says so and that key is undone.
   already has the new text, or has a text that this run read as a pattern or began to write. After a
   save fails, the file is never assumed to hold the pattern, so quitting saves again, or else exits
   with 1. It's only tested that each save goes through that check and is given the current pattern,
-  and that quitting puts back a deleted file, or else prints a pattern that isn't in its file.
+  that the next run starts from what was read, and that quitting puts back a deleted file, or else
+  prints a pattern that isn't in its file.
 
 ## What's only tested
 - The other spellings are generated, and compared with the stitches and the count that were meant.
 - Which key does what, what the screen shows and the wall's shape are tested by example and on
   generated input. The flags are also compared with a plain model, and Tab's round with every other
   even round.
-- The file is compared with a plain list of rounds after each change, through crashes and failed
-  saves. Saving is also tested with signals, another program's changes and two runs on one file.
+- The file is compared with plain lists of worked and waiting rounds after each change, through
+  restarts, crashes and failed saves. Saving is also tested with signals, another program's changes
+  and two runs on one file.
 - Scripts run the built program on a terminal, with the largest rounds, a terminal that's closed,
   and links, pipes and devices in place of the file.

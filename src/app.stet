@@ -4,7 +4,8 @@ import ./pattern { Pattern, may_follow }
 import ./pattern_file { Design }
 import ./round { Count, Round, can_make, max_stitches, spelled }
 import ./shorthand { Entry }
-import ./spread { is_even }
+import ./spread { is_even, is_even_round }
+import ./stacking { stacks_of }
 import ./suggestion
 import ./wall
 
@@ -147,6 +148,15 @@ spec fn is_within_reach(rounds: [Round], count: Int) -> Bool {
     and if rounds.last() is some(below) { below.makes <= 2 * count and count <= 2 * below.makes }
 }
 
+// Whether no even round with the same count would make fewer corners on top of these.
+spec fn has_fewest_corners(rounds: [Round], next: Round) -> Bool {
+  every other: Round {
+    if is_even_round(other.stitches, next.uses, next.makes) {
+      stacks_of(rounds + [next], 3) <= stacks_of(rounds + [other], 3)
+    }
+  }
+}
+
 // Replaces the draft with an even round, or says why there isn't one.
 pub fn App.suggest(edit self) {
   claim if (old self).wanted_count() is some(count) and is_within_reach(@pattern.rounds, count) {
@@ -156,6 +166,7 @@ pub fn App.suggest(edit self) {
         and round.makes == count
         and is_even(round.stitches)
         and not (round.stitches.has(:inc) and round.stitches.has(:dec))
+        and (@pattern.rounds.is_empty() or has_fewest_corners(@pattern.rounds, round))
     }
   } else {
     @draft == old @draft and @complaint is not none

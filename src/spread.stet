@@ -1,4 +1,6 @@
 // Spreads a round's increases or decreases as evenly as whole stitches allow.
+part proofs/spread
+
 import ./round { Count, Stitch, can_make, made_by, used_by }
 
 spec fn shaping_in(stitches: [Stitch]) -> Int { stitches.count(stitch => stitch != :sc) }
@@ -15,6 +17,14 @@ pub spec fn is_even(stitches: [Stitch]) -> Bool {
   }
 }
 
+// Whether the stitches are an even round, of increases or of decreases, with these counts.
+pub spec fn is_even_round(stitches: [Stitch], uses: Int, makes: Int) -> Bool {
+  used_by(stitches) == uses
+    and made_by(stitches) == makes
+    and not (stitches.has(:inc) and stitches.has(:dec))
+    and is_even(stitches)
+}
+
 // The number of stitches to work, which is also the number of phases that `spread` has.
 pub fn size(uses: Count, makes: Count) -> Count { min(uses, makes) }
 
@@ -24,7 +34,7 @@ pub fn spread(uses: Count, makes: Count, phase: Size) -> List<Stitch> {
   require can_make(uses, makes), phase < size(uses, makes)
   claim used_by(result) == uses and made_by(result) == makes
   claim not (result.has(:inc) and result.has(:dec))
-  claim is_even(result)
+  claim is_even(result) and has_phase(result, phase)
 
   shaping: Stitch = if makes > uses { :inc } else { :dec }
   share_out(shaping, (makes - uses).abs(), size(uses, makes), phase)
@@ -36,7 +46,7 @@ fn share_out(shaping: Stitch, count: Size, total: Count, phase: Size) -> List<St
   require shaping != :sc, count <= total, phase < total
   claim result.size == total and result.count(stitch => stitch == shaping) == count
   claim every stitch in result { stitch == :sc or stitch == shaping }
-  claim is_even(result)
+  claim is_even(result) and has_phase(result, phase)
 
   var stitches = List<Stitch>(), earned: Int = phase
   for done in 0..total {

@@ -117,8 +117,30 @@ fn heights_left_by(round: Round, tops: [Size]) -> List<Size> {
   left
 }
 
+pub spec fn is_corner(beneath: [Size], stitches: [Stitch], index: Int) -> Bool {
+  stitches.get(index) == :inc
+    and beneath.get(used_by(stitches[..index])) is some(height)
+    and height >= 2
+}
+
+// How many corners these stitches make, on top of stacks with these heights.
+pub spec fn corners_over(beneath: [Size], stitches: [Stitch]) -> Int {
+  range_list(0, stitches.size).count(index => is_corner(beneath, stitches, index))
+}
+
 // The height of the stack at each stitch that the round after these would use.
 pub fn heights_beneath_next(rounds: [Round]) -> List<Size> {
+  claim every next: Round {
+    if rounds.last() is some(below) and next.uses == below.makes {
+      corners_over(result, next.stitches) == stacks_of(rounds + [next], 3)
+    }
+  } by {
+    prove (rounds + [next])[..rounds.size] == rounds
+    prove every index in 0..next.stitches.size {
+      is_corner(result, next.stitches, index) == (stack_height(rounds + [next], index) >= 3)
+    }
+  }
+
   top = rounds.last() else return []
   heights_left_by(top, heights(rounds))
 }

@@ -2,8 +2,8 @@
 part proofs/suggestion
 
 import ./round { Count, Group, Round, Run, Stitch, can_make, made_by, used_by, worked, worked_once }
-import ./spread { is_even }
-import ./stacking { corner_height }
+import ./spread { is_even, is_even_round }
+import ./stacking { corner_height, corners_over, is_corner, stacks_of }
 
 // A round that goes on top of these and makes this many stitches.
 pub fn round_after(rounds: [Round], makes: Count) -> Round {
@@ -12,6 +12,25 @@ pub fn round_after(rounds: [Round], makes: Count) -> Round {
   claim result.makes == makes
   claim is_even(result.stitches)
   claim not (result.stitches.has(:inc) and result.stitches.has(:dec))
+
+  // No even round with this count makes fewer corners.
+  claim every other: Round {
+    if is_even_round(other.stitches, result.uses, makes) {
+      stacks_of(rounds + [result], 3) <= stacks_of(rounds + [other], 3)
+    }
+  } by {
+    spread.even_round_has_phase(other.stitches, result.uses, makes)
+    phase = spread.phase_of(other.stitches)
+    spread.phase_fixes_round(
+      spread.spread(result.uses, makes, phase),
+      other.stitches,
+      result.uses,
+      makes,
+      phase,
+    )
+    beneath = stacking.heights_beneath_next(rounds)
+    prove corners_over(beneath, result.stitches) <= corners_over(beneath, other.stitches)
+  }
 
   written(spread.spread(rounds[rounds.size - 1].makes, makes, best_phase(rounds, makes)))
 }
@@ -26,6 +45,14 @@ pub fn first_round(makes: Count) -> Round {
 // The phase that makes the fewest corners, then puts the fewest shaping stitches on others of their
 // kind, and then keeps the nearest of them furthest away.
 fn best_phase(rounds: [Round], makes: Count) -> Size {
+  require rounds.last() is some(last) and can_make(last.makes, makes)
+  claim every phase in 0..spread.size(rounds[rounds.size - 1].makes, makes) {
+    uses = rounds[rounds.size - 1].makes
+    heights = stacking.heights_beneath_next(rounds)
+    corners_over(heights, spread.spread(uses, makes, result))
+      <= corners_over(heights, spread.spread(uses, makes, phase))
+  }
+
   below = rounds[rounds.size - 1]
   shaping: Stitch = if makes > below.makes { :inc } else { :dec }
   clearance = distances_from(shaping, below)
@@ -39,8 +66,13 @@ fn best_phase(rounds: [Round], makes: Count) -> Size {
 // Less is better. For each stitch that the round uses, `clearance` has a distance, and `beneath`
 // has the height of the stack there.
 fn crowding(stitches: [Stitch], clearance: [Int], beneath: [Size]) -> (Int, Int, Int) {
+  claim result.0 == corners_over(beneath, stitches)
+
   var stacked = 0, corners = 0, nearest = clearance.size, used = 0
-  for stitch in stitches {
+  for done, stitch in stitches {
+    invariant used == used_by(stitches[..done])
+    invariant corners == range_list(0, done).count(index => is_corner(beneath, stitches, index))
+
     if stitch is not :sc {
       distance = min(clearance[used], clearance[used + stitch.uses - 1])
       if distance == 0 { stacked += 1 } else { nearest = min(nearest, distance) }
