@@ -184,7 +184,6 @@ fn find_heading(all_lines: [Str]) -> Size {
     if shows(all_lines, design) { result == heading_of(all_lines.size, design) }
   } by {
     line_is_read(all_lines, result, design)
-    line_is_read(all_lines, heading_of(all_lines.size, design), design)
   }
 
   for index in 1..all_lines.size {
@@ -245,7 +244,6 @@ fn read_waiting(all_lines: [Str], heading: Size) -> List<Round> {
 
   var waiting = List<Round>()
   for index in heading..all_lines.size {
-    invariant are_waiting_in(all_lines[heading..index], waiting)
     invariant every design: Design {
       if shows(all_lines, design) and heading == heading_of(all_lines.size, design) {
         waiting.size == max(index - heading - 1, 0)

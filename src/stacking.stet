@@ -117,7 +117,7 @@ fn heights_left_by(round: Round, tops: [Size]) -> List<Size> {
   left
 }
 
-pub spec fn is_corner(beneath: [Size], stitches: [Stitch], index: Int) -> Bool {
+spec fn is_corner(beneath: [Size], stitches: [Stitch], index: Int) -> Bool {
   stitches.get(index) == :inc
     and beneath.get(used_by(stitches[..index])) is some(height)
     and height >= 2

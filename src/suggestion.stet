@@ -3,7 +3,7 @@ part proofs/suggestion
 
 import ./round { Count, Group, Round, Run, Stitch, can_make, made_by, used_by, worked, worked_once }
 import ./spread { is_even, is_even_round }
-import ./stacking { corner_height, corners_over, is_corner, stacks_of }
+import ./stacking { corner_height, corners_over, stacks_of }
 
 // A round that goes on top of these and makes this many stitches.
 pub fn round_after(rounds: [Round], makes: Count) -> Round {
@@ -28,8 +28,6 @@ pub fn round_after(rounds: [Round], makes: Count) -> Round {
       makes,
       phase,
     )
-    beneath = stacking.heights_beneath_next(rounds)
-    prove corners_over(beneath, result.stitches) <= corners_over(beneath, other.stitches)
   }
 
   written(spread.spread(rounds[rounds.size - 1].makes, makes, best_phase(rounds, makes)))
@@ -71,7 +69,6 @@ fn crowding(stitches: [Stitch], clearance: [Int], beneath: [Size]) -> (Int, Int,
   var stacked = 0, corners = 0, nearest = clearance.size, used = 0
   for done, stitch in stitches {
     invariant used == used_by(stitches[..done])
-    invariant corners == range_list(0, done).count(index => is_corner(beneath, stitches, index))
 
     if stitch is not :sc {
       distance = min(clearance[used], clearance[used + stitch.uses - 1])

@@ -373,9 +373,6 @@ proof fn count_is_split_off(body: [u8], count: Count) {
     and before == body
     and stated == count
 
-  text = body + " (" + decimal(count) + ")"
-  prove text[..text.size - 1].find_last('(') == body.size + 1
-  prove text[body.size + 2..text.size - 1] == decimal(count)
   number_reads_back(count, 0)
   prove (body + " ").trim() == body
 }

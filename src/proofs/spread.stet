@@ -44,8 +44,6 @@ pub proof fn even_round_has_phase(stitches: [Stitch], uses: Count, makes: Count)
   } by {
     leads_are_close(stitches, min(end, top), max(end, top))
   }
-
-  prove lead(stitches, 0) == 0
 }
 
 pub proof fn phase_fixes_round(
