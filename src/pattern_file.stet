@@ -112,7 +112,7 @@ spec fn has_round(line: Str, prefix: Str, round: Round) -> Bool {
 
 // Whether these rounds are those on the lines after the title, with none left out or added.
 spec fn are_rounds_of(lines: [Str], rounds: [Round]) -> Bool {
-  require lines.size > 0
+  require 0 < lines.size < Int.max_value()
 
   rounds.size == lines[1..].count(line => is_round_line(line)) and every index in 1..lines.size {
     earlier = lines[1..index].count(line => is_round_line(line))
@@ -149,21 +149,24 @@ pub proof fn reads_back(design: Design) { claim is_worked_like(read(write(design
 
 // Checks each round as if it were typed. A line that `write` wouldn't put back is refused, since
 // the next save would lose it.
-pub fn read(text: Str) -> Design { read_plain(with_plain_spaces(text)) }
-
-fn read_plain(text: Str) -> Design {
-  claim if succeeds and not text.is_blank() {
-    heading = find_heading(text.lines())
-    are_rounds_of(text.lines()[..heading], result.pattern.rounds)
-      and are_waiting_in(text.lines()[heading..], result.waiting)
+pub fn read(text: Str) -> Design {
+  claim if succeeds and with_plain_spaces(text) returns spaced and not spaced.is_blank() {
+    heading = find_heading(spaced.lines())
+    are_rounds_of(spaced.lines()[..heading], result.pattern.rounds)
+      and are_waiting_in(spaced.lines()[heading..], result.waiting)
   }
 
   claim every design: Design {
-    if shows(text.lines(), design) { succeeds and is_worked_like(result, design) }
+    if shows(with_plain_spaces(text).lines(), design) {
+      succeeds and is_worked_like(result, design)
+    }
+  } by {
+    file_is_not_blank(with_plain_spaces(text), design)
   }
 
-  all_lines = text.lines()
-  if text.is_blank() { return Design {} }
+  plain = with_plain_spaces(text)
+  all_lines = plain.lines()
+  if plain.is_blank() { return Design {} }
   jar = Jar.all.first_where(jar => title(jar) == all_lines[0].trim())
     else fail BadLine { number: 1, reason: "That isn't the title of a jar pattern." }
 

@@ -34,6 +34,10 @@ proof fn joined_lines_split(lines: [List<u8>], design: Design) {
   prove every index in lines.size - design.waiting.size..lines.size { is_one_line(lines[index]) }
 }
 
+proof fn file_is_not_blank(text: Str, design: Design) {
+  claim if shows(text.lines(), design) { not text.is_blank() }
+}
+
 // Where the heading is in the design's file of this many lines, or its end if nothing waits.
 spec fn heading_of(size: Int, design: Design) -> Int {
   if design.waiting.size > 0 { size - design.waiting.size - 1 } else { size }
