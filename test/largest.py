@@ -12,6 +12,7 @@ import time
 USES = {"sc": 1, "inc": 1, "dec": 2}
 MAKES = {"sc": 1, "inc": 2, "dec": 1}
 QUIT = "\x11"
+TAKE_BACK = "\x1a"
 
 
 def run(keys):
@@ -58,7 +59,19 @@ wanted = [9999, 5000, 6180, 9999, 9998, 9999]
 assert run("".join(f"{count}\t\r" for count in wanted) + QUIT) == 0
 assert checked_counts() == wanted
 
+assert run(TAKE_BACK * len(wanted) + QUIT) == 0
+assert checked_counts() == []
+assert run("\r" * len(wanted) + QUIT) == 0
+assert checked_counts() == wanted
+
 with open("big.txt", "a") as pattern:
     pattern.writelines(f"Rnd {number}: 9999 sc (9999)\n" for number in range(7, 201))
 assert run("dec, 9997 sc\r" + QUIT) == 0
 assert checked_counts() == wanted + [9999] * 194 + [9998]
+
+with open("big.txt", "a") as pattern:
+    pattern.write("\nTaken back, to work again:\n" + "- 9998 sc\n" * 200)
+assert run("\r" + QUIT) == 0
+assert checked_counts() == wanted + [9999] * 194 + [9998] * 2
+with open("big.txt") as saved:
+    assert saved.read().endswith("again:\n" + "- 9998 sc\n" * 199)
