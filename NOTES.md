@@ -34,13 +34,13 @@
   narrower than the jar's. The jar is finished within half a round of the rim, and the file then
   ends with "Fasten off." More rounds may still be added.
 - Evenness comes before staggering, and an even round never mixes increases with decreases. Among
-  even rounds, a suggestion has the fewest corners, and then the fewest stacks. It's flagged like any
-  other. Decreases are staggered too, but are never flagged. Suggestions alone make each jar with
-  nothing stacked.
-- Tab and Ctrl-Z replace whatever has been typed. Tab never adds the round by itself, and follows the
-  outline unless what's typed is a count or a round that Enter would accept. Digits alone are a count
-  however large, with commas between all the thousands or with none, so `1,00` isn't one. A count
-  that's out of reach stays in the draft, and Tab says what the round can make.
+  even rounds, a suggestion has the fewest corners, and then the fewest stacks. It's flagged like
+  any other. Decreases are staggered too, but are never flagged. Suggestions alone make each jar
+  with nothing stacked.
+- Tab and Ctrl-Z replace whatever has been typed. Tab never adds the round by itself, and follows
+  the outline unless what's typed is a count or a round that Enter would accept. Digits alone are a
+  count however large, with commas between all the thousands or with none, so `1,00` isn't one. A
+  count that's out of reach stays in the draft, and Tab says what the round can make.
 - Ctrl-Z takes a round back, and doesn't suspend the program. Each accepted round takes the place
   of one waiting round. A waiting round needn't fit the round before it until Enter is pressed.
 - If rounds are waiting, the file ends, after any "Fasten off.", with a blank line, the line

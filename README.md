@@ -42,14 +42,14 @@ screen says so and that key is undone.
   ring after round 1. A round is too large only if it makes more than 9,999 stitches. A refusal
   changes nothing but the message.
 - **Waiting.** A round that's taken back waits ahead of any others. Each accepted round takes the
-  place of the first that's waiting, and the next is offered. Ctrl-X and the number on the screen are
-  only tested.
-- **Reading.** A round in the spelling that the program writes is read as the same stitches, and in a
-  saved line, as the same count. Reading the other spellings, and no-break spaces, is only tested.
+  place of the first that's waiting, and the next is offered. Ctrl-X and the number on the screen
+  are only tested.
+- **Reading.** A round in the spelling that the program writes is read as the same stitches, and in
+  a saved line, as the same count. Reading the other spellings, and no-break spaces, is only tested.
 - **Suggesting.** If any round could make the count that's wanted, Tab offers one that does, and
   Enter accepts it stitch for stitch. It's even: it never mixes increases with decreases, and every
   stretch of it has its fair share of them, rounded up or down. No even round with that count makes
-  fewer corners. Tab never changes the pattern. Reading a count with commas, the count that the
+  fewer corners. Tab never changes the pattern. Reading the count that you typed, the count that the
   outline needs, and the rest of staggering are only tested.
 - **Flags.** A round is flagged exactly when an increase is stacked, as NOTES.md defines that. It's
   flagged for corners exactly when one is three deep, and the flag has the right number. There's a
@@ -59,12 +59,12 @@ screen says so and that key is undone.
   number of stitches that it makes. The waiting rounds follow. It reads back as the same jar and the
   same stitches, worked and waiting, in the same order. A file that's been edited by hand is either
   refused, or read with none of its rounds left out, and no waiting round taken for a worked one.
-- **Saving.** Only saving changes a file. The check before a save passes a file only if it's missing,
-  already has the new text, or has a text that this run read as a pattern or began to write. After a
-  save fails, the file is never assumed to hold the pattern, so quitting saves again, or else exits
-  with 1. It's only tested that each save goes through that check and is given the current pattern,
-  that the next run starts from what was read, and that quitting puts back a deleted file, or else
-  prints a pattern that isn't in its file.
+- **Saving.** Only saving changes a file. The check before a save passes a file only if it's
+  missing, already has the new text, or has a text that this run read as a pattern or began to
+  write. After a save fails, the file is never assumed to hold the pattern, so quitting saves again,
+  or else exits with 1. It's only tested that each save goes through that check and is given the
+  current pattern, that the next run starts from what was read, and that quitting puts back a
+  deleted file, or else prints a pattern that isn't in its file.
 
 ## What's only tested
 - The other spellings are generated, and compared with the stitches and the count that were meant.

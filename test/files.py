@@ -108,7 +108,8 @@ def is_refused_at_the_start(file, make):
     run = Run(file)
     assert run.wait_for_exit() == 1 and run.output.startswith(f"jar: {file}: "), run.output
 
-    ended = subprocess.run([os.environ["PROGRAM"], file], capture_output=True, text=True, timeout=20)
+    command = [os.environ["PROGRAM"], file]
+    ended = subprocess.run(command, capture_output=True, text=True, timeout=20)
     assert ended.stdout == "" and ended.stderr.startswith(f"jar: {file}: "), ended
 
 
