@@ -1,8 +1,7 @@
 # Notes
 
 ## Open questions
-- **Should a link that leads nowhere be refused as FILE?** It isn't a link to an ordinary file, but
-  nothing exists where it leads. It counts as a missing file, and the first save makes its target.
+None.
 
 ## What must always hold
 1. My round is accepted if, and only if, it uses exactly the stitches that the round before made.
@@ -15,6 +14,9 @@
    hasn't read as a pattern.
 7. Quitting and starting again loses no round, whether worked or waiting, and keeps their order.
 8. A waiting round joins my pattern only if Enter accepts it.
+9. From an empty pattern, Tab and Enter alone reach the rim of every jar that the form accepts, with
+   no ruffle or pucker.
+10. Measuring never changes a round, and my measurements come back exactly after quitting.
 
 ## Other rules
 - A round makes 9,999 stitches at most. A larger one is refused with a message.
@@ -31,12 +33,14 @@
 - Round 1 may end with `in a magic ring`, `in ring` or `in mr`. No later round may.
 - Six increases or decreases in a round lie flat. More are accepted with a warning, and drawn flat.
 - A round is on the outline if it's within 2 stitches of it, or is part of a flat base that's
-  narrower than the jar's. The jar is finished within half a round of the rim, and the file then
-  ends with "Fasten off." More rounds may still be added.
+  narrower than the jar's. The distance is rounded to whole stitches first. For My jar it's counted
+  from the nearest part of the outline between half a round below and half a round above. The jar is
+  finished within half a round of the rim, and the file then ends with "Fasten off." More rounds may
+  still be added.
 - Evenness comes before staggering, and an even round never mixes increases with decreases. Among
   even rounds, a suggestion has the fewest corners, and then the fewest stacks. It's flagged like
-  any other. Decreases are staggered too, but are never flagged. Suggestions alone make each jar
-  with nothing stacked.
+  any other. Decreases are staggered too, but are never flagged. Suggestions alone make each of
+  the four fixed jars with nothing stacked, and any jar with every round on the outline.
 - Tab and Ctrl-Z replace whatever has been typed. Tab never adds the round by itself, and follows
   the outline unless what's typed is a count or a round that Enter would accept. Digits alone are a
   count however large, with commas between all the thousands or with none, so `1,00` isn't one. A
@@ -48,13 +52,28 @@
   by hand is refused if it isn't shorthand, is too large or ends with a wrong count. A right count
   or a ring is read, and isn't written back. No `Rnd` line may follow that heading.
 - A FILE that exists and isn't an ordinary file or a link to one, such as a pipe or a device, is
-  named on standard error, and the exit code is 1.
+  named on standard error, and the exit code is 1. A link that leads nowhere is a missing file, and
+  the first save makes its target.
 - No file is made until something changes. A file may be edited by hand between runs, and its rounds
   are checked as if typed. If one fails, or a line isn't part of a pattern, the program names the
   line and exits with 1.
 - If a save fails, or finds that another program has changed the file, the screen says so. The save
   is tried again at the next change and on quitting. If it still fails, the pattern is printed, and
   the exit code is 1. With the pattern in its file, that's 0 after Ctrl-Q, and 130 after Ctrl-C.
-- If any round is worked or waiting, quitting puts back a file that's missing, even if the terminal
-  was closed. If that fails, or the file is there but changed, the whole text is printed, and the
-  exit code is 1. After a signal, such as a closed terminal's, the program ends by that signal.
+- If there are measurements, or any round is worked or waiting, quitting puts back a file that's
+  missing, even if the terminal was closed. If that fails, or the file is there but changed, the
+  whole text is printed, and the exit code is 1. After a signal, such as a closed terminal's, the
+  program ends by that signal.
+- A number in the form is digits with an optional point, as in `5`, `05`, `.5` or `5.50`. It has no
+  sign, and `5.500` has too many decimals. Spaces between the parts are optional, as in `10cm`.
+- If both fields are wrong, the form names the gauge. A jar that's too small or too large for the
+  gauge is a mistake in the second field. A refusal leaves the cursor where it was.
+- In the form, Ctrl-Z, Ctrl-X, Ctrl-T and Ctrl-O do nothing, and `?` shows the help.
+- My jar is drawn in its real proportions, whatever the gauge.
+- On My jar, Tab never folds the wall back on itself, so it may pass over a ridge or a groove
+  that's no more than a round thick.
+- The measurements are saved after the legend's blank line, as a `Gauge:` line, an
+  `Around at each height:` line and a blank line, with no needless zeros. Edited by hand, the two may
+  come in either order, anywhere between the title and the waiting rounds, and case and extra spaces
+  don't matter in their labels either. A bad or repeated line, one without the other, or the title
+  "My jar" with neither, is refused by its line number.
