@@ -1,4 +1,5 @@
 // Helpers that the tests share.
+import ./measurements { Gauge, Measurement, Measurements, Number, Positive }
 import ./pattern { Pattern }
 import ./round { Stitch }
 import ./shorthand
@@ -38,4 +39,45 @@ pub fn respaced(text: Str, spaces: [Space; 3]) -> Text {
   }
 
   changed
+}
+
+pub const tin_gauge = "20 sts, 24 rnds per 10 cm"
+pub const tin_profile = "24 at 0, 24 at 10"
+
+// A stitch is half a centimeter wide, and a round is as tall.
+pub const square_gauge = "20 sts, 20 rnds per 10 cm"
+
+type Percent = Int where 0 <= it <= 100
+type Shares = List<(Percent, u16)> where 1 <= it.size <= 11
+
+// Any jar that the form accepts, as shares of the ranges that its gauge allows. Each level has a
+// width, and a height above the one below. Small heights are common, and make sharp shoulders.
+pub data AnyJar { gauge: Gauge, base: Percent, levels: Shares }
+
+// It's none if no jar can be measured in the gauge.
+pub fn AnyJar.measurements(self) -> Measurements? {
+  (narrowest, widest) = try lengths_within(@gauge.length, @gauge.stitches, 6, 300)
+  (lowest, highest) = try lengths_within(@gauge.length, @gauge.rounds, 1, 200)
+
+  var sizes: List<(Int, Int)> = [(@base, 0)], height = 0
+  for index, (width, rise) in @levels {
+    if height == highest { break }
+    height = min(height + 1 + rise * highest / 2_000, highest)
+    if index == @levels.size - 1 { height = max(height, lowest) }
+    sizes.push((width, height))
+  }
+
+  profile = sizes.map(((width, level)) => Measurement {
+    around: Number.units(narrowest + (widest - narrowest) * width / 100),
+    height: Number.units(level),
+  })
+
+  Measurements.new(@gauge, profile)
+}
+
+// The shortest and longest lengths, in hundredths, that take this many stitches or rounds.
+fn lengths_within(length: Positive, rate: Positive, fewest: Int, most: Int) -> (Int, Int)? {
+  shortest = (100 * fewest * length.units).ceil_div(rate.units)
+  longest = min(100 * most * length.units / rate.units, 99_999)
+  if shortest <= longest { (shortest, longest) } else { none }
 }
