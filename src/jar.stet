@@ -42,8 +42,11 @@ pub fn Jar.is_reached_by(self, edge: Edge) -> Bool { edge.height >= @height() - 
 
 pub type Fit = on_outline | wide(Int) | narrow(Int)
 
-pub fn Jar.fit(self, edge: Edge) -> Fit {
-  excess = @excess(edge).round().to_int() else panic("counts are small")
+pub fn Jar.fit(self, edge: Edge) -> Fit { fit_for(edge, @excess(edge)) }
+
+// The fit of an edge that has this many stitches more than its outline.
+pub fn fit_for(edge: Edge, exact_excess: F64) -> Fit {
+  excess = exact_excess.round().to_int() else panic("counts are small")
   is_in_base = edge.height == 0.0 and excess < 0
   if is_in_base or excess.abs() <= tolerance { return :on_outline }
   if excess > 0 { :wide(excess) } else { :narrow(-excess) }

@@ -7,6 +7,7 @@ import ./round { Round }
 
 pub const flat_change = 6
 pub const round_height = F64(flat_change)
+pub const half_round = round_height / 2.0
 
 // Where a round's top edge lies.
 pub data Edge { count: Size, height: F64 }
