@@ -70,8 +70,7 @@ None.
   gauge is a mistake in the second field. A refusal leaves the cursor where it was.
 - In the form, Ctrl-Z, Ctrl-X, Ctrl-T and Ctrl-O do nothing, and `?` shows the help.
 - My jar is drawn in its real proportions, whatever the gauge.
-- On My jar, Tab never folds the wall back on itself, so it may pass over a ridge or a groove
-  that's no more than a round thick.
+- On My jar, Tab may pass over a ridge, a groove or a foot that's no more than a round thick.
 - The measurements are saved after the legend's blank line, as a `Gauge:` line, an
   `Around at each height:` line and a blank line, with no needless zeros. Edited by hand, the two may
   come in either order, anywhere between the title and the waiting rounds, and case and extra spaces

@@ -1,4 +1,5 @@
-import ./measurements
+import random
+import ./measurements { Number }
 import ./samples { AnyJar, square_gauge, tin_gauge, tin_profile }
 
 fn outline_of(profile: Str, gauge: Str = square_gauge) -> Outline {
@@ -90,4 +91,97 @@ test "the distance from the outline matches a plain model" (jar: AnyJar, count: 
       }
     }
   }
+}
+
+// The edges of a wall that goes on from `start` to the rim, with the count that's aimed for in each
+// round. Every one of those rounds can be made, and none ruffles or puckers.
+fn aimed_wall(outline: Outline, start: Edge = wall.center) -> List<Edge> {
+  var edges = List<Edge>(), edge = start
+  while edge.height < outline.height() - wall.half_round {
+    count = outline.aim(edge)
+    expect edges.size < 2_000 and (count - edge.count).abs() <= 6
+    expect edge.count == 0 or can_make(edge.count, count)
+    edge = edge.next(count)
+    edges.push(edge)
+  }
+
+  edges
+}
+
+fn aimed_counts(profile: Str) -> List<Int> {
+  aimed_wall(outline_of(profile)).map(edge => Int(edge.count))
+}
+
+fn is_followed(outline: Outline) -> Bool {
+  aimed_wall(outline).all(edge => outline.fit(edge) is :on_outline)
+}
+
+test "aiming turns flat along a shoulder, inward or outward" {
+  expect aimed_counts(bottle)[28..38] == [60, 60, 54, 48, 42, 36, 30, 24, 18, 18]
+  expect aimed_counts("9 at 0, 9 at 1, 21 at 1.01, 21 at 2")
+    == [6, 12, 18, 18, 18, 24, 30, 36, 42, 42, 42]
+}
+
+test "aiming keeps a straight wall straight, even between two counts" {
+  counts = aimed_counts(each("24.2 at 0, 24.2 at 5", "24.25 at 0, 24.25 at 5"))
+  expect counts[7..] == List.filled(11, 48)
+}
+
+test "a base is made to its full width, though the wall leans in sharply" {
+  expect aimed_counts("50 at 0, 10 at 2")[14..18] == [90, 96, 91, 85]
+}
+
+type Lean = Int where -40 <= it <= 40
+
+test "on a gentle slope, each round is within a stitch of the outline at its own height" (
+  lean: Lean,
+) {
+  outline = outline_of("48 at 0, {48 + lean} at 10")
+  for edge in aimed_wall(outline) {
+    if edge.height > 0.0 {
+      expect (F64(edge.count) - outline.count_at(edge.height)).abs() <= 1.0
+    }
+  }
+}
+
+test "aiming follows the most awkward jars to the rim" {
+  zigzag =
+    List.filled_by(12, index => "{if index % 2 == 0 { 150 } else { 3 }} at 0.{index.zero_pad(2)}")
+  profile = each(
+    "16.5 at 0, 45 at 0.5, 50 at 6",
+    "3 at 0, 3 at 0.5",
+    "3 at 0, 150 at 0.5",
+    "150 at 0, 3 at 0.5",
+    "150 at 0, 150 at 100",
+    "{zigzag[..11].join(", ")}, 3 at 100"[..],
+  )
+  expect is_followed(outline_of(profile))
+}
+
+test "aiming follows any jar to the rim, with every round on the outline" (jar: AnyJar) {
+  if jar.measurements() is some(measured) { expect is_followed(Outline.new(measured)) }
+}
+
+// Generated values lean toward the extremes, so this draws jars evenly, with parts of every slope.
+test "aiming follows jars in everyday yarns, with every round on the outline" {
+  var rng = random.new(each(0..10))
+  for _ in 0..30 {
+    var levels = List<Text>(), height = 0
+    for _ in 0..1 + rng.below(11) {
+      levels.push("{Number.units(600 + rng.below(5_000))} at {Number.units(height)}")
+      height += 1 + rng.below([5, 50, 400][rng.below(3)])
+    }
+
+    levels.push("20 at {Number.units(height + 100)}")
+    gauge = "{10 + rng.below(20)} sts, {10 + rng.below(20)} rnds per 10 cm"
+    expect is_followed(outline_of(levels.join(", "), gauge))
+  }
+}
+
+test "a wall that has strayed is led to the rim" (jar: AnyJar, count: Stray, share: u8) {
+  outline = Outline.new(jar.measurements() else return)
+  edges = aimed_wall(outline, Edge { count, height: outline.height() * F64(share) / 256.0 })
+
+  // Only a wall of under six stitches has to climb before it can turn flat.
+  if count >= 6 and edges.last() is some(top) { expect outline.fit(top) is :on_outline }
 }
