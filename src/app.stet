@@ -1,5 +1,4 @@
 // The state of the exercise, and what the learner can do to it. It knows nothing of the screen.
-import ./jar { Jar }
 import ./pattern { Pattern, may_follow }
 import ./pattern_file { Design }
 import ./round { Count, Round, can_make, max_stitches, spelled }
@@ -7,10 +6,11 @@ import ./shorthand { Entry }
 import ./spread { is_even, is_even_round }
 import ./stacking { stacks_of }
 import ./suggestion
+import ./target { Target }
 import ./wall
 
 pub data App {
-  jar: Jar = :honey_pot,
+  target: Target = target.first,
   pattern: Pattern = Pattern.new(),
   // The round that's being typed.
   draft: Text = "",
@@ -25,13 +25,15 @@ pub data App {
 }
 
 // What's saved.
-pub fn App.design(self) -> Design { Design { jar: @jar, pattern: @pattern, waiting: @waiting } }
+pub fn App.design(self) -> Design {
+  Design { target: @target, pattern: @pattern, waiting: @waiting }
+}
 
 // Carries on from what was saved.
 pub fn App.resume(design: Design) -> App {
   claim result.design() == design and offers_next(result)
 
-  var app = App { jar: design.jar, pattern: design.pattern, waiting: design.waiting }
+  var app = App { target: design.target, pattern: design.pattern, waiting: design.waiting }
   app.offer_next()
   app
 }
@@ -64,7 +66,7 @@ pub fn App.submit(edit self) {
   // An accepted round takes the place of one that was taken back, and the next of those is offered.
   claim if @complaint is none {
     @waiting == (old @waiting).last_items(max((old @waiting).size - 1, 0))
-      and @jar == old @jar
+      and @target == old @target
       and offers_next(self)
   }
 
@@ -80,7 +82,7 @@ pub fn App.unravel(edit self) {
     @pattern.rounds + [last] == old @pattern.rounds
       and @waiting == [last] + old @waiting
       and @draft == last.shorthand()
-      and @jar == old @jar
+      and @target == old @target
   } else {
     @complaint is not none and self == App { ..old self, complaint: @complaint }
   }
@@ -96,7 +98,7 @@ pub fn App.drop_waiting(edit self) {
 }
 
 pub fn App.change_target(edit self) {
-  @jar = @jar.next()
+  @target = @target.next()
   @complaint = none
 }
 
@@ -192,7 +194,7 @@ pub fn App.suggest(edit self) {
 // The count that the outline needs next, or none once the wall has reached the rim.
 pub fn App.aim(self) -> Int? {
   top = wall.top(@pattern.rounds)
-  if @jar.is_reached_by(top) { none } else { @jar.aim(top) }
+  if @target.is_reached_by(top) { none } else { @target.aim(top) }
 }
 
 fn App.complain_of_range(edit self, fewest: Int, most: Int) {

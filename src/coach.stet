@@ -1,11 +1,12 @@
 // What the program says to the learner about the round in hand.
 import unicode
 import ./app { App }
-import ./jar { Fit, Jar }
+import ./jar { Fit }
 import ./pattern { may_follow }
 import ./round { Round, max_stitches }
 import ./shorthand
 import ./stacking { stacks_of }
+import ./target { Target }
 import ./wall
 
 pub type Tone = quiet | good | warning | bad
@@ -57,9 +58,9 @@ fn task(app: App) -> Text {
 // What the draft would do to the wall, or else where the wall should go next.
 pub fn on_shape(app: App) -> Remark {
   rounds = app.rounds_with_draft()
-  if rounds.size > app.pattern.rounds.size { return effect_of_last(app.jar, rounds) }
+  if rounds.size > app.pattern.rounds.size { return effect_of_last(app.target, rounds) }
 
-  aim = app.aim() else return verdict(app.jar, rounds)
+  aim = app.aim() else return verdict(app.target, rounds)
   note = if app.pattern.available() is some(available) { change_note(available, aim) } else { "" }
   Remark { tone: :quiet, text: "To follow the outline, make {aim}{note}." }
 }
@@ -69,13 +70,13 @@ fn change_note(from: Size, to: Size) -> Text {
   if to > from { ", which is {to - from} more" } else { ", which is {from - to} fewer" }
 }
 
-fn effect_of_last(jar: Jar, rounds: [Round]) -> Remark {
+fn effect_of_last(target: Target, rounds: [Round]) -> Remark {
   below = wall.top(rounds[..rounds.size - 1])
   top = wall.top(rounds)
   slope = wall.slope(top.count - below.count)
   if slope is :ruffled | :puckered { return Remark { tone: :warning, text: "It {slope.phrase}." } }
 
-  fit = jar.fit(top)
+  fit = target.fit(top)
   Remark {
     tone: if fit is :on_outline { :good } else { :warning },
     text: "It {slope.phrase}, and is {fit_phrase(fit)}.",
@@ -90,8 +91,8 @@ fn fit_phrase(fit: Fit) -> Text {
   }
 }
 
-fn verdict(jar: Jar, rounds: [Round]) -> Remark {
-  fitting = wall.edges(rounds).count(edge => jar.fit(edge) is :on_outline)
+fn verdict(target: Target, rounds: [Round]) -> Remark {
+  fitting = wall.edges(rounds).count(edge => target.fit(edge) is :on_outline)
   var cornered = 0
   for end in 1..=rounds.size {
     if stacking.flag(rounds[..end]) is some(:corners(_)) { cornered += 1 }

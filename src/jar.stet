@@ -1,6 +1,6 @@
 // The outlines to aim for, in the units of wall.stet.
 import ./round
-import ./wall { Edge, flat_change, round_height }
+import ./wall { Edge, Point, flat_change }
 
 pub table Jar | title: Str {
   honey_pot   | "Honey pot"
@@ -17,28 +17,29 @@ table profile(jar: Jar) -> List<u8> {
   :bud_vase   => [24, 29, 34, 37, 37, 34, 28, 20, 14, 12, 12, 12, 13, 16, 21]
 }
 
-const spacing = 8.0
+const spacing = 8
 
 // A round is on the outline if it's within this many stitches of it.
 const tolerance = 2
 
 pub fn Jar.next(self) -> Jar { Jar.all[(Int(self) + 1) % Jar.all.size] }
 
-pub fn Jar.height(self) -> F64 { F64(profile(self).size - 1) * spacing }
-
-pub fn Jar.widest(self) -> F64 { F64(profile(self).max() else panic("a jar has a profile")) }
+pub fn Jar.height(self) -> F64 { F64((profile(self).size - 1) * spacing) }
 
 // The stitches around the jar at this height. Above the rim, the outline goes straight up.
 pub fn Jar.count_at(self, height: F64) -> F64 {
   counts = profile(self)
-  position = min(height, @height()) / spacing
+  position = min(height, @height()) / F64(spacing)
   below = position.floor().to_int_clamped(0, counts.size - 2)
   (low, high) = (F64(counts[below]), F64(counts[below + 1]))
   low + (high - low) * (position - F64(below))
 }
 
-// Whether a wall is nearer to the rim than another round would leave it.
-pub fn Jar.is_reached_by(self, edge: Edge) -> Bool { edge.height >= @height() - round_height / 2.0 }
+// The outline at each whole height.
+pub fn Jar.points(self) -> List<Point> {
+  heights = List.filled_by((profile(self).size - 1) * spacing + 1, height => F64(height))
+  heights.map(height => Point { count: @count_at(height), height })
+}
 
 pub type Fit = on_outline | wide(Int) | narrow(Int)
 

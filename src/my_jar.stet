@@ -1,13 +1,12 @@
 // The outline of the learner's own jar, in the units of wall.stet.
+import math { tau }
 import ./jar { Fit, fit_for }
-import ./measurements { Measurements }
+import ./measurements { Gauge, Measurements }
 import ./round { can_make }
-import ./wall { Edge, flat_change, half_round }
+import ./wall { Edge, Point, flat_change, half_round }
 
 // The outline runs straight from each of its points to the next.
-pub type Outline { points: List<Point> }
-
-data Point { count: F64, height: F64 }
+pub type Outline { pub readonly points: List<Point> }
 
 pub fn Outline.new(measured: Measurements) -> Outline {
   // Each is one division of whole numbers, so a whole or half stitch or round comes out exactly.
@@ -19,6 +18,12 @@ pub fn Outline.new(measured: Measurements) -> Outline {
       height: F64(level.height.units * gauge.rounds.units * flat_change) / swatch,
     }),
   }
+}
+
+// A stitch adds its width over tau to a round's radius, and that's one unit across. A sixth of a
+// round's height is one unit up. This is how many times as long the second really is.
+pub fn stretch(gauge: Gauge) -> F64 {
+  tau * F64(gauge.stitches) / F64(gauge.rounds) / wall.round_height
 }
 
 fn Outline.rim(self) -> Point { @points.last() else panic("a jar has measurements") }

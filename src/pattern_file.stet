@@ -5,10 +5,11 @@ import ./jar { Jar }
 import ./pattern { Pattern, Refusal, may_follow }
 import ./round { Round, made_by, spelled }
 import ./shorthand { Entry, after_label, is_ascii, with_plain_spaces }
+import ./target { Target }
 import ./wall
 
 pub data Design {
-  jar: Jar = :honey_pot,
+  target: Target = target.first,
   pattern: Pattern = Pattern.new(),
   // The rounds that were taken back, with the next one to work first.
   waiting: List<Round> = [],
@@ -26,7 +27,7 @@ const ending = "Fasten off."
 const waiting_heading = "Taken back, to work again:"
 const bullet = "- "
 
-fn title(jar: Jar) -> Text { "Crochet a Jar by Numbers: {jar.title}" }
+fn title(name: Str) -> Text { "Crochet a Jar by Numbers: {name}" }
 
 pub fn write(design: Design) -> Text {
   claim shows(result.lines(), design) and is_ascii(result)
@@ -47,7 +48,7 @@ pub spec fn shows(lines: [List<u8>], design: Design) -> Bool {
   first_waiting = lines.size - design.waiting.size
   size = if design.waiting.size > 0 { first_waiting - 2 } else { lines.size }
   (size == end or (size == end + 2 and lines[end] == "" and lines[end + 1] == ending))
-    and lines[0] == title(design.jar)
+    and lines[0] == title(design.target.title())
     and lines[1] == ""
     and lines[2] == legend[0]
     and lines[3] == legend[1]
@@ -69,14 +70,14 @@ fn lines(design: Design) -> List<Text> {
   claim shows(result, design)
 
   rounds = design.pattern.rounds
-  var lines: List<Text> = [title(design.jar), "", legend[0], legend[1], ""]
+  var lines: List<Text> = [title(design.target.title()), "", legend[0], legend[1], ""]
   for index, round in rounds {
     invariant lines.size == lines_before_rounds + index
 
     lines.push(line_for(index + 1, round))
   }
 
-  if design.jar.is_reached_by(wall.top(rounds)) { lines.append(["", ending]) }
+  if design.target.is_reached_by(wall.top(rounds)) { lines.append(["", ending]) }
   if design.waiting.size > 0 { lines.append(["", waiting_heading]) }
   lines.append(design.waiting.map(round => "{bullet}{round.shorthand()}"))
   lines
@@ -139,7 +140,7 @@ spec fn are_worked_alike(rounds: [Round], others: [Round]) -> Bool {
 }
 
 spec fn is_worked_like(one: Design, other: Design) -> Bool {
-  one.jar == other.jar
+  one.target == other.target
     and are_worked_alike(one.pattern.rounds, other.pattern.rounds)
     and are_worked_alike(one.waiting, other.waiting)
 }
@@ -167,12 +168,12 @@ pub fn read(text: Str) -> Design {
   plain = with_plain_spaces(text)
   all_lines = plain.lines()
   if plain.is_blank() { return Design {} }
-  jar = Jar.all.first_where(jar => title(jar) == all_lines[0].trim())
+  jar = Jar.all.first_where(jar => title(jar.title) == all_lines[0].trim())
     else fail BadLine { number: 1, reason: "That isn't the title of a jar pattern." }
 
   heading = find_heading(all_lines)
   Design {
-    jar,
+    target: :fixed(jar, none),
     pattern: read_worked(all_lines, heading),
     waiting: read_waiting(all_lines, heading),
   }

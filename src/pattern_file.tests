@@ -17,7 +17,7 @@ const small_pot = """
 
 fn small_design() -> Design {
   rounds = ["sc 6", "inc x6", "[sc inc]*6", "2sc,(dec,3sc)x3,sc"]
-  Design { jar: :jam_jar, pattern: pattern_of(rounds) }
+  Design { target: :fixed(:jam_jar, none), pattern: pattern_of(rounds) }
 }
 
 test "each round is written with its count" { expect write(small_design()) == small_pot }
@@ -106,7 +106,7 @@ test "any pattern shows its counts and reads back" (jar: Jar, changes: List<Chan
     counts.push(below.makes + change)
   }
 
-  text = write(Design { jar, pattern })
+  text = write(Design { target: :fixed(jar, none), pattern })
   shown = text.lines()
     .filter(line => line.starts_with("Rnd"))
     .map(line => "{line.words().last() else ""}")

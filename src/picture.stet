@@ -1,7 +1,7 @@
 // Draws the jar's outline and the learner's wall, from the side and a little above.
 import extra/tui { Frame, Style }
 import ./dots { Dots, Point, across_cell, down_cell }
-import ./jar { Jar }
+import ./target { Target }
 import ./wall { Edge }
 
 // How deep a level circle looks, as a share of its width.
@@ -11,14 +11,15 @@ const outline_style = Style { color: :cyan, dim: true }
 const draft_style = Style { bold: true }
 
 // The edges from `first_draft` on are of a round that hasn't been accepted yet.
-pub fn draw(edit frame: Frame, jar: Jar, edges: [Edge], first_draft: Size) {
+pub fn draw(edit frame: Frame, target: Target, edges: [Edge], first_draft: Size) {
   if frame.columns < 2 or frame.rows < 1 { return }
-  var scene = Scene.new(frame.columns, frame.rows, jar, edges)
-  scene.outline(jar)
+  outline = target.points()
+  var scene = Scene.new(frame.columns, frame.rows, target.stretch(), outline, edges)
+  scene.outline(outline)
 
   var below = wall.center
   for index, edge in edges {
-    style = if index >= first_draft { draft_style } else { yarn_style(jar, edge) }
+    style = if index >= first_draft { draft_style } else { yarn_style(target, edge) }
     scene.sides(F64(below.count), below.height, F64(edge.count), edge.height, style)
     scene.ring(F64(edge.count), edge.height, is_open: index == edges.size - 1, style: style)
     below = edge
@@ -27,22 +28,31 @@ pub fn draw(edit frame: Frame, jar: Jar, edges: [Edge], first_draft: Size) {
   scene.dots.paint(edit frame)
 }
 
-fn yarn_style(jar: Jar, edge: Edge) -> Style {
-  Style { color: if jar.fit(edge) is :on_outline { :green } else { :yellow } }
+fn yarn_style(target: Target, edge: Edge) -> Style {
+  Style { color: if target.fit(edge) is :on_outline { :green } else { :yellow } }
 }
 
-// `scale` is in dots for each of the wall's units, and `origin` is the middle of the base.
-type Scene { dots: Dots, scale: F64, origin: Point }
+// `scale` is in dots for each of the wall's units, and heights are multiplied by `stretch` too.
+// `origin` is the middle of the base.
+type Scene { dots: Dots, scale: F64, stretch: F64, origin: Point }
 
 // Fits the whole jar into the cells, and the wall too if that has outgrown it.
-fn Scene.new(columns: Size, rows: Size, jar: Jar, edges: [Edge]) -> Scene {
-  var radius = jar.widest()
-  var lowest = -jar.count_at(0.0) * tilt
-  var highest = jar.height() + wall.round_height / 2.0 + jar.count_at(jar.height()) * tilt
+fn Scene.new(
+  columns: Size,
+  rows: Size,
+  stretch: F64,
+  outline: [wall.Point],
+  edges: [Edge],
+) -> Scene {
+  (base, rim) = (outline[0], outline[outline.size - 1])
+  var radius = 0.0
+  for point in outline { radius = max(radius, point.count) }
+  var lowest = min(-base.count * tilt, rim.height * stretch - rim.count * tilt)
+  var highest = (rim.height + wall.half_round) * stretch + rim.count * tilt
   for edge in edges {
     radius = max(radius, F64(edge.count))
-    lowest = min(lowest, edge.height - F64(edge.count) * tilt)
-    highest = max(highest, edge.height + F64(edge.count) * tilt)
+    lowest = min(lowest, edge.height * stretch - F64(edge.count) * tilt)
+    highest = max(highest, edge.height * stretch + F64(edge.count) * tilt)
   }
 
   // The middle is a whole dot, so that the two sides round alike.
@@ -53,6 +63,7 @@ fn Scene.new(columns: Size, rows: Size, jar: Jar, edges: [Edge]) -> Scene {
   Scene {
     dots: Dots.new(columns, rows),
     scale,
+    stretch,
     origin: Point { x: middle, y: floor + lowest * scale },
   }
 }
@@ -61,22 +72,25 @@ fn Scene.point(self, right: F64, up: F64) -> Point {
   Point { x: @origin.x + right * @scale, y: @origin.y - up * @scale }
 }
 
-fn Scene.outline(edit self, jar: Jar) {
-  var height = 0.0
-  while height < jar.height() {
-    above = height + 1.0
-    @sides(jar.count_at(height), height, jar.count_at(above), above, outline_style)
-    height = above
+fn Scene.outline(edit self, points: [wall.Point]) {
+  for index in 1..points.size {
+    (low, high) = (points[index - 1], points[index])
+    @sides(low.count, low.height, high.count, high.height, outline_style)
   }
 
-  @ring(jar.count_at(0.0), 0.0, is_open: false, style: outline_style)
-  @ring(jar.count_at(height), height, is_open: true, style: outline_style)
+  (base, rim) = (points[0], points[points.size - 1])
+  @ring(base.count, base.height, is_open: false, style: outline_style)
+  @ring(rim.count, rim.height, is_open: true, style: outline_style)
 }
 
 // Joins two circles, on the left and on the right.
 fn Scene.sides(edit self, low_radius: F64, low: F64, high_radius: F64, high: F64, style: Style) {
   for side in [-1.0, 1.0] {
-    @dots.line(@point(side * low_radius, low), @point(side * high_radius, high), style)
+    @dots.line(
+      @point(side * low_radius, low * @stretch),
+      @point(side * high_radius, high * @stretch),
+      style,
+    )
   }
 }
 
@@ -86,7 +100,7 @@ fn Scene.ring(edit self, radius: F64, height: F64, is_open: Bool, style: Style) 
   for dot in -half_width..=half_width {
     right = F64(dot) / @scale
     depth = max(radius * radius - right * right, 0.0).sqrt() * tilt
-    @dots.plot(@point(right, height - depth), style)
-    if is_open { @dots.plot(@point(right, height + depth), style) }
+    @dots.plot(@point(right, height * @stretch - depth), style)
+    if is_open { @dots.plot(@point(right, height * @stretch + depth), style) }
   }
 }

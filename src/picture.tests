@@ -1,6 +1,9 @@
-fn drawn(edges: [Edge]) -> List<Text> {
+import ./measurements
+import ./samples { AnyJar }
+
+fn drawn(edges: [Edge], target: Target = :fixed(:jam_jar, none)) -> List<Text> {
   var frame = Frame.new((36, 16))
-  draw(edit frame, :jam_jar, edges, edges.size)
+  draw(edit frame, target, edges, edges.size)
   frame.text().lines().map(line => "{line}")
 }
 
@@ -19,4 +22,39 @@ test "the wall climbs from the bottom of the outline" {
 test "a wall that outgrows the jar stays in the picture" {
   expect drawn(tube(9_999, 2)).any(line => line.trim().char_count() >= 35)
   expect drawn(tube(30, 100)).all(line => not line.is_blank())
+}
+
+fn measured(gauge: Str, profile: Str) -> Target { :mine(measurements.parse(gauge, profile)) }
+
+// How many columns and rows have dots.
+fn extent(lines: [Text]) -> (Int, Int) {
+  widths = lines.map(line => line.trim().char_count()).filter(width => width > 0)
+  (widths.max() else 0, widths.size)
+}
+
+test "My jar is drawn in its real proportions, whatever the gauge" {
+  // It's 10 across and 20 high, and a cell is twice as tall as it's wide. Its rings add a row.
+  gauge =
+    each("20 sts, 20 rnds per 10 cm", "10 sts, 40 rnds per 10 cm", "40 sts, 20 rnds per 10 cm")
+  (columns, rows) = extent(drawn([], measured(gauge, "31.42 at 0, 31.42 at 20")))
+  expect rows == 16 and 15 <= columns <= 16
+}
+
+test "a ridge is drawn to its full width, however thin it is" {
+  target = measured("20 sts, 20 rnds per 10 cm", "9 at 0, 9 at 2.01, 90 at 2.02, 9 at 2.03, 9 at 5")
+  expect extent(drawn([], target)).0 == 36
+}
+
+test "the rim of a shallow dish stays in the picture" {
+  var frame = Frame.new((80, 3))
+  draw(edit frame, measured("20 sts, 20 rnds per 10 cm", "3 at 0, 150 at 0.5"), [], 0)
+  lines = frame.text().lines().map(line => "{line}")
+
+  // The ring spans the frame's 11 dots, which is 0.14 of its width, and a cell is two dots wide.
+  expect extent(lines).0 == 39
+}
+
+test "any jar can be drawn, with a wall of any size" (jar: AnyJar) {
+  target = Target.mine(jar.measurements() else return)
+  expect drawn(each([], tube(6, 1), tube(9_999, 3)), target).any(line => not line.is_blank())
 }

@@ -44,6 +44,8 @@ pub fn respaced(text: Str, spaces: [Space; 3]) -> Text {
 pub const tin_gauge = "20 sts, 24 rnds per 10 cm"
 pub const tin_profile = "24 at 0, 24 at 10"
 
+pub fn tin() -> Measurements { measurements.parse(tin_gauge, tin_profile) }
+
 // A stitch is half a centimeter wide, and a round is as tall.
 pub const square_gauge = "20 sts, 20 rnds per 10 cm"
 

@@ -18,7 +18,7 @@ table style_of(tone: Tone) -> Style {
 // This runs again after every key, so it only changes the state inside a handler.
 pub fn show(edit app: App, file_name: Str) {
   ui.row(height: :fill, () => {
-    ui.panel(app.jar.title, width: :percent(45), () => jar_picture(app))
+    ui.panel(app.target.title(), width: :percent(45), () => jar_picture(app))
     ui.column(width: :fill, () => {
       ui.panel("Pattern: {file_name}", height: :fill, padding: (1, 0), () => round_list(app))
       ui.panel("Unrolled: v inc, V stacked, ^ dec", height: :percent(35), padding: (1, 0), () => {
@@ -77,7 +77,7 @@ fn help_dialog(edit app: App) {
 
 fn jar_picture(app: App) {
   edges = wall.edges(app.rounds_with_draft())
-  ui.canvas((edit frame) => picture.draw(edit frame, app.jar, edges, app.pattern.rounds.size))
+  ui.canvas((edit frame) => picture.draw(edit frame, app.target, edges, app.pattern.rounds.size))
 }
 
 fn round_list(app: App) {

@@ -215,7 +215,7 @@ test "digits with a comma anywhere else aren't a count" {
 }
 
 test "suggestions alone make each jar, on its outline and with nothing stacked" {
-  var app = App { jar: each(Jar.all) }
+  var app = App { target: :fixed(each(Jar.all), none) }
   _ = press(edit app, "\t\r".repeat(30))
   rounds = app.pattern.rounds
   expect press(edit app, "\t").contains("has {rounds.size} of {rounds.size} rounds on the outline")
@@ -365,7 +365,11 @@ fn fresh_complaints(app: App) -> List<Text?> {
 
 test "whatever is pressed, a complaint is only shown while it's true" (choices: List<u8>) {
   // Seventeen rounds reach the rim of the two shorter jars, and not of the others.
-  var app = App { jar: each(Jar.all), pattern: pattern_of(List.filled(each(0, 17), "30 sc")) }
+  var app = App {
+    target: :fixed(each(Jar.all), none),
+    pattern: pattern_of(List.filled(each(0, 17), "30 sc")),
+  }
+
   for choice in choices.first_items(10) {
     _ = press(edit app, some_keys[choice % some_keys.size], (40, 16))
     if app.complaint is not none { expect fresh_complaints(app).has(app.complaint) }

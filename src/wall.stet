@@ -12,6 +12,9 @@ pub const half_round = round_height / 2.0
 // Where a round's top edge lies.
 pub data Edge { count: Size, height: F64 }
 
+// A point of an outline, whose count needn't be whole.
+pub data Point { count: F64, height: F64 }
+
 pub const center = Edge { count: 0, height: 0.0 }
 
 // The edge of a round of `count` stitches that's worked onto this one.
