@@ -42,7 +42,7 @@ fn save_changes(path: Path, edit state: State) {
 fn save_before_leaving(path: Path, edit storage: Storage, design: Design) {
   claim succeeds == (storage.saved == design)
 
-  if storage.saved != design or (design.has_rounds() and is_missing(path)) {
+  if storage.saved != design or (design.has_work() and is_missing(path)) {
     storage.save(path, design)
   }
 }
@@ -87,7 +87,7 @@ fn main() -> u8 {
     return print_instead(design, "can't save the pattern", failure)
   }
 
-  if design.has_rounds() {
+  if design.has_work() {
     state.storage.confirm(path) catch failure {
       return print_instead(design, "the file may have lost the pattern", failure)
     }

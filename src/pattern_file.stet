@@ -2,6 +2,7 @@
 part proofs/pattern_file
 
 import ./jar { Jar }
+import ./measurements { Field, Measurements }
 import ./pattern { Pattern, Refusal, may_follow }
 import ./round { Round, made_by, spelled }
 import ./shorthand { Entry, after_label, is_ascii, with_plain_spaces }
@@ -15,7 +16,10 @@ pub data Design {
   waiting: List<Round> = [],
 }
 
-pub fn Design.has_rounds(self) -> Bool { @pattern.rounds.size > 0 or @waiting.size > 0 }
+// Whether it has anything that the learner would miss.
+pub fn Design.has_work(self) -> Bool {
+  @pattern.rounds.size > 0 or @waiting.size > 0 or @target.measurements() is not none
+}
 
 const legend = [
   "sc: one single crochet. inc: two in the same stitch. dec: two stitches joined into one.",
@@ -37,14 +41,16 @@ pub fn write(design: Design) -> Text {
   "{all_lines.join("\n")}\n"
 }
 
-// The title and the legend come before the rounds, each with a blank line.
-const lines_before_rounds = 5
+// The title, the legend and any measurements come before the rounds, each with a blank line.
+spec fn lines_before_rounds(design: Design) -> Int {
+  if design.target.measurements() is none { 5 } else { 8 }
+}
 
 // Whether these are the lines of the design's file. Each round has one, in order, which ends with
 // the number of stitches that working it makes. Any waiting rounds come last, under their heading.
 pub spec fn shows(lines: [List<u8>], design: Design) -> Bool {
   rounds = design.pattern.rounds
-  end = lines_before_rounds + rounds.size
+  end = lines_before_rounds(design) + rounds.size
   first_waiting = lines.size - design.waiting.size
   size = if design.waiting.size > 0 { first_waiting - 2 } else { lines.size }
   (size == end or (size == end + 2 and lines[end] == "" and lines[end + 1] == ending))
@@ -53,8 +59,13 @@ pub spec fn shows(lines: [List<u8>], design: Design) -> Bool {
     and lines[2] == legend[0]
     and lines[3] == legend[1]
     and lines[4] == ""
+    and if design.target.measurements() is some(measured) {
+      lines[5] == "Gauge: " + measured.text(:gauge)
+        and lines[6] == "Around at each height: " + measured.text(:profile)
+        and lines[7] == ""
+    }
     and every index, round in rounds {
-      lines[lines_before_rounds + index] == round_line(index + 1, round)
+      lines[lines_before_rounds(design) + index] == round_line(index + 1, round)
     }
     and (design.waiting.size == 0 or (lines[size] == "" and lines[size + 1] == waiting_heading))
     and every index, round in design.waiting { lines[first_waiting + index] == waiting_line(round) }
@@ -71,8 +82,12 @@ fn lines(design: Design) -> List<Text> {
 
   rounds = design.pattern.rounds
   var lines: List<Text> = [title(design.target.title()), "", legend[0], legend[1], ""]
+  if design.target.measurements() is some(measured) {
+    lines.append([field_line(measured, :gauge), field_line(measured, :profile), ""])
+  }
+
   for index, round in rounds {
-    invariant lines.size == lines_before_rounds + index
+    invariant lines.size == lines_before_rounds(design) + index
 
     lines.push(line_for(index + 1, round))
   }
@@ -81,6 +96,10 @@ fn lines(design: Design) -> List<Text> {
   if design.waiting.size > 0 { lines.append(["", waiting_heading]) }
   lines.append(design.waiting.map(round => "{bullet}{round.shorthand()}"))
   lines
+}
+
+fn field_line(measured: Measurements, field: Field) -> Text {
+  "{field.label}: {measured.text(field)}"
 }
 
 fn line_for(number: Int, round: Round) -> Text {
@@ -104,6 +123,9 @@ spec fn is_round_line(line: [u8]) -> Bool {
     and words != legend[1]
 }
 
+// Above the waiting rounds, a line may have measurements instead.
+spec fn is_worked_line(line: Str) -> Bool { is_round_line(line) and field_of(line.trim()) is none }
+
 // Whether the line has this round, after this label or bullet.
 spec fn has_round(line: Str, prefix: Str, round: Round) -> Bool {
   line.strip_prefix(prefix) is some(text)
@@ -115,9 +137,9 @@ spec fn has_round(line: Str, prefix: Str, round: Round) -> Bool {
 spec fn are_rounds_of(lines: [Str], rounds: [Round]) -> Bool {
   require 0 < lines.size < Int.max_value()
 
-  rounds.size == lines[1..].count(line => is_round_line(line)) and every index in 1..lines.size {
-    earlier = lines[1..index].count(line => is_round_line(line))
-    if is_round_line(lines[index]) {
+  rounds.size == lines[1..].count(line => is_worked_line(line)) and every index in 1..lines.size {
+    earlier = lines[1..index].count(line => is_worked_line(line))
+    if is_worked_line(lines[index]) {
       earlier < rounds.size and has_round(lines[index].trim(), label(earlier + 1), rounds[earlier])
     }
   }
@@ -169,14 +191,22 @@ pub fn read(text: Str) -> Design {
   all_lines = plain.lines()
   if plain.is_blank() { return Design {} }
   jar = Jar.all.first_where(jar => title(jar.title) == all_lines[0].trim())
-    else fail BadLine { number: 1, reason: "That isn't the title of a jar pattern." }
+  if jar is none and title(target.my_title) != all_lines[0].trim() {
+    fail BadLine { number: 1, reason: "That isn't the title of a jar pattern." }
+  }
 
   heading = find_heading(all_lines)
   Design {
-    target: :fixed(jar, none),
     pattern: read_worked(all_lines, heading),
     waiting: read_waiting(all_lines, heading),
+    target: target_for(jar, read_measurements(all_lines)),
   }
+}
+
+// `jar` is none if the title names My jar.
+fn target_for(jar: Jar?, take measured: Measurements?) -> Target {
+  if jar is some(fixed) { return :fixed(fixed, measured) }
+  :mine(measured else fail BadLine { number: 1, reason: "My jar's measurements are missing." })
 }
 
 // The position of the waiting rounds' heading, or the number of lines if there's none.
@@ -195,6 +225,56 @@ fn find_heading(all_lines: [Str]) -> Size {
   }
 
   all_lines.size
+}
+
+// The field that a line is labeled with, whatever its case and spaces.
+fn field_of(line: Str) -> Field? {
+  (typed, some(_)) = line.cut(':') else return none
+  Field.all.first_where(field => squeezed(field.label) == squeezed(typed))
+}
+
+fn squeezed(text: Str) -> Text { text.lower_ascii().replace(" ", "") }
+
+// What follows a field's label, and the number of its line.
+data FieldLine { number: Int, text: Str }
+
+fn find_field(all_lines: [Str], field: Field) -> FieldLine? {
+  var found: FieldLine? = none
+  for index, line in all_lines {
+    if field_of(line.trim()) != field { continue }
+    if found is some(earlier) {
+      fail BadLine {
+        number: index + 1,
+        reason: "Line {earlier.number} is already \"{field.label}:\".",
+      }
+    }
+
+    found = FieldLine {
+      number: index + 1,
+      text: line.trim().cut(':').1 else panic("it has a label"),
+    }
+  }
+
+  found
+}
+
+fn read_measurements(all_lines: [Str]) -> Measurements? {
+  match (find_field(all_lines, :gauge), find_field(all_lines, :profile)) {
+    (none, none) => none
+    (some(gauge), none) => fail lacking(gauge, :profile)
+    (none, some(profile)) => fail lacking(profile, :gauge)
+    (some(gauge), some(profile)) => measurements.parse(gauge.text, profile.text) catch mistake {
+      number = if mistake.field is :gauge { gauge.number } else { profile.number }
+      fail BadLine { number, reason: mistake.message() }
+    }
+  }
+}
+
+fn lacking(line: FieldLine, missing: Field) -> BadLine {
+  BadLine {
+    number: line.number,
+    reason: "The \"{missing.label}:\" line that goes with it is missing.",
+  }
 }
 
 fn is_skipped(line: Str) -> Bool {
@@ -216,7 +296,7 @@ fn read_worked(all_lines: [Str], heading: Size) -> Pattern {
     invariant every design: Design {
       if shows(all_lines, design) and heading == heading_of(all_lines.size, design) {
         rounds = design.pattern.rounds
-        pattern.rounds.size == min(max(index - lines_before_rounds, 0), rounds.size)
+        pattern.rounds.size == min(max(index - lines_before_rounds(design), 0), rounds.size)
           and every i, round in pattern.rounds { round.stitches == rounds[i].stitches }
       }
     }
@@ -230,7 +310,7 @@ fn read_worked(all_lines: [Str], heading: Size) -> Pattern {
     }
 
     line = all_lines[index].trim()
-    if is_skipped(line) { continue }
+    if is_skipped(line) or field_of(line) is not none { continue }
     add_round(edit pattern, line, index + 1)
   }
 

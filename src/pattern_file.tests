@@ -1,5 +1,5 @@
 import ./round { Count, can_make }
-import ./samples { Space, pattern_of, respaced }
+import ./samples { AnyJar, Space, pattern_of, respaced, tin }
 import ./suggestion
 
 const small_pot = """
@@ -90,6 +90,74 @@ test "a waiting line without its heading is refused" {
 test "a file is read the same with any kind of space" (spaces: [Space; 3]) {
   tidy = "{small_pot}{heading}- (2 sc, inc) x5\n"
   expect write(read(respaced(tidy.replace("\n", " \n "), spaces))) == tidy
+}
+
+const gauge_line = "Gauge: 20 sts, 24 rnds per 10 cm\n"
+const profile_line = "Around at each height: 24 at 0, 24 at 10\n"
+
+const tin_file = """
+  Crochet a Jar by Numbers: My jar
+
+  sc: one single crochet. inc: two in the same stitch. dec: two stitches joined into one.
+  The number that ends a round is how many stitches it makes.
+
+  Gauge: 20 sts, 24 rnds per 10 cm
+  Around at each height: 24 at 0, 24 at 10
+
+  Rnd 1: 6 sc in a magic ring (6)
+
+  """
+
+test "measurements follow the legend, whichever jar is the target" {
+  (target, name) =
+    each((Target.mine(tin()), "My jar"), (Target.fixed(:bud_vase, tin()), "Bud vase"))
+  design = Design { target, pattern: pattern_of(["6 sc"]) }
+  expect write(design) == tin_file.replace("My jar", name) and read(write(design)) == design
+  expect write(Design { target }).ends_with("makes.\n\n{gauge_line}{profile_line}\n")
+}
+
+test "measurements that were edited by hand are tidied" (spaces: [Space; 3]) {
+  without = tin_file.replace(gauge_line, "")
+  edited = each(
+    tin_file.replace(gauge_line, "  GAUGE :20 STS,24 rnds  per 10.0 CM \r\n"),
+    tin_file.replace(profile_line, "around  at each  Height:  24.00 at 0,24 AT 10\n"),
+    "{without}{gauge_line}",
+  )
+  expect write(read(respaced(edited, spaces))) == tin_file
+}
+
+test "a bad, repeated or lone line of measurements is refused, with its line" {
+  (from, to, number, reason) = each(
+    ("24 at 10", "24 at 0", 7, "Around at each height: Heights have to rise, but 0 follows 0."),
+    ("10 cm", "10 mm", 6, "Gauge: It has to end with its unit, cm or in."),
+    ("Gauge", "Guage", 6, "It should begin with \"Rnd 1:\"."),
+    (gauge_line, "", 6, "The \"Gauge:\" line that goes with it is missing."),
+    (profile_line, "", 6, "The \"Around at each height:\" line that goes with it is missing."),
+    ("(6)\n", "(6)\n{gauge_line}"[..], 10, "Line 6 is already \"Gauge:\"."),
+    ("Rnd 1", "{profile_line}Rnd 1"[..], 9, "Line 7 is already \"Around at each height:\"."),
+    ("(6)\n", "(6)\n{heading}{gauge_line}"[..], 12, "It should begin with \"- \"."),
+  )
+  text = tin_file.replace("My jar", each("My jar", "Jam jar")).replace(from, to)
+  expect read(text) fails BadLine { number, reason }
+}
+
+test "only My jar can't do without measurements" {
+  bare = tin_file.replace(gauge_line, "").replace(profile_line, "")
+  expect read(bare) fails BadLine { number: 1, reason: "My jar's measurements are missing." }
+  expect read(bare.replace("My jar", "Honey pot")) == Design { pattern: pattern_of(["6 sc"]) }
+}
+
+type Few = Int where 0 <= it <= 3
+
+test "any measurements read back exactly" (mine: AnyJar, jar: Jar?, worked: Few, waiting: Few) {
+  measured = mine.measurements() else return
+  design = Design {
+    target: if jar is some(fixed) { :fixed(fixed, measured) } else { :mine(measured) },
+    pattern: pattern_of(List.filled(worked, "6 sc")),
+    waiting: rounds_of(List.filled(waiting, "6 inc")),
+  }
+
+  expect read(write(design)) == design
 }
 
 type Change = Int where -9 <= it <= 9

@@ -23,7 +23,8 @@ proof fn joined_lines_split(lines: [List<u8>], design: Design) {
     round_line_is_one_line(index + 1, round)
   }
 
-  prove every index in lines_before_rounds..lines_before_rounds + design.pattern.rounds.size {
+  prove every index in lines_before_rounds(design)
+      ..lines_before_rounds(design) + design.pattern.rounds.size {
     is_one_line(lines[index])
   }
 
@@ -48,8 +49,8 @@ spec fn is_read_as(line: [u8], index: Int, size: Int, design: Design) -> Bool {
   heading = heading_of(size, design)
   is_fixed = line == "" or line == ending or line == legend[0] or line == legend[1]
   (line == waiting_heading) == (index == heading)
-    and if design.pattern.rounds.get(index - lines_before_rounds) is some(round) {
-      not is_fixed and line == round_line(index - lines_before_rounds + 1, round)
+    and if design.pattern.rounds.get(index - lines_before_rounds(design)) is some(round) {
+      not is_fixed and line == round_line(index - lines_before_rounds(design) + 1, round)
     } else if design.waiting.get(index - heading - 1) is some(round) {
       not is_fixed and line == waiting_line(round)
     } else {
