@@ -1,4 +1,5 @@
 // The state of the exercise, and what the learner can do to it. It knows nothing of the screen.
+import ./measurements { Mistake }
 import ./pattern { Pattern, may_follow }
 import ./pattern_file { Design }
 import ./round { Count, Round, can_make, max_stitches, spelled }
@@ -22,7 +23,12 @@ pub data App {
   // Why the last change isn't in the file.
   save_problem: Text? = none,
   shows_help: Bool = false,
+  // The form for measuring a jar, while it's open.
+  form: Form? = none,
 }
+
+// What's been typed in the form, and why Enter refused it, until either field changes.
+pub data Form { gauge: Text = "", profile: Text = "", mistake: Mistake? = none }
 
 // What's saved.
 pub fn App.design(self) -> Design {
@@ -98,8 +104,46 @@ pub fn App.drop_waiting(edit self) {
 }
 
 pub fn App.change_target(edit self) {
+  claim @target.measurements() == (old @target).measurements()
+
   @target = @target.next()
   @complaint = none
+}
+
+pub fn App.open_form(edit self) {
+  claim self == App { ..old self, form: @form }
+
+  @form = if @target.measurements() is some(measured) {
+    Form { gauge: measured.text(:gauge), profile: measured.text(:profile) }
+  } else {
+    Form {}
+  }
+}
+
+// Makes the jar in the form the target, or leaves it to be mended and says what's wrong.
+pub fn App.submit_form(edit self) {
+  claim if old @form is some(typed) {
+    if measurements.parse(typed.gauge, typed.profile) returns measured {
+      self == App { ..old self, target: :mine(measured), complaint: none, form: none }
+    } else {
+      @form is some(kept)
+        and kept.mistake is not none
+        and self == App { ..old self, form: Form { ..typed, mistake: kept.mistake } }
+    }
+  }
+
+  // Measuring never costs the learner a stitch.
+  claim @pattern == old @pattern and @waiting == old @waiting and @draft == old @draft
+
+  edit form = @form else return
+  measured = measurements.parse(form.gauge, form.profile) catch mistake {
+    form.mistake = mistake
+    return
+  }
+
+  @target = :mine(measured)
+  @complaint = none
+  @form = none
 }
 
 fn App.refuse(edit self, reason: Str) { @complain("Not accepted. {reason}") }

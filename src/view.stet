@@ -1,9 +1,10 @@
 // What the screen shows, and what each key does.
 import extra/term_ui as ui
 import extra/tui { Run, Style }
-import ./app { App }
+import ./app { App, Form }
 import ./chart
 import ./coach { Remark, Tone }
+import ./measurements { Field }
 import ./picture
 import ./stacking
 import ./wall
@@ -37,14 +38,19 @@ pub fn show(edit app: App, file_name: Str) {
   if app.save_problem is some(problem) { ui.text("Not saved: {problem}", style: style_of(:bad)) }
   shortcuts(edit app)
   ui.row(gap: 2, () => {
-    ui.styled_text([
-      Run { text: "?", style: Style { bold: true } },
-      Run { text: " help", style: style_of(:quiet) },
-    ])
+    key_hint("?", "help")
     ui.column(width: :fill, () => ui.key_help())
   })
 
+  if app.form is not none { form_dialog(edit app) }
   if app.shows_help { help_dialog(edit app) }
+}
+
+fn key_hint(key: Str, meaning: Str) {
+  ui.styled_text([
+    Run { text: key, style: Style { bold: true } },
+    Run { text: " {meaning}", style: style_of(:quiet) },
+  ])
 }
 
 fn shortcuts(edit app: App) {
@@ -55,6 +61,7 @@ fn shortcuts(edit app: App) {
   }
 
   if ui.is_pressed(:char('t'), mods: :ctrl, help: "target") { app.change_target() }
+  if ui.is_pressed(:char('o'), mods: :ctrl) { app.open_form() }
   if ui.is_pressed(:char('q'), mods: :ctrl, help: "quit") { ui.quit() }
 
   // The input would take a question mark, which is never part of a round.
@@ -75,9 +82,59 @@ fn help_dialog(edit app: App) {
   })
 }
 
+const form_rules: Str = embed "form.txt"
+
+// It fills the screen, so that no scraps of the panels show beside it.
+fn form_dialog(edit app: App) {
+  ui.dialog("form", "Measure your jar", width: :fill, height: :fill, gap: 1, () => {
+    if edit app.form is some(form) and form_fields(edit form) { app.submit_form() }
+    ui.spacer()
+    ui.text(form_rules.trim_end(), style: style_of(:quiet))
+    if ui.is_pressed(:escape) { app.form = none }
+    if ui.is_pressed(:char('q'), mods: :ctrl) { ui.quit() }
+
+    // Otherwise it would suspend the program.
+    _ = ui.is_pressed(:char('z'), mods: :ctrl)
+  })
+}
+
+// Returns true if Enter was pressed.
+fn form_fields(edit form: Form) -> Bool {
+  var gauge = copy form.gauge, profile = copy form.profile
+  entered = [field_input(:gauge, edit gauge), field_input(:profile, edit profile)]
+  if gauge != form.gauge or profile != form.profile { form = Form { gauge, profile } }
+  if form.mistake is some(mistake) {
+    remark(Remark { tone: :bad, text: "Not accepted. {mistake.message()}" })
+  }
+
+  entered.has(true)
+}
+
+// Twelve of the longest measurements fit in this many rows, on a screen of 80 columns.
+const field_rows = 6
+
+fn field_input(field: Field, edit typed: Text) -> Bool {
+  var is_submitted = false
+  ui.row(gap: 1, () => {
+    ui.label("{field.label}:", style: Style { bold: true })
+    ui.column(width: :fill, () => {
+      is_submitted =
+        ui.text_input(field.name, edit typed, placeholder: field.example, max_rows: field_rows)
+
+      // The example moves down once there's something in its place.
+      ui.label(if typed.is_empty() { "" } else { "like {field.example}" }, style: style_of(:quiet))
+    })
+  })
+
+  is_submitted
+}
+
 fn jar_picture(app: App) {
   edges = wall.edges(app.rounds_with_draft())
   ui.canvas((edit frame) => picture.draw(edit frame, app.target, edges, app.pattern.rounds.size))
+
+  // The list of keys has no room for this one at 80 columns.
+  key_hint(" ctrl+o", "measure your own jar")
 }
 
 fn round_list(app: App) {

@@ -2,8 +2,11 @@
 import ./jar { Jar }
 import ./pattern_file
 import ./round { Round, Stitch }
-import ./samples { Space, following, pattern_of, respaced }
+import ./samples {
+  Space, following, pattern_of, respaced, square_gauge, tin, tin_gauge, tin_profile,
+}
 import ./shorthand
+import ./target { Target }
 
 // Types the keys, and returns the text on the screen.
 fn press(edit app: App, keys: Str, size: (Int, Int) = (80, 24)) -> Text {
@@ -331,13 +334,14 @@ test "Up brings back an earlier round" {
     and draft_after("6 sc\r3 dec\r\x1b[A\x1b[A") == "6 sc"
 }
 
-const some_keys = [
+const some_keys: List<Text> = [
   "\t",
   "\r",
   "\t\r",
   take_back,
   drop_waiting,
   "\x14",
+  measure(tin_gauge, "9 at 0, 4 at 2"),
   "\x15",
   "\x1b[A",
   "1",
@@ -389,4 +393,127 @@ test "the list comes back to its end when a round is added" {
   keys = "6 sc\r".repeat(14) + page_up
   expect not has_row(screen_after(keys), ["14 6 sc"])
   expect has_row(screen_after("{keys}6 sc\r"), ["15 6 sc"])
+}
+
+const open_form = "\x0f"
+const escape = "\x1b"
+
+// The keys that open the form, type over both fields and press Enter.
+fn measure(gauge: Str, profile: Str) -> Text { "{open_form}\x15{gauge}\t\x15{profile}\r" }
+
+test "Ctrl-O opens a form whose fields show their examples, even once they're typed in" {
+  expect screen_after("").contains("ctrl+o measure")
+  screen = screen_after(open_form)
+  expect screen.contains("Gauge: 20 sts, 24 rnds per 10 cm")
+  expect screen.contains("Around at each height: 24 at 0, 26 at 2, 26 at 9, 21 at 10.5")
+
+  typed = screen_after("{open_form}1\t2\t6")
+  expect typed.contains("Gauge: 16 ") and typed.contains("Around at each height: 2 ")
+  for field in Field.all { expect typed.contains("like {field.example}") }
+}
+
+test "Enter in either field makes My jar the target, and the form then opens with it" {
+  var app = App {}
+  keys = "{open_form}20 STS,24 rnds per 10.0 cm\t24.00 at 0,  24 at 10{each("", "\t")}\r"
+  expect press(edit app, keys).contains("My jar") and app == App { target: :mine(tin()) }
+
+  screen = press(edit app, "{each("", "\x14")}{open_form}")
+  expect screen.contains("Gauge: {tin_gauge}") and screen.contains("height: {tin_profile} ")
+}
+
+test "a refusal keeps what was typed and names the field, until that's mended" {
+  var app = App {}
+  screen = press(edit app, measure("20 sts, 20 rnds per 10 mm", "24 AT 0"))
+  expect screen.contains("Gauge: 20 sts, 20 rnds per 10 mm") and screen.contains("height: 24 AT 0")
+  expect screen.contains("Not accepted. Gauge: It has to end with its unit, cm or in.")
+
+  // Each `press` starts with the focus on the first field.
+  expect not press(edit app, "\x7f\x7fcm").contains("Not accepted")
+  expect press(edit app, "\r").contains("Not accepted. Around at each height: Give 2 to 12")
+  expect press(edit app, "\t, 24 at 10\r").contains("My jar")
+}
+
+test "Esc closes the form with nothing changed, and forgets what was typed" {
+  var app = App { target: each(Target.mine(tin()), Target.fixed(:jam_jar, tin()), target.first) }
+  _ = press(edit app, "6 sc\r5 inc\r")
+  (before, fresh) = (copy app, copy app)
+  _ = press(edit app, "{open_form}\x15{square_gauge}\t\x159 at 0{each("\r", ", 9 at 9")}{escape}")
+  expect app == before
+
+  var reopened = fresh
+  expect press(edit app, open_form) == press(edit reopened, open_form)
+}
+
+test "the longest measurements can be read whole, with their refusal, and typed over" {
+  levels = List.filled_by(12, index => "999.99 at 999.{index + 11}")
+  var app = App {}
+  screen = press(edit app, measure("999.99 sts, 999.99 rnds per 999.99 cm", levels.join(", ")))
+  for index in 0..12 { expect screen.contains("999.{index + 11}") }
+  expect screen.contains("has to be 0")
+    and screen.contains("Esc closes")
+    and not screen.contains("…")
+
+  _ = press(edit app, "\x15{tin_gauge}\t\x15{tin_profile}\r")
+  expect app.target == :mine(tin())
+}
+
+test "no key in the form changes the rounds, the waiting rounds or the draft" (choices: List<u8>) {
+  var app = App { target: :fixed(:jam_jar, tin()) }
+  _ = press(edit app, "6 sc\r6 inc\r(sc, inc) x6\r{take_back}\x1512 s")
+  before = copy app
+  keys = some_keys.filter(key => key.size < 9 and key != "\t\r")
+    + [open_form, escape, "?", "\x1b[B", "\x1b[Z", "\x1b[200~6 sc\r\x1b[201~", "\x1b[<0;9;19M"]
+  for choice in choices.first_items(12) {
+    opening = if app.form is none { open_form } else { "" }
+    _ = press(edit app, "{opening}{keys[choice % keys.size]}")
+    expect app.pattern == before.pattern and app.waiting == before.waiting and app.draft == "12 s"
+    expect app.target == before.target or app.target == :mine(tin())
+  }
+}
+
+test "? shows the help over the form, and closing it goes back there" {
+  var app = App {}
+  expect press(edit app, "{open_form}20?").contains("How it works")
+  expect press(edit app, each("?", "\r", escape)).contains("Gauge: 20 ")
+  expect app == App { form: Form { gauge: "20" } }
+}
+
+test "Tab and Enter alone make the tin, and new measurements judge its rounds afresh" {
+  var app = App {}
+  screen = press(edit app, measure(tin_gauge, tin_profile) + "\t\r".repeat(32))
+  expect screen.contains("32 of 32 rounds on the outline, and no corners")
+  expect app.pattern.rounds.map(round => Int(round.makes))
+    == [6, 12, 18, 24, 30, 36, 42] + List.filled(25, 48)
+  expect pattern_file.write(app.design()).ends_with("\nFasten off.\n")
+  expect press(edit app, "\t").contains("The jar is finished.")
+
+  pattern = copy app.pattern
+  expect not press(edit app, measure("20 sts, 25 rnds per 10 cm", tin_profile)).contains("finished")
+  expect app.pattern == pattern and not pattern_file.write(app.design()).contains("Fasten off.")
+  _ = press(edit app, "48 sc\r")
+  expect pattern_file.write(app.design()).ends_with("Rnd 33: 48 sc (48)\n\nFasten off.\n")
+}
+
+const inch_gauge = "16 sts, 18 rnds per 4 in"
+const inch_jar = "9 at 0, 10.5 at 0.5, 10.5 at 3.5, 8.25 at 4.25, 8.25 at 5"
+const bottle = "30 at 0, 30 at 10, 9 at 10.2, 9 at 14"
+
+test "Tab and Enter alone finish a jar, a bottle and a dish, with every round on the outline" {
+  (gauge, profile) = each(
+    (inch_gauge, inch_jar),
+    (square_gauge, bottle),
+    (square_gauge, "16.5 at 0, 45 at 0.5, 50 at 6"),
+  )
+  var app = App {}
+  screen = press(edit app, measure(gauge, profile) + "\t\r".repeat(50))
+  count = app.pattern.rounds.size
+  expect screen.contains("It has {count} of {count} rounds on the outline")
+}
+
+test "a round may turn in flat along a bottle's shoulder, but not climb past it" {
+  var app = App {}
+  base = List.filled_by(10, index => "{6 * index + 6}\t\r").join("")
+  _ = press(edit app, measure(square_gauge, bottle) + base + "60 sc\r".repeat(20))
+  expect press(edit app, "(8 sc, dec) x6").contains("It turns in flat, and is on the outline.")
+  expect press(edit app, "\x1560 sc").contains("and is 42 stitches too wide.")
 }
