@@ -2,6 +2,7 @@
 import unicode
 import ./app { App }
 import ./jar { Fit }
+import ./my_jar
 import ./pattern { may_follow }
 import ./round { Round, max_stitches }
 import ./shorthand
@@ -103,6 +104,13 @@ fn verdict(target: Target, rounds: [Round]) -> Remark {
     tone: if fitting == rounds.size and cornered == 0 { :good } else { :warning },
     text: "It has {fitting} of {rounds.size} rounds on the outline, and {corners}.",
   }
+}
+
+// The real size at the top round, which only My jar has.
+pub fn on_size(app: App) -> Text? {
+  :mine(measured) = app.target else return none
+  top = try wall.edges(app.rounds_with_draft()).last()
+  my_jar.real_size(measured.gauge, top)
 }
 
 // A warning if the draft stacks its increases, or with no draft, if the last round did.

@@ -26,6 +26,20 @@ pub fn stretch(gauge: Gauge) -> F64 {
   tau * F64(gauge.stitches) / F64(gauge.rounds) / wall.round_height
 }
 
+// The size at an edge, such as "24.0 cm around, 3.3 cm high".
+pub fn real_size(gauge: Gauge, edge: Edge) -> Text {
+  around = length_of(F64(edge.count), gauge.stitches.units, gauge)
+  high = length_of(edge.height, gauge.rounds.units * flat_change, gauge)
+  "{around} {gauge.unit.symbol} around, {high} {gauge.unit.symbol} high"
+}
+
+// The length of an amount of which `rate` hundredths fill the gauge's, to the nearest tenth. Only a
+// whole amount can end in a half, and dividing just once keeps that exact, to be rounded up.
+fn length_of(amount: F64, rate: Int, gauge: Gauge) -> Text {
+  tenths = (amount * F64(10 * gauge.length.units) / F64(rate)).round()
+  (tenths / 10.0).to_fixed(1)
+}
+
 fn Outline.rim(self) -> Point { @points.last() else panic("a jar has measurements") }
 
 pub fn Outline.height(self) -> F64 { @rim().height }

@@ -133,8 +133,12 @@ fn jar_picture(app: App) {
   edges = wall.edges(app.rounds_with_draft())
   ui.canvas((edit frame) => picture.draw(edit frame, app.target, edges, app.pattern.rounds.size))
 
-  // The list of keys has no room for this one at 80 columns.
-  key_hint(" ctrl+o", "measure your own jar")
+  if coach.on_size(app) is some(size) {
+    ui.text(size, align: :center)
+  } else {
+    // The list of keys has no room for this one at 80 columns.
+    key_hint(" ctrl+o", "measure your own jar")
+  }
 }
 
 fn round_list(app: App) {

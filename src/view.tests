@@ -517,3 +517,30 @@ test "a round may turn in flat along a bottle's shoulder, but not climb past it"
   expect press(edit app, "(8 sc, dec) x6").contains("It turns in flat, and is on the outline.")
   expect press(edit app, "\x1560 sc").contains("and is 42 stitches too wide.")
 }
+
+test "My jar shows the real size at the top round, or at a draft that would be accepted" {
+  var app = App {}
+  expect not press(edit app, measure(tin_gauge, tin_profile)).contains("around,")
+  expect press(edit app, "6 sc").contains("3.0 cm around, 0.0 cm high")
+  expect press(edit app, "\r" + "\t\r".repeat(15)).contains("24.0 cm around, 3.3 cm high")
+  expect press(edit app, "47 sc").contains("24.0 cm around, 3.3 cm high")
+  expect press(edit app, "\t\r".repeat(16)).contains("24.0 cm around, 10.0 cm high")
+
+  remeasured = press(edit app, measure("20 sts, 25 rnds per 10 cm", tin_profile))
+  expect remeasured.contains("24.0 cm around, 9.6 cm high")
+  expect not press(edit app, "\x14").contains("around,")
+}
+
+test "the real size is in the gauge's unit" {
+  start = measure(inch_gauge, inch_jar)
+  expect screen_after(start + "\t\r".repeat(50)).contains("8.3 in around, 5.0 in high")
+  expect screen_after("{start}6\t\r12\t\r18\t\r24\t\r23 sc, inc")
+    .contains("6.3 in around, 0.2 in high")
+}
+
+test "the largest real size can be read whole" {
+  screen = screen_after(
+    measure("6 sts, 1 rnds per 999.99 cm", "999.99 at 0, 999.99 at 999.99") + "9999 sc\r".repeat(12)
+  )
+  expect screen.contains("1666483.3 cm around, 10999.9 cm") and screen.contains("high")
+}
