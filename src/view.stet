@@ -74,27 +74,32 @@ fn shortcuts(edit app: App) {
 
 const help: Str = embed "help.txt"
 
+// A dialog that fills the screen, so that no scraps of the panels show beside it.
+fn page(name: Str, title: Str, children: fn()) {
+  ui.dialog(name, title, width: :fill, height: :fill, gap: 1, () => {
+    children()
+    if ui.is_pressed(:char('q'), mods: :ctrl) { ui.quit() }
+
+    // Otherwise it would suspend the program.
+    _ = ui.is_pressed(:char('z'), mods: :ctrl)
+  })
+}
+
 fn help_dialog(edit app: App) {
-  ui.dialog("help", "How it works (Esc closes)", width: :fixed(70), () => {
+  page("help", "How it works (Esc closes)", () => {
     ui.text(help.trim_end())
     if ui.is_pressed(:escape) or ui.is_pressed(:enter) { app.shows_help = false }
-    if ui.is_pressed(:char('q'), mods: :ctrl) { ui.quit() }
   })
 }
 
 const form_rules: Str = embed "form.txt"
 
-// It fills the screen, so that no scraps of the panels show beside it.
 fn form_dialog(edit app: App) {
-  ui.dialog("form", "Measure your jar", width: :fill, height: :fill, gap: 1, () => {
+  page("form", "Measure your jar", () => {
     if edit app.form is some(form) and form_fields(edit form) { app.submit_form() }
     ui.spacer()
     ui.text(form_rules.trim_end(), style: style_of(:quiet))
     if ui.is_pressed(:escape) { app.form = none }
-    if ui.is_pressed(:char('q'), mods: :ctrl) { ui.quit() }
-
-    // Otherwise it would suspend the program.
-    _ = ui.is_pressed(:char('z'), mods: :ctrl)
   })
 }
 

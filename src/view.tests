@@ -388,6 +388,19 @@ test "? shows the help, which leaves the draft alone" {
   expect not screen.contains("How it works") and app.draft == "6 sc"
 }
 
+test "the whole help shows at 80 by 24, with nothing beside it" {
+  lines = screen_after("6 sc\r{each("", open_form)}?").lines().map(line => "{line}")
+  expect lines.size == 24 and lines[0].starts_with("╭ How it works") and lines[23].starts_with("╰")
+  expect lines[1..23] == help.lines().map(line => "│ {line.pad_end(76)} │")
+  expect help.contains("Ctrl-O   measures My jar")
+}
+
+test "on a smaller screen, the help scrolls" {
+  var app = App {}
+  expect not press(edit app, "?", (80, 16)).contains("along a shoulder")
+  expect press(edit app, "\x1b[6~", (80, 16)).contains("along a shoulder")
+}
+
 test "the list comes back to its end when a round is added" {
   page_up = "\x1b[5~"
   keys = "6 sc\r".repeat(14) + page_up
