@@ -4,6 +4,7 @@ import extra/tui
 import server/scenarios {
   HostProcess, becomes_true, main_host, read_file, remove_file, start_command, write_file,
 }
+import ./samples { measure, open_form, square_gauge, tin_file, tin_gauge, tin_profile }
 
 const quit = "\x11"
 const next_target = "\x14"
@@ -370,21 +371,114 @@ test "a crash or a failing disk leaves a whole pattern" with scenarios {
   })
 }
 
+const measure_tin = measure(tin_gauge, tin_profile)
+
+test "measurements are saved in one spelling, and the next run carries on" with scenarios {
+  scenarios.run(main, autostart: false, () => {
+    typed = measure("20 STS,24 rnds per 10.0 cm", "24.00 at 0,  24 at 10")
+    expect finish(start(), "{typed}6 sc\r{quit}") == 0 and saved_text() == tin_file
+
+    app = start()
+    press(app, "", "3.0 cm around, 0.0 cm high")
+    expect screen(app).contains("My jar")
+  })
+}
+
+test "after only refusals and Esc, the target is the same and there's no file" with scenarios {
+  scenarios.run(main, autostart: false, () => {
+    app = start()
+    press(app, measure(square_gauge, "2.99 at 0, 24 at 10"), "Not accepted. Around at each height")
+    press(app, "\t\x150 sts, 20 rnds per 10 cm\r", "Not accepted. Gauge")
+    if each(true, false) { press(app, "\x1b", "Honey pot") }
+    expect finish(app) == 0 and read_file("jar.txt") is none
+  })
+}
+
+test "measuring leaves the rounds and the draft, and is kept under another target" with scenarios {
+  scenarios.run(main, autostart: false, () => {
+    first = start()
+    press(first, "6 sc\r6 inc\r(sc, inc) x6\r{take_back}\x1512 s", "1 waiting")
+    press(first, "{open_form}{take_back}{drop_waiting}{measure_tin}", "6.0 cm around")
+    expect screen(first).contains("Round 3 (1 waiting)") and screen(first).contains("│ 12 s ")
+    press(first, next_target, "Honey pot")
+    expect not screen(first).contains("cm around") and finish(first) == 0
+    expect saved_text()
+      == tin_file.replace("My jar", "Honey pot")
+        + "Rnd 2: 6 inc (12)\n\nTaken back, to work again:\n- (sc, inc) x6\n"
+
+    second = start()
+    press(second, next_target.repeat(4), "My jar")
+    press(second, open_form, "height: {tin_profile}")
+  })
+}
+
+test "Ctrl-Z doesn't suspend the program in the form or the help" with scenarios {
+  scenarios.run(main, autostart: false, () => {
+    app = start()
+    press_and_settle(app, each(open_form, "?", "{open_form}?"[..]))
+    drawn = app.terminal_output()
+    press_and_settle(app, take_back)
+    expect app.terminal_output() == drawn and finish(app) == 0
+  })
+}
+
+test "measurements alone are put back on quitting, or else printed" with scenarios {
+  scenarios.run(main, autostart: false, () => {
+    app = start()
+    press_and_settle(app, measure_tin)
+    saved = saved_text()
+    expect saved == tin_file.replace("{ring}\n", "")
+
+    remove_file("jar.txt")
+    if each(true, false) {
+      expect finish(app) == 0 and saved_text() == saved
+    } else {
+      write_file("jar.txt", "hello")
+      expect finish(app) == 1 and saved_text() == "hello"
+      expect app.terminal_output().replace("\r", "").contains(saved)
+    }
+  })
+}
+
+test "measurements that were edited by hand are checked at the start" with scenarios {
+  scenarios.run(main, autostart: false, () => {
+    (gauge, profile) = ("Gauge: {tin_gauge}\n", "Around at each height: {tin_profile}\n")
+    (edited, number) = each(
+      (tin_file.replace("24 at 10", "24 at 0"), 7),
+      (tin_file.replace(gauge, ""), 6),
+      (tin_file.replace(profile, ""), 6),
+      (tin_file.replace(gauge + profile, ""), 1),
+    )
+    write_file("jar.txt", edited)
+    refused = start()
+    expect refused.wait_for_exit(5s) == 1 and saved_text() == edited
+    expect screen(refused).contains("jar.txt, line {number}: ")
+
+    write_file("jar.txt", tin_file.replace("24 at 10", "24 at 12"))
+    press(start(), open_form, "24 at 0, 24 at 12")
+  })
+}
+
 // What the learner should have, worked out from counts alone.
 data ModelRound { typed: Text, uses: Int, makes: Int }
 
 data Model {
   jar: Int = 0,
+  profile: Text? = none,
   rounds: List<ModelRound> = [],
   waiting: List<ModelRound> = [],
   // Otherwise the draft is the first waiting round, or is empty.
   is_draft_miscounted: Bool = false,
 }
 
-const jar_titles = ["Honey pot", "Jam jar", "Ginger jar", "Bud vase"]
+const jar_titles = ["Honey pot", "Jam jar", "Ginger jar", "Bud vase", "My jar"]
 
 fn Model.lines(self) -> List<Text> {
   var lines = List<Text>()
+  if @profile is some(profile) {
+    lines.append(["Gauge: {tin_gauge}", "Around at each height: {profile}", ""])
+  }
+
   for index, round in @rounds {
     place = if index == 0 { " in a magic ring" } else { "" }
     lines.push("Rnd {index + 1}: {round.typed}{place} ({round.makes})")
@@ -411,7 +505,17 @@ fn model_round(uses: Int, shaping: Shaping) -> ModelRound {
   }
 }
 
-type Edit = work(Shaping) | miscount(Shaping) | unravel | work_again | drop_all | retarget
+// With the tin's gauge, none of these is low enough for a test to reach the rim.
+type Rim = Int where 30 <= it <= 32
+
+type Edit =
+  | work(Shaping)
+  | miscount(Shaping)
+  | unravel
+  | work_again
+  | drop_all
+  | retarget
+  | remeasure(Rim)
 
 fn Model.accept(edit self, round: ModelRound) {
   @rounds.push(round)
@@ -463,8 +567,13 @@ fn Model.apply(edit self, change: Edit) -> Text {
       drop_waiting
     }
     :retarget => {
-      @jar = (@jar + 1) % jar_titles.size
+      @jar = (@jar + 1) % if @profile is none { 4 } else { 5 }
       next_target
+    }
+    :remeasure(rim) => {
+      profile = "24 at 0, 20.5 at {rim}"
+      (@jar, @profile) = (4, profile)
+      measure(tin_gauge, profile)
     }
   }
 }

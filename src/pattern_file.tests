@@ -1,5 +1,5 @@
 import ./round { Count, can_make }
-import ./samples { AnyJar, Space, pattern_of, respaced, tin }
+import ./samples { AnyJar, Space, pattern_of, respaced, tin, tin_file }
 import ./suggestion
 
 const small_pot = """
@@ -94,19 +94,6 @@ test "a file is read the same with any kind of space" (spaces: [Space; 3]) {
 
 const gauge_line = "Gauge: 20 sts, 24 rnds per 10 cm\n"
 const profile_line = "Around at each height: 24 at 0, 24 at 10\n"
-
-const tin_file = """
-  Crochet a Jar by Numbers: My jar
-
-  sc: one single crochet. inc: two in the same stitch. dec: two stitches joined into one.
-  The number that ends a round is how many stitches it makes.
-
-  Gauge: 20 sts, 24 rnds per 10 cm
-  Around at each height: 24 at 0, 24 at 10
-
-  Rnd 1: 6 sc in a magic ring (6)
-
-  """
 
 test "measurements follow the legend, whichever jar is the target" {
   (target, name) =

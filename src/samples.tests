@@ -46,6 +46,24 @@ pub const tin_profile = "24 at 0, 24 at 10"
 
 pub fn tin() -> Measurements { measurements.parse(tin_gauge, tin_profile) }
 
+pub const tin_file = """
+  Crochet a Jar by Numbers: My jar
+
+  sc: one single crochet. inc: two in the same stitch. dec: two stitches joined into one.
+  The number that ends a round is how many stitches it makes.
+
+  Gauge: 20 sts, 24 rnds per 10 cm
+  Around at each height: 24 at 0, 24 at 10
+
+  Rnd 1: 6 sc in a magic ring (6)
+
+  """
+
+pub const open_form = "\x0f"
+
+// The keys that open the form, type over both fields and press Enter.
+pub fn measure(gauge: Str, profile: Str) -> Text { "{open_form}\x15{gauge}\t\x15{profile}\r" }
+
 // A stitch is half a centimeter wide, and a round is as tall.
 pub const square_gauge = "20 sts, 20 rnds per 10 cm"
 

@@ -3,7 +3,8 @@ import ./jar { Jar }
 import ./pattern_file
 import ./round { Round, Stitch }
 import ./samples {
-  Space, following, pattern_of, respaced, square_gauge, tin, tin_gauge, tin_profile,
+  Space, following, measure, open_form, pattern_of, respaced, square_gauge, tin, tin_gauge,
+  tin_profile,
 }
 import ./shorthand
 import ./target { Target }
@@ -408,11 +409,7 @@ test "the list comes back to its end when a round is added" {
   expect has_row(screen_after("{keys}6 sc\r"), ["15 6 sc"])
 }
 
-const open_form = "\x0f"
 const escape = "\x1b"
-
-// The keys that open the form, type over both fields and press Enter.
-fn measure(gauge: Str, profile: Str) -> Text { "{open_form}\x15{gauge}\t\x15{profile}\r" }
 
 test "Ctrl-O opens a form whose fields show their examples, even once they're typed in" {
   expect screen_after("").contains("ctrl+o measure")

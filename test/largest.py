@@ -13,6 +13,7 @@ USES = {"sc": 1, "inc": 1, "dec": 2}
 MAKES = {"sc": 1, "inc": 2, "dec": 1}
 QUIT = "\x11"
 TAKE_BACK = "\x1a"
+MEASURE = "\x0f"
 
 
 def run(keys):
@@ -75,3 +76,22 @@ assert run("\r" + QUIT) == 0
 assert checked_counts() == wanted + [9999] * 194 + [9998] * 2
 with open("big.txt") as saved:
     assert saved.read().endswith("again:\n" + "- 9998 sc\n" * 199)
+
+# The largest jar that the form accepts, with as many shoulders as it can have. Tab alone makes it.
+os.remove("big.txt")
+profile = (
+    "150 at 0, 3 at 0.51, 150 at 1.52, 3 at 2.53, 150 at 3.54, 3 at 4.55, 150 at 5.56, 3 at 6.57, "
+    "150 at 7.58, 3 at 8.59, 150 at 9.6, 150 at 100"
+)
+assert run(f"{MEASURE}20 sts, 20 rnds per 10 cm\t{profile}\r" + "\t\r" * 800 + QUIT) == 0
+counts = checked_counts()
+assert counts[-1] == 300 and all(abs(b - a) <= 6 for a, b in zip([0] + counts, counts))
+with open("big.txt") as saved:
+    text = saved.read()
+assert f"\nAround at each height: {profile}\n" in text and text.endswith("\nFasten off.\n")
+
+# From the largest round, Tab has the most ways back to that outline to choose among.
+with open("big.txt", "w") as pattern:
+    pattern.write(text[: text.index("Rnd 1:")] + "Rnd 1: 9999 sc\n")
+assert run("\t\r" * 3 + QUIT) == 0
+assert checked_counts() == [9999, 9993, 9987, 9981]
