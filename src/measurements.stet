@@ -1,4 +1,6 @@
 // The learner's gauge and the size of their own jar, as they're typed in the form and saved.
+part proofs/measurements
+
 import ./shorthand { with_plain_spaces }
 
 // These limits come from README.md.
@@ -100,15 +102,51 @@ fn out_of_range(length: Number, rate: Positive, gauge: Gauge, fewest: Int, most:
 
 // Reads the form's two fields.
 pub fn parse(gauge: Str, profile: Str) -> Measurements {
+  // What's saved, and what the form opens with, is read back exactly.
+  claim every measured: Measurements {
+    if gauge == spelled_field(measured, :gauge) and profile == spelled_field(measured, :profile) {
+      succeeds and result == measured
+    }
+  }
+
   Measurements.new(parse_gauge(gauge), parse_profile(profile))
 }
 
 fn parse_gauge(text: Str) -> Gauge {
+  claim every gauge: Gauge {
+    if text == spelled_gauge(gauge) { succeeds and result == gauge }
+  } by {
+    gauge_is_cut(gauge)
+    number_is_plain(gauge.length)
+    numeral_is_trimmed(spelled_number(gauge.length))
+  }
+
   plain = with_plain_spaces(text).lower_ascii()
   (before_comma, some(after_comma)) = plain.cut(',') else fail misspelled(:gauge)
   stitches = before_comma.trim().strip_suffix("sts") else fail misspelled(:gauge)
+  prove every gauge: Gauge {
+    if text == spelled_gauge(gauge) {
+      stitches.trim() == spelled_number(gauge.stitches) and after_comma == spelled_rounds(gauge)
+    }
+  } by {
+    gauge_is_cut(gauge)
+    number_is_plain(gauge.stitches)
+    numeral_is_trimmed(spelled_number(gauge.stitches))
+  }
+
   (rounds, some(after_rounds)) = after_comma.cut_text("rnds") else fail misspelled(:gauge)
   swatch = after_rounds.trim().strip_prefix("per") else fail misspelled(:gauge)
+  prove every gauge: Gauge {
+    if text == spelled_gauge(gauge) {
+      rounds.trim() == spelled_number(gauge.rounds)
+        and swatch == " " + spelled_number(gauge.length) + " " + gauge.unit.symbol
+    }
+  } by {
+    gauge_is_cut(gauge)
+    number_is_plain(gauge.rounds)
+    numeral_is_trimmed(spelled_number(gauge.rounds))
+  }
+
   unit = Unit.all.first_where(unit => swatch.ends_with(unit.symbol))
     else fail Mistake { field: :gauge, reason: "It has to end with its unit, cm or in." }
 
@@ -121,18 +159,46 @@ fn parse_gauge(text: Str) -> Gauge {
 }
 
 fn parse_positive(text: Str) -> Positive {
+  claim every number: Positive {
+    if text.trim() == spelled_number(number) { succeeds and result == number }
+  }
+
   Positive.of(parse_number(text, :gauge))
     else fail Mistake { field: :gauge, reason: "Its numbers have to be above zero." }
 }
 
 fn parse_profile(text: Str) -> List<Measurement> {
+  claim every measured: Measurements {
+    if text == spelled_profile(measured.profile) { succeeds and result == measured.profile }
+  }
+
   plain = with_plain_spaces(text).lower_ascii()
+  parts = plain.split(',').list()
+  prove every measured: Measurements {
+    if text == spelled_profile(measured.profile) { are_parts_of(parts, measured.profile) }
+  } by {
+    profile_splits(measured.profile)
+  }
+
   var profile = List<Measurement>()
-  for part in plain.split(',') { profile.push(parse_measurement(part)) }
+  for index, part in parts {
+    invariant every measured: Measurements {
+      if text == spelled_profile(measured.profile) { profile == measured.profile[..index] }
+    }
+
+    profile.push(parse_measurement(part.trim()))
+  }
+
   profile
 }
 
 fn parse_measurement(text: Str) -> Measurement {
+  claim every level: Measurement {
+    if text == spelled_measurement(level) { succeeds and result == level }
+  } by {
+    measurement_is_cut(level)
+  }
+
   (around, some(height)) = text.cut_text("at") else fail misspelled(:profile)
   Measurement { around: parse_number(around, :profile), height: parse_number(height, :profile) }
 }
@@ -142,24 +208,41 @@ fn misspelled(field: Field) -> Mistake {
 }
 
 fn parse_number(text: Str, field: Field) -> Number {
+  claim every number: Number {
+    if text.trim() == spelled_number(number) { succeeds and result == number }
+  } by {
+    number_is_plain(number)
+  }
+
   typed = text.trim()
   if typed.is_empty() { fail Mistake { field, reason: "A number is missing." } }
 
-  // `read` alone would also take a sign, an exponent or more decimals that are zeros.
-  is_plain =
-    typed.bytes.all(byte => byte.is_digit() or byte == '.') and (typed.cut('.').1 else "").size <= 2
-  if is_plain and Hundredths.read(typed) is some(value) and Number.of(value) is some(number) {
-    return number
-  }
-
-  fail Mistake {
+  number_in(typed) else fail Mistake {
     field,
     reason: "\"{typed}\" isn't a number from 0 to 999.99, with two decimals at most.",
   }
 }
 
+// `Hundredths.read` would also take a sign, an exponent or more decimals that are zeros.
+fn number_in(typed: Str) -> Number? {
+  claim every number: Number {
+    if typed == spelled_number(number) { result == number }
+  } by {
+    number_is_read(number)
+  }
+
+  (before, after) = typed.cut('.')
+  decimals = after else ""
+  whole = if before.is_empty() { 0 } else { try before.parse_digits(10) }
+  part = if decimals.is_empty() { 0 } else { try decimals.parse_digits(10) }
+  if typed == "." or whole >= 1000 or decimals.size > 2 { return none }
+  Number.units(100 * whole + if decimals.size == 1 { 10 * part } else { part })
+}
+
 // The field in the spelling that's saved.
 pub fn Measurements.text(self, field: Field) -> Text {
+  claim result == spelled_field(self, field)
+
   match field {
     :gauge => @gauge.text()
     :profile => @profile.map(measured => measured.text()).join(", ")
@@ -167,9 +250,22 @@ pub fn Measurements.text(self, field: Field) -> Text {
 }
 
 fn Gauge.text(self) -> Text {
+  claim result == spelled_gauge(self)
+
   "{tidy(@stitches)} sts, {tidy(@rounds)} rnds per {tidy(@length)} {@unit.symbol}"
 }
 
-fn Measurement.text(self) -> Text { "{tidy(@around)} at {tidy(@height)}" }
+fn Measurement.text(self) -> Text {
+  claim result == spelled_measurement(self)
 
-fn tidy(number: Hundredths) -> Text { number.text().without_trailing_zeros() }
+  "{tidy(@around)} at {tidy(@height)}"
+}
+
+// With no needless zeros.
+fn tidy(number: Number) -> Text {
+  claim result == spelled_number(number)
+
+  (whole, part) = (number.units / 100, number.units % 100)
+  if part == 0 { return "{whole}" }
+  if part % 10 == 0 { "{whole}.{part / 10}" } else { "{whole}.{part.zero_pad(2)}" }
+}
