@@ -2,7 +2,7 @@
 part proofs/pattern_file
 
 import ./jar { Jar }
-import ./measurements { Field, Measurements }
+import ./measurements { Field, Measurements, spelled_field }
 import ./pattern { Pattern, Refusal, may_follow }
 import ./round { Round, made_by, spelled }
 import ./shorthand { Entry, after_label, is_ascii, with_plain_spaces }
@@ -60,8 +60,8 @@ pub spec fn shows(lines: [List<u8>], design: Design) -> Bool {
     and lines[3] == legend[1]
     and lines[4] == ""
     and if design.target.measurements() is some(measured) {
-      lines[5] == "Gauge: " + measured.text(:gauge)
-        and lines[6] == "Around at each height: " + measured.text(:profile)
+      lines[5] == measured_line(measured, :gauge)
+        and lines[6] == measured_line(measured, :profile)
         and lines[7] == ""
     }
     and every index, round in rounds {
@@ -69,6 +69,10 @@ pub spec fn shows(lines: [List<u8>], design: Design) -> Bool {
     }
     and (design.waiting.size == 0 or (lines[size] == "" and lines[size + 1] == waiting_heading))
     and every index, round in design.waiting { lines[first_waiting + index] == waiting_line(round) }
+}
+
+spec fn measured_line(measured: Measurements, field: Field) -> List<u8> {
+  field.label + ": " + spelled_field(measured, field)
 }
 
 spec fn round_line(number: Int, round: Round) -> List<u8> {
@@ -99,6 +103,8 @@ fn lines(design: Design) -> List<Text> {
 }
 
 fn field_line(measured: Measurements, field: Field) -> Text {
+  claim result == measured_line(measured, field)
+
   "{field.label}: {measured.text(field)}"
 }
 
@@ -229,6 +235,11 @@ fn find_heading(all_lines: [Str]) -> Size {
 
 // The field that a line is labeled with, whatever its case and spaces.
 fn field_of(line: Str) -> Field? {
+  claim if is_unlabeled(line) { result is none }
+  claim every field: Field {
+    if line.starts_with(field.label + ":") { result == field }
+  }
+
   (typed, some(_)) = line.cut(':') else return none
   Field.all.first_where(field => squeezed(field.label) == squeezed(typed))
 }
@@ -239,8 +250,24 @@ fn squeezed(text: Str) -> Text { text.lower_ascii().replace(" ", "") }
 data FieldLine { number: Int, text: Str }
 
 fn find_field(all_lines: [Str], field: Field) -> FieldLine? {
+  claim every design: Design {
+    if shows(all_lines, design) { succeeds and is_found(result, field, design) }
+  }
+
   var found: FieldLine? = none
   for index, line in all_lines {
+    invariant every design: Design {
+      if shows(all_lines, design) {
+        if index > position_of(field) { is_found(found, field, design) } else { found is none }
+      }
+    }
+
+    prove every design: Design {
+      if shows(all_lines, design) { is_labeled_as(line.trim(), index, design) }
+    } by {
+      line_is_labeled(all_lines, index, design)
+    }
+
     if field_of(line.trim()) != field { continue }
     if found is some(earlier) {
       fail BadLine {
@@ -251,7 +278,7 @@ fn find_field(all_lines: [Str], field: Field) -> FieldLine? {
 
     found = FieldLine {
       number: index + 1,
-      text: line.trim().cut(':').1 else panic("it has a label"),
+      text: (line.trim().cut(':').1 else panic("it has a label")).trim(),
     }
   }
 
@@ -259,6 +286,10 @@ fn find_field(all_lines: [Str], field: Field) -> FieldLine? {
 }
 
 fn read_measurements(all_lines: [Str]) -> Measurements? {
+  claim every design: Design {
+    if shows(all_lines, design) { succeeds and result == design.target.measurements() }
+  }
+
   match (find_field(all_lines, :gauge), find_field(all_lines, :profile)) {
     (none, none) => none
     (some(gauge), none) => fail lacking(gauge, :profile)
@@ -304,9 +335,11 @@ fn read_worked(all_lines: [Str], heading: Size) -> Pattern {
     prove every design: Design {
       if shows(all_lines, design) {
         is_read_as(all_lines[index].trim(), index, all_lines.size, design)
+          and is_labeled_as(all_lines[index].trim(), index, design)
       }
     } by {
       line_is_read(all_lines, index, design)
+      line_is_labeled(all_lines, index, design)
     }
 
     line = all_lines[index].trim()
