@@ -117,7 +117,6 @@ fn parse_gauge(text: Str) -> Gauge {
     if text == spelled_gauge(gauge) { succeeds and result == gauge }
   } by {
     gauge_is_cut(gauge)
-    number_is_plain(gauge.length)
     numeral_is_trimmed(spelled_number(gauge.length))
   }
 
@@ -130,7 +129,6 @@ fn parse_gauge(text: Str) -> Gauge {
     }
   } by {
     gauge_is_cut(gauge)
-    number_is_plain(gauge.stitches)
     numeral_is_trimmed(spelled_number(gauge.stitches))
   }
 
@@ -142,8 +140,6 @@ fn parse_gauge(text: Str) -> Gauge {
         and swatch == " " + spelled_number(gauge.length) + " " + gauge.unit.symbol
     }
   } by {
-    gauge_is_cut(gauge)
-    number_is_plain(gauge.rounds)
     numeral_is_trimmed(spelled_number(gauge.rounds))
   }
 
@@ -210,8 +206,6 @@ fn misspelled(field: Field) -> Mistake {
 fn parse_number(text: Str, field: Field) -> Number {
   claim every number: Number {
     if text.trim() == spelled_number(number) { succeeds and result == number }
-  } by {
-    number_is_plain(number)
   }
 
   typed = text.trim()

@@ -36,11 +36,7 @@ spec fn is_numeral(text: [u8]) -> Bool {
   text.size > 0 and every byte in text { byte is '0'..='9' | '.' }
 }
 
-proof fn number_is_plain(number: Number) {
-  claim is_numeral(spelled_number(number))
-
-  number_reads_back(number.units % 100, 2)
-}
+proof fn number_is_plain(number: Number) { claim is_numeral(spelled_number(number)) }
 
 proof fn number_is_read(number: Number) {
   claim spelled_number(number).cut('.').0 == decimal(number.units / 100)
@@ -52,10 +48,6 @@ proof fn number_is_read(number: Number) {
   } else {
     number.units % 100 == 0
   }
-
-  number_reads_back(number.units / 100, 0)
-  number_reads_back(number.units % 100 / 10, 0)
-  number_reads_back(number.units % 100, 2)
 }
 
 // It's lower case, is on one line, and has nothing to trim.
@@ -79,8 +71,6 @@ proof fn measurement_is_cut(level: Measurement) {
   claim (" " + spelled_number(level.height)).trim() == spelled_number(level.height)
 
   number_is_plain(level.around)
-  number_is_plain(level.height)
-  numeral_is_trimmed(spelled_number(level.around))
   numeral_is_trimmed(spelled_number(level.height))
 }
 
