@@ -481,6 +481,16 @@ test "no key in the form changes the rounds, the waiting rounds or the draft" (c
   }
 }
 
+test "a jar can be measured on any size of screen" {
+  var app = App {}
+  _ = press(
+    edit app,
+    "{measure(tin_gauge, tin_profile)}6 sc\r",
+    (each(0, 1, 9, 40, 300), each(0, 1, 9, 100)),
+  )
+  expect app.target == :mine(tin()) and app.pattern.rounds.size == 1
+}
+
 test "? shows the help over the form, and closing it goes back there" {
   var app = App {}
   expect press(edit app, "{open_form}20?").contains("How it works")
