@@ -237,6 +237,9 @@ pub fn App.suggest(edit self) {
 
 // The count that the outline needs next, or none once the wall has reached the rim.
 pub fn App.aim(self) -> Int? {
+  // It never asks for a ruffle or a pucker.
+  claim if result is some(count) { (count - (@pattern.rounds.last()?.makes else 0)).abs() <= 6 }
+
   top = wall.top(@pattern.rounds)
   if @target.is_reached_by(top) { none } else { @target.aim(top) }
 }

@@ -68,7 +68,6 @@ pub fn Target.fit(self, edge: Edge) -> Fit {
 
 // The count that the outline needs in the round after this edge.
 pub fn Target.aim(self, edge: Edge) -> Size {
-  // It never makes a ruffle or a pucker.
   claim (result - edge.count).abs() <= 6
 
   match self {

@@ -27,6 +27,7 @@ pub fn Edge.next(self, count: Size) -> Edge {
 
 pub fn edges(rounds: [Round]) -> List<Edge> {
   claim result.size == rounds.size
+  claim every index, edge in result { edge.count == rounds[index].makes }
 
   var found = List<Edge>(), edge = center
   for round in rounds {
