@@ -69,10 +69,10 @@ None.
 - If both fields are wrong, the form names the gauge. A jar that's too small or too large for the
   gauge is a mistake in the second field. A refusal leaves the cursor where it was.
 - In the form, Ctrl-Z, Ctrl-X, Ctrl-T and Ctrl-O do nothing, and `?` shows the help.
-- My jar is drawn in its real proportions, whatever the gauge.
+- My jar is drawn in its real proportions, whatever the gauge. Its real size has one decimal, with
+  halves rounded up. Where no size is shown, a hint about Ctrl-O takes its place.
 - On My jar, Tab may pass over a ridge, a groove or a foot that's no more than a round thick.
 - The measurements are saved after the legend's blank line, as a `Gauge:` line, an
-  `Around at each height:` line and a blank line, with no needless zeros. Edited by hand, the two may
-  come in either order, anywhere between the title and the waiting rounds, and case and extra spaces
-  don't matter in their labels either. A bad or repeated line, one without the other, or the title
-  "My jar" with neither, is refused by its line number.
+  `Around at each height:` line and a blank line, with no needless zeros. Edited by hand, the two
+  may come in either order, anywhere between the title and the waiting rounds, and case and spaces
+  don't matter in their labels.

@@ -29,9 +29,42 @@ how many are waiting. They're saved at the end of the file, so they're still the
 | Ctrl-X | Drops all the waiting rounds, and clears the draft. With none waiting, it does nothing |
 | Up, Down | Bring back earlier rounds to type over |
 | Page Up, Page Down | Scroll the pattern |
-| Ctrl-T | Changes the target: a honey pot, a jam jar, a ginger jar or a bud vase |
+| Ctrl-T | Changes the target: a honey pot, a jam jar, a ginger jar, a bud vase, or My jar once you've measured it |
+| Ctrl-O | Opens the form for measuring your own jar |
 | ? | Shows the help |
 | Ctrl-Q, Ctrl-C | Quit |
+
+## Your own jar, in your own yarn
+Ctrl-O opens a form with two fields, and your current measurements if you have any:
+
+    Gauge: 20 sts, 24 rnds per 10 cm
+    Around at each height: 24 at 0, 26 at 2, 26 at 9, 21 at 10.5
+
+Tab moves between them, and Esc closes the form with nothing changed. Enter makes "My jar" the
+target, or says which field is wrong and why. Your rounds, waiting rounds and draft don't change.
+
+- The gauge's unit is `cm` or `in`, and the second field uses it too. Case and extra spaces don't
+  matter. Numbers are under 1,000, with two decimals at most, and the gauge's are above zero.
+- Give 2 to 12 measurements. Heights start at 0 and strictly rise, and the last is the rim.
+- By your gauge, without rounding, each measurement has to be 6 to 300 stitches around, and the rim
+  1 to 200 rounds high.
+
+**The outline** runs straight from each measurement to the next, and straight up above the rim. Your
+gauge says how wide a stitch is, and how tall a round that climbs straight up is. A leaning round
+climbs less, and six increases or decreases lie flat.
+
+Real jars have sharp shoulders, so a round is on this outline if it's within 2 stitches of any part
+of it from half a round below to half a round above. "Too wide" and "too narrow" count from the
+nearest such part. Tab follows the outline, changing the count by six at most, and turns flat along
+a shoulder. New measurements judge your rounds afresh, so "Fasten off." may come or go.
+
+**The real size** at the top round shows under My jar, as in "24.0 cm around, 3.3 cm high". The top
+round is the draft, if Enter would accept it.
+
+**The measurements are kept** whichever jar is the target, even before round 1. They're saved as the
+two lines above, between the legend and the rounds. If you edit those by hand, they're checked as if
+you'd typed them. A bad or repeated line, one without the other, or the title "My jar" with neither,
+is refused by its line number.
 
 ## What's proved
 Each proof covers the calls that finish, and doesn't rule out a panic. If a key causes one, the
@@ -49,16 +82,25 @@ screen says so and that key is undone.
 - **Suggesting.** If any round could make the count that's wanted, Tab offers one that does, and
   Enter accepts it stitch for stitch. It's even: it never mixes increases with decreases, and every
   stretch of it has its fair share of them, rounded up or down. No even round with that count makes
-  fewer corners. Tab never changes the pattern. Reading the count that you typed, the count that the
-  outline needs, and the rest of staggering are only tested.
+  fewer corners. Tab never changes the pattern. Reading the count that you typed, which count
+  the outline needs, and the rest of staggering are only tested.
+- **Measuring.** Once its numbers are read, a jar is accepted if, and only if, it's within the
+  limits above. Opening the form changes nothing else. Enter there makes that jar the target, or
+  keeps what you typed, and never changes a round, a waiting round or the draft. Changing the target
+  keeps the measurements. The spelling that's saved is read as exactly the same numbers. Other
+  spellings, the reasons for a refusal and the form's other keys are only tested.
+- **Following the outline.** For any jar, the count that the outline asks for is within six of the
+  last, so it never ruffles or puckers. That such a round can be made, is on the outline and leads
+  to the rim is only tested, and so are the verdict on a round and the real size.
 - **Flags.** A round is flagged exactly when an increase is stacked, as NOTES.md defines that. It's
   flagged for corners exactly when one is three deep, and the flag has the right number. There's a
   warning for the newest round if, and only if, it's flagged. Its wording, the labels in the list
   and the chart are only tested.
 - **The pattern's text.** It has a line for each round, in order, with the round's shorthand and the
-  number of stitches that it makes. The waiting rounds follow. It reads back as the same jar and the
-  same stitches, worked and waiting, in the same order. A file that's been edited by hand is either
-  refused, or read with none of its rounds left out, and no waiting round taken for a worked one.
+  number of stitches that it makes. The waiting rounds follow. It reads back as the same target, the
+  same measurements and the same stitches, worked and waiting, in the same order. A file that's been
+  edited by hand is either refused, or read with none of its rounds left out, and no waiting round
+  taken for a worked one. Reading measurements that were edited by hand is only tested.
 - **Saving.** Only saving changes a file. The check before a save passes a file only if it's
   missing, already has the new text, or has a text that this run read as a pattern or began to
   write. After a save fails, the file is never assumed to hold the pattern, so quitting saves again,
@@ -71,8 +113,10 @@ screen says so and that key is undone.
 - Which key does what, what the screen shows and the wall's shape are tested by example and on
   generated input. The flags are also compared with a plain model, and Tab's round with every other
   even round.
-- The file is compared with plain lists of worked and waiting rounds after each change, through
-  restarts, crashes and failed saves. Saving is also tested with signals, another program's changes
-  and two runs on one file.
-- Scripts run the built program on a terminal, with the largest rounds, a terminal that's closed,
-  and links, pipes and devices in place of the file.
+- Tab's counts are followed to the rim of generated jars, from an empty pattern and from a wall that
+  has strayed. The distance from My jar's outline and the real size are compared with plain models.
+- The file is compared with plain lists of measurements and of worked and waiting rounds after each
+  change, through restarts, crashes and failed saves. Saving is also tested with signals, another
+  program's changes and two runs on one file.
+- Scripts run the built program on a terminal, with the largest rounds, the largest jar, a terminal
+  that's closed, and links, pipes and devices in place of the file.
