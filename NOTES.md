@@ -1,7 +1,11 @@
 # Notes
 
 ## Open questions
-None.
+- Should straight rounds with different stitches share a line? The ticket goes by the count alone,
+  but `6 sc` and then `inc, dec, 3 sc` would come back as `6 sc` twice, which breaks rules 6 and 7.
+  So for now they don't.
+- How should a wall of more than 200 straight rounds be saved? One line for it all would be refused
+  at the next start, which breaks rule 7. So for now it takes several.
 
 ## What must always hold
 1. My round is accepted if, and only if, it uses exactly the stitches that the round before made.
@@ -17,6 +21,8 @@ None.
 9. From an empty pattern, Tab and Enter alone reach the rim of every jar that the form accepts, with
    no ruffle or pucker.
 10. Measuring never changes a round, and my measurements come back exactly after quitting.
+11. The numbers in my saved pattern run from 1 to my last round, with none skipped or covered twice.
+12. Every file that was saved with a line for each round still opens.
 
 ## Other rules
 - A round makes 9,999 stitches at most. A larger one is refused with a message.
@@ -50,7 +56,7 @@ None.
 - If rounds are waiting, the file ends, after any "Fasten off.", with a blank line, the line
   `Taken back, to work again:`, and a line such as `- 6 inc` for each, next first. One that's edited
   by hand is refused if it isn't shorthand, is too large or ends with a wrong count. A right count
-  or a ring is read, and isn't written back. No `Rnd` line may follow that heading.
+  or a ring is read, and isn't written back. No `Rnd` or `Rnds` line may follow that heading.
 - A FILE that exists and isn't an ordinary file or a link to one, such as a pipe or a device, is
   named on standard error, and the exit code is 1. A link that leads nowhere is a missing file, and
   the first save makes its target.
@@ -76,3 +82,10 @@ None.
   `Around at each height:` line and a blank line, with no needless zeros. Edited by hand, the two
   may come in either order, anywhere between the title and the waiting rounds, and case and spaces
   don't matter in their labels.
+- Straight rounds share a `Rnds` line only if they have the same stitches in the same order, however
+  those are grouped. A line takes as many as it can, up to 200, and the rest start another. If just
+  one is left over, it has a `Rnd` line.
+- A `Rnds` line is read as if its shorthand were typed once for each round. So `Rnds 1-3: 6 sc`
+  opens, though round 1 is then saved on its own line, and it's refused if it names the ring.
+- A `Rnds` label is as strict as a `Rnd` one: its case and spaces matter, and its numbers have no
+  sign, comma or leading zero.
