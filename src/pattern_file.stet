@@ -31,6 +31,18 @@ const ending = "Fasten off."
 const waiting_heading = "Taken back, to work again:"
 const bullet = "- "
 
+// The most rounds that one line may cover, so that a slip of the finger can't add thousands.
+const max_span = 200
+
+// The numbers of the first and last rounds on one line.
+data Span { first: Size, last: Size }
+
+fn Span.size(self) -> Int { @last - @first + 1 }
+
+fn Span.label(self) -> Text {
+  if @first == @last { label(@first) } else { "Rnds {@first}-{@last}:" }
+}
+
 fn title(name: Str) -> Text { "Crochet a Jar by Numbers: {name}" }
 
 pub fn write(design: Design) -> Text {
@@ -344,7 +356,7 @@ fn read_worked(all_lines: [Str], heading: Size) -> Pattern {
 
     line = all_lines[index].trim()
     if is_skipped(line) or field_of(line) is not none { continue }
-    add_round(edit pattern, line, index + 1)
+    add_rounds(edit pattern, line, index + 1)
   }
 
   pattern
@@ -384,7 +396,7 @@ fn read_waiting(all_lines: [Str], heading: Size) -> List<Round> {
   waiting
 }
 
-fn add_round(edit pattern: Pattern, line: Str, number: Int) {
+fn add_rounds(edit pattern: Pattern, line: Str, number: Int) {
   claim if succeeds {
     pattern.rounds.last() is some(round)
       and pattern.rounds == old pattern.rounds + [round]
@@ -398,8 +410,30 @@ fn add_round(edit pattern: Pattern, line: Str, number: Int) {
     }
   }
 
-  entry = entry_after(label(pattern.rounds.size + 1), line, number)
-  pattern.add(entry) catch refusal { fail BadLine { number, reason: refusal.message() } }
+  span = read_span(pattern.rounds.size + 1, line, number)
+  entry = entry_after(span.label(), line, number)
+  for _ in 0..span.size() {
+    pattern.add(entry) catch refusal { fail BadLine { number, reason: refusal.message() } }
+  }
+}
+
+// The rounds that a line covers, if `first` is the next round's number.
+fn read_span(first: Size, line: Str, number: Int) -> Span {
+  if not line.starts_with("Rnds") { return Span { first, last: first } }
+
+  (digits, _) = text_after("Rnds {first}-", line, number).cut(':')
+  last = digits.parse_size_clamped()
+    else fail BadLine { number, reason: "A number and a colon should follow the hyphen." }
+  if last <= first {
+    fail BadLine { number, reason: "Its last round has to come after round {first}." }
+  }
+
+  span = Span { first, last }
+  if span.size() > max_span {
+    fail BadLine { number, reason: "A line can't cover more than {max_span} rounds." }
+  }
+
+  span
 }
 
 // It isn't compared with any other round until Enter is pressed on it.
@@ -420,7 +454,11 @@ fn waiting_round(line: Str, number: Int) -> Round {
 }
 
 fn entry_after(prefix: Str, line: Str, number: Int) -> Entry {
-  text = line.strip_prefix(prefix)
-    else fail BadLine { number, reason: "It should begin with \"{prefix}\"." }
+  text = text_after(prefix, line, number)
   shorthand.parse(text) catch mistake { fail BadLine { number, reason: mistake.message() } }
+}
+
+fn text_after(prefix: Str, line: Str, number: Int) -> Str {
+  line.strip_prefix(prefix)
+    else fail BadLine { number, reason: "It should begin with \"{prefix}\"." }
 }

@@ -56,6 +56,57 @@ test "a file that's been changed for the worse is refused, with its line" {
   }
 }
 
+test "a Rnds line is read as if it were typed for each of its rounds" {
+  (last, typed) = (each(6, 7, 204), each("15 sc (15)", "SC x15", "inc, dec, 12 sc [15 sts]"))
+  var spelled_out = copy small_pot
+  for number in 5..=last { spelled_out.add("Rnd {number}: {typed}\n") }
+  next = "Rnd {last + 1}: 15 inc\n"
+  expect read("{small_pot}Rnds 5-{last}: {typed}\n{next}") == read(spelled_out + next)
+}
+
+test "a Rnds line with bad numbers is refused, with its line" {
+  (labels, reason) = each(
+    ("6-9|4-9|05-9| 5-9|5|5 -9|5–9|5‑9|5 to 9", "It should begin with \"Rnds 5-\"."),
+    ("5-|5- 9|5--9|5-+9|5-9 |5-7-9|5-9.0", "A number and a colon should follow the hyphen."),
+    ("5-5|5-4|5-0", "Its last round has to come after round 5."),
+    (
+      "5-205|5-9223372036854775807|5-99999999999999999999",
+      "A line can't cover more than 200 rounds.",
+    ),
+    ("5-09", "It should begin with \"Rnds 5-9:\"."),
+  )
+  for numbers in labels.split('|') {
+    expect read("{small_pot}Rnds {numbers}: 15 sc\n") fails BadLine { number: 10, reason }
+  }
+}
+
+test "a Rnds line is refused unless each of its rounds would be accepted" {
+  (typed, reason) = each(
+    ("15 sc (16)", "You counted 16, but that round makes 15."),
+    ("14 sc", "That uses 14 stitches, but the last round made 15: 1 left over."),
+    ("15 inc (30)", "That uses 15 stitches, but the last round made 30: 15 left over."),
+    ("15 dc", "\"dc\" isn't a stitch. The stitches are sc, inc and dec."),
+    ("", "A stitch is missing: sc, inc or dec."),
+  )
+  expect read("{small_pot}Rnds 5-6: {typed}\n") fails BadLine { number: 10, reason }
+}
+
+test "the line after a Rnds line can't skip a round, or cover one again" {
+  expect read("{small_pot}Rnds 5-8: 15 sc\nRnd {each(6, 8, 10)}: 15 sc\n") fails BadLine {
+    number: 11,
+    reason: "It should begin with \"Rnd 9:\".",
+  }
+}
+
+test "a Rnds line may begin at round 1, unless it names the ring" {
+  empty = write(Design {})
+  expect read("{empty}Rnds 1-3: 6 sc").pattern == pattern_of(["6 sc", "6 sc", "6 sc"])
+  expect read("{empty}Rnds 1-3: 6 sc in a magic ring") fails BadLine {
+    number: 6,
+    reason: "Only round 1 goes into the ring.",
+  }
+}
+
 const heading = "\nTaken back, to work again:\n"
 
 fn rounds_of(texts: [Str]) -> List<Round> { texts.map(text => shorthand.parse(text).round) }
@@ -79,6 +130,7 @@ test "a bad waiting line is refused, with its line" {
     ("- 5000 inc", "A round can't make more than 9,999 stitches."),
     ("- 6 inc (13)", "You counted 13, but that round makes 12."),
     ("Rnd 5: 15 sc (15)", "It should begin with \"- \"."),
+    ("Rnds 5-6: 15 sc (15)", "It should begin with \"- \"."),
   )
   expect read("{small_pot}{heading}- 15 sc\n{line}\n") fails BadLine { number: 13, reason }
 }
