@@ -473,15 +473,26 @@ data Model {
 
 const jar_titles = ["Honey pot", "Jam jar", "Ginger jar", "Bud vase", "My jar"]
 
+fn Model.is_straight(self, number: Int) -> Bool {
+  2 <= number <= @rounds.size and @rounds[number - 1].makes == @rounds[number - 2].makes
+}
+
 fn Model.lines(self) -> List<Text> {
   var lines = List<Text>()
   if @profile is some(profile) {
     lines.append(["Gauge: {tin_gauge}", "Around at each height: {profile}", ""])
   }
 
-  for index, round in @rounds {
-    place = if index == 0 { " in a magic ring" } else { "" }
-    lines.push("Rnd {index + 1}: {round.typed}{place} ({round.makes})")
+  var first = 1
+  while first <= @rounds.size {
+    var last = first
+    while @is_straight(last) and @is_straight(last + 1) { last += 1 }
+
+    round = @rounds[first - 1]
+    label = if last > first { "Rnds {first}-{last}" } else { "Rnd {first}" }
+    place = if first == 1 { " in a magic ring" } else { "" }
+    lines.push("{label}: {round.typed}{place} ({round.makes})")
+    first = last + 1
   }
 
   if @waiting.size > 0 { lines.append(["", "Taken back, to work again:"]) }

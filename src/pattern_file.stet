@@ -102,10 +102,10 @@ fn lines(design: Design) -> List<Text> {
     lines.append([field_line(measured, :gauge), field_line(measured, :profile), ""])
   }
 
-  for index, round in rounds {
+  for index, span in spans_of(rounds) {
     invariant lines.size == lines_before_rounds(design) + index
 
-    lines.push(line_for(index + 1, round))
+    lines.push(line_for(span, rounds[span.first - 1]))
   }
 
   if design.target.is_reached_by(wall.top(rounds)) { lines.append(["", ending]) }
@@ -120,11 +120,28 @@ fn field_line(measured: Measurements, field: Field) -> Text {
   "{field.label}: {measured.text(field)}"
 }
 
-fn line_for(number: Int, round: Round) -> Text {
-  claim result == round_line(number, round)
+// The rounds that go on each line. A round that repeats the one before uses as many stitches as it
+// makes, so both are straight, unless one is round 1. Straight rounds with different stitches stay
+// apart, since the line's one shorthand would lose all but the first.
+fn spans_of(rounds: [Round]) -> List<Span> {
+  var spans = List<Span>()
+  for index, round in rounds {
+    is_repeat = index > 1 and round.stitches == rounds[index - 1].stitches
+    if is_repeat and spans[spans.size - 1].size() < max_span {
+      spans[spans.size - 1].last += 1
+    } else {
+      spans.push(Span { first: index + 1, last: index + 1 })
+    }
+  }
 
-  place = if number == 1 { " in a magic ring" } else { "" }
-  "{label(number)} {round.shorthand()}{place} ({round.makes})"
+  spans
+}
+
+fn line_for(span: Span, round: Round) -> Text {
+  claim result == round_line(span.first, round)
+
+  place = if span.first == 1 { " in a magic ring" } else { "" }
+  "{span.label()} {round.shorthand()}{place} ({round.makes})"
 }
 
 fn label(number: Int) -> Text { "Rnd {number}:" }

@@ -24,15 +24,15 @@ test "each round is written with its count" { expect write(small_design()) == sm
 
 test "a pattern that reaches the rim is fastened off" {
   design = Design { pattern: pattern_of(List.filled(17, "30 sc")) }
-  expect write(design).ends_with("Rnd 17: 30 sc (30)\n\nFasten off.\n")
+  expect write(design).ends_with("Rnds 2-17: 30 sc (30)\n\nFasten off.\n")
   expect read(write(design)) == design
 }
 
 test "a round that's added by hand after the ending is kept, and other words there are refused" {
   finished = write(Design { pattern: pattern_of(List.filled(17, "30 sc")) })
   expect write(read("{finished}Rnd 18: dec x15\n"))
-    .ends_with("Rnd 17: 30 sc (30)\nRnd 18: 15 dec (15)\n\nFasten off.\n")
-  expect read("{finished}Weave in the ends.\n") fails BadLine { number: 25, .. }
+    .ends_with("Rnds 2-17: 30 sc (30)\nRnd 18: 15 dec (15)\n\nFasten off.\n")
+  expect read("{finished}Weave in the ends.\n") fails BadLine { number: 10, .. }
 }
 
 test "a pattern reads back, even after an editor has changed its line ends" {
@@ -54,6 +54,41 @@ test "a file that's been changed for the worse is refused, with its line" {
     number: 10,
     reason: "It should begin with \"Rnd 5:\".",
   }
+}
+
+// What's saved of the rounds after a ring of six.
+fn saved_after_ring(rounds: [Str]) -> Text {
+  write(Design { pattern: pattern_of(["6 sc"] + rounds) })
+    .lines()[6..]
+    .filter(line => line.starts_with("Rnd"))
+    .join("\n")
+}
+
+test "straight rounds share a line if their stitches are the same, and keep the first's spelling" {
+  expect saved_after_ring(["6 sc"]) == "Rnd 2: 6 sc (6)"
+  expect saved_after_ring(["(2 sc) x3", "6 sc"]) == "Rnds 2-3: (2 sc) x3 (6)"
+  expect saved_after_ring(["(inc, dec) x2", "inc dec inc dec"]) == "Rnds 2-3: (inc, dec) x2 (6)"
+}
+
+test "straight rounds with different stitches keep their own lines" {
+  expect saved_after_ring(["6 sc", "(inc, dec) x2", "(dec, inc) x2", "6 sc", "6 sc"]) == """
+    Rnd 2: 6 sc (6)
+    Rnd 3: (inc, dec) x2 (6)
+    Rnd 4: (dec, inc) x2 (6)
+    Rnds 5-6: 6 sc (6)
+    """
+}
+
+test "a wall of more than 200 rounds takes several lines, and reads back" {
+  (straight, saved) = each(
+    (200, "Rnds 2-201: 6 sc (6)"),
+    (201, "Rnds 2-201: 6 sc (6)\nRnd 202: 6 sc (6)"),
+    (402, "Rnds 2-201: 6 sc (6)\nRnds 202-401: 6 sc (6)\nRnds 402-403: 6 sc (6)"),
+  )
+  expect saved_after_ring(List.filled(straight, "6 sc")) == saved
+
+  design = Design { pattern: pattern_of(List.filled(straight + 1, "6 sc")) }
+  expect read(write(design)) == design
 }
 
 test "a Rnds line is read as if it were typed for each of its rounds" {
@@ -199,6 +234,46 @@ test "any measurements read back exactly" (mine: AnyJar, jar: Jar?, worked: Few,
   expect read(write(design)) == design
 }
 
+// Each round's number and count, as someone who crochets from the text would find them.
+fn counts_shown(text: Str) -> List<Text> {
+  var shown = List<Text>()
+  for line in text.lines().filter(line => line.starts_with("Rnd")) {
+    words = line.words().list()
+    ends = words[1].trim_suffix(":").split('-').map(end => end.to_int() else panic("not a number"))
+    for number in ends[0]..=ends[ends.size - 1] { shown.push("{number} {words[words.size - 1]}") }
+  }
+
+  shown
+}
+
+// Each of these uses six stitches, and makes six.
+table Straight | typed: Str {
+  plain        | "6 sc"
+  grouped      | "(2 sc) x3"
+  wavy         | "(inc, dec) x2"
+  mirrored     | "(dec, inc) x2"
+}
+
+type Wall = List<(Straight, u8)> where it.size <= 5
+
+test "any wall opens from a line for each round, and keeps its numbers and stitches when it's saved" (
+  bands: Wall,
+) {
+  var old_text = "{write(Design {})}Rnd 1: 6 sc in a magic ring (6)\n", typed: List<Str> = ["6 sc"]
+  for (round, height) in bands {
+    for _ in 0..height {
+      typed.push(round.typed)
+      old_text.add("Rnd {typed.size}: {round.typed} (6)\n")
+    }
+  }
+
+  design = read(old_text)
+  expect design.pattern == pattern_of(typed)
+  expect counts_shown(write(design)) == counts_shown(old_text)
+  expect read(write(design)).pattern.rounds.map(round => round.stitches)
+    == design.pattern.rounds.map(round => round.stitches)
+}
+
 type Change = Int where -9 <= it <= 9
 
 test "any pattern shows its counts and reads back" (jar: Jar, changes: List<Change>) {
@@ -214,9 +289,6 @@ test "any pattern shows its counts and reads back" (jar: Jar, changes: List<Chan
   }
 
   text = write(Design { target: :fixed(jar, none), pattern })
-  shown = text.lines()
-    .filter(line => line.starts_with("Rnd"))
-    .map(line => "{line.words().last() else ""}")
-  expect shown == counts.map(count => "({count})")
+  expect counts_shown(text) == List.filled_by(counts.size, index => "{index + 1} ({counts[index]})")
   expect write(read(text)) == text
 }

@@ -352,11 +352,30 @@ const some_keys: List<Text> = [
   "dec,",
 ]
 
-test "whatever is pressed, the pattern can be saved and read back" (choices: List<u8>) {
+// Everything comes back as it was, except that rounds on one line are spelled like the first.
+fn expect_read_back_after(keys: Str) {
   var app = App {}
+  _ = press(edit app, keys, (40, 16))
+
+  var spellings = List<Text>()
+  for index, round in app.pattern.rounds {
+    shares_line = index > 1 and round.stitches == app.pattern.rounds[index - 1].stitches
+    spellings.push(if shares_line { spellings[index - 1] } else { round.shorthand() })
+  }
+
+  expect pattern_file.read(pattern_file.write(app.design())) == pattern_file.Design {
+    ..app.design(),
+    pattern: samples.pattern_of(spellings.map(text => text[..])),
+  }
+}
+
+test "whatever is pressed, the pattern can be saved and read back" (choices: List<u8>) {
   keys = choices.first_items(25).map(choice => some_keys[choice % some_keys.size])
-  _ = press(edit app, keys.join(""), (40, 16))
-  expect pattern_file.read(pattern_file.write(app.design())) == app.design()
+  expect_read_back_after(keys.join(""))
+}
+
+test "a wall that's spelled in two ways can be saved and read back" {
+  expect_read_back_after("2 sc\rsc, sc\r2 sc\r")
 }
 
 // What Enter, Tab and Ctrl-Z would each complain of now.
@@ -511,7 +530,7 @@ test "Tab and Enter alone make the tin, and new measurements judge its rounds af
   expect not press(edit app, measure("20 sts, 25 rnds per 10 cm", tin_profile)).contains("finished")
   expect app.pattern == pattern and not pattern_file.write(app.design()).contains("Fasten off.")
   _ = press(edit app, "48 sc\r")
-  expect pattern_file.write(app.design()).ends_with("Rnd 33: 48 sc (48)\n\nFasten off.\n")
+  expect pattern_file.write(app.design()).ends_with("Rnds 9-33: 48 sc (48)\n\nFasten off.\n")
 }
 
 const inch_gauge = "16 sts, 18 rnds per 4 in"

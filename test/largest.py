@@ -47,10 +47,14 @@ def stitches(shorthand):
 def checked_counts():
     counts = []
     with open("big.txt") as saved:
-        for shorthand, count in re.findall(r"^Rnd \d+: (.*) \((\d+)\)$", saved.read(), re.M):
-            worked = stitches(shorthand)
-            assert sum(MAKES[name] for name in worked) == int(count), shorthand
-            assert not counts or sum(USES[name] for name in worked) == counts[-1], shorthand
+        lines = re.findall(r"^Rnds? (\d+)(?:-(\d+))?: (.*) \((\d+)\)$", saved.read(), re.M)
+    for first, last, shorthand, count in lines:
+        worked = stitches(shorthand)
+        uses = sum(USES[name] for name in worked)
+        assert sum(MAKES[name] for name in worked) == int(count), shorthand
+        for number in range(int(first), int(last or first) + 1):
+            assert number == len(counts) + 1, number
+            assert not counts or uses == counts[-1], shorthand
             counts.append(int(count))
     return counts
 
@@ -95,3 +99,12 @@ with open("big.txt", "w") as pattern:
     pattern.write(text[: text.index("Rnd 1:")] + "Rnd 1: 9999 sc\n")
 assert run("\t\r" * 3 + QUIT) == 0
 assert checked_counts() == [9999, 9993, 9987, 9981]
+
+# The longest line of the largest rounds has no room for more, and the file still opens after them.
+with open("big.txt", "w") as pattern:
+    pattern.write(text[: text.index("Rnd 1:")] + "Rnd 1: 9999 sc\nRnds 2-201: 9999 sc\n")
+for rest in ["Rnd 202", "Rnds 202-203"]:
+    assert run("9999 sc\r" + QUIT) == 0
+    with open("big.txt") as saved:
+        assert f"\nRnds 2-201: 9999 sc (9999)\n{rest}: 9999 sc (9999)\n" in saved.read()
+assert checked_counts() == [9999] * 203
