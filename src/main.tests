@@ -459,6 +459,103 @@ test "measurements that were edited by hand are checked at the start" with scena
   })
 }
 
+const tin_base = tin_file + """
+  Rnd 2: 6 inc (12)
+  Rnd 3: (sc, inc) x6 (18)
+  Rnd 4: (inc, 2 sc) x6 (24)
+  Rnd 5: (3 sc, inc) x6 (30)
+  Rnd 6: (sc, inc, 3 sc) x6 (36)
+  Rnd 7: (5 sc, inc) x6 (42)
+  Rnd 8: (2 sc, inc, 4 sc) x6 (48)
+
+  """
+
+const finished_tin = "{tin_base}Rnds 9-32: 48 sc (48)\n\nFasten off.\n"
+
+test "the tin's wall is saved on one line, and the next run lists each round" with scenarios {
+  scenarios.run(main, autostart: false, () => {
+    expect finish(start(), measure_tin + "\t\r".repeat(32) + quit) == 0
+    expect saved_text() == finished_tin
+
+    app = start()
+    press(app, "", "Round 33")
+    for shown in ["│ 31 48 sc ", "│ 32 48 sc ", "24.0 cm around, 10.0 cm high"] {
+      expect screen(app).contains(shown)
+    }
+  })
+}
+
+test "only two or more straight rounds share a line" with scenarios {
+  scenarios.run(main, autostart: false, () => {
+    app = start()
+    press_and_settle(app, "6 sc\r6 sc\r")
+    expect saved_text().ends_with("{ring}\nRnd 2: 6 sc (6)\n")
+    press_and_settle(app, "sc x6\r6 inc\r12 sc\r(4 sc) x3\r")
+    expect saved_rounds()
+      == [ring, "Rnds 2-3: 6 sc (6)", "Rnd 4: 6 inc (12)", "Rnds 5-6: 12 sc (12)"]
+  })
+}
+
+test "Ctrl-Z takes one round from a shared line, and each waits on its own" with scenarios {
+  scenarios.run(main, autostart: false, () => {
+    write_file("jar.txt", finished_tin)
+    app = start()
+    press_and_settle(app, take_back.repeat(2))
+    expect saved_text()
+      == "{tin_base}Rnds 9-30: 48 sc (48)\n\nTaken back, to work again:\n- 48 sc\n- 48 sc\n"
+    press_and_settle(app, "\r\r")
+    expect saved_text() == finished_tin
+  })
+}
+
+test "a wall can be made lower or taller by hand" with scenarios {
+  scenarios.run(main, autostart: false, () => {
+    (numbers, next, height) = each(("9-20", 21, "5.0"), ("9-208", 209, "83.3"))
+    write_file("jar.txt", finished_tin.replace("9-32", numbers))
+    app = start()
+    press(app, "", "Round {next}")
+    expect screen(app).contains("24.0 cm around, {height} cm high")
+  })
+}
+
+test "a bad Rnds line is named at the start, and its file is left alone" with scenarios {
+  scenarios.run(main, autostart: false, () => {
+    edited = if each(true, false) {
+      numbers =
+        each("10-32", "8-32", "9-9", "9-8", "9-", "9-209", "9-3200", "9-99999999999999999999")
+      finished_tin.replace("9-32", numbers)
+    } else {
+      finished_tin.replace("48 sc (48)", "48 sc (49)")
+    }
+
+    write_file("jar.txt", edited)
+    refused = start()
+    expect refused.wait_for_exit(5s) == 1 and saved_text() == edited
+    expect screen(refused).contains("jar.txt, line 17: ")
+  })
+}
+
+test "a file with a line for each round stays as it is until there's a change" with scenarios {
+  scenarios.run(main, autostart: false, () => {
+    wall = List.filled_by(24, index => "Rnd {index + 9}: 48 sc (48)\n").join("")
+    spelled_out = "{tin_base}{wall}\nFasten off.\n"
+    write_file("jar.txt", spelled_out)
+    expect finish(start()) == 0 and saved_text() == spelled_out
+    expect finish(start(), "48 sc\r{quit}") == 0
+    expect saved_text() == finished_tin.replace("9-32", "9-33")
+  })
+}
+
+test "a wall that can't be saved is printed on one line" with scenarios {
+  scenarios.run(main, autostart: false, () => {
+    write_file("jar.txt", finished_tin)
+    fail_after(0)
+    app = start()
+    expect finish(app, "48 sc\r{quit}") == 1 and saved_text() == finished_tin
+    expect app.terminal_output().replace("\r", "").contains(finished_tin.replace("9-32", "9-33"))
+  })
+}
+
 // What the learner should have, worked out from counts alone.
 data ModelRound { typed: Text, uses: Int, makes: Int }
 
