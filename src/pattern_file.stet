@@ -40,16 +40,18 @@ data Span { first: Size, last: Size }
 fn Span.size(self) -> Int { @last - @first + 1 }
 
 fn Span.label(self) -> Text {
-  if @first == @last { label(@first) } else { "Rnds {@first}-{@last}:" }
+  claim result == spelled_label(@first, @last)
+
+  if @first == @last { "Rnd {@first}:" } else { "Rnds {@first}-{@last}:" }
 }
 
 fn title(name: Str) -> Text { "Crochet a Jar by Numbers: {name}" }
 
 pub fn write(design: Design) -> Text {
-  claim shows(result.lines(), design) and is_ascii(result)
+  claim shows(result.lines(), layout_of(design)) and is_ascii(result)
 
   all_lines = lines(design)
-  proof joined_lines_split(all_lines, design)
+  proof joined_lines_split(all_lines, layout_of(design))
   "{all_lines.join("\n")}\n"
 }
 
@@ -58,11 +60,48 @@ spec fn lines_before_rounds(design: Design) -> Int {
   if design.target.measurements() is none { 5 } else { 8 }
 }
 
-// Whether these are the lines of the design's file. Each round has one, in order, which ends with
-// the number of stitches that working it makes. Any waiting rounds come last, under their heading.
-pub spec fn shows(lines: [List<u8>], design: Design) -> Bool {
+// A design, and the rounds that go on each line of its file.
+data Layout { design: Design, spans: List<Span> }
+
+spec fn layout_of(design: Design) -> Layout { Layout { design, spans: spans_of(design.pattern) } }
+
+spec fn is_straight(rounds: [Round], index: Int) -> Bool {
+  1 <= index < rounds.size and rounds[index].makes == rounds[index - 1].makes
+}
+
+// Whether one line can stand for the rounds with these numbers, and all between them.
+spec fn fits_one_line(rounds: [Round], first: Int, last: Int) -> Bool {
+  1 <= first <= last <= rounds.size
+    and if first < last {
+      last - first + 1 <= 200 and every index in first - 1..last {
+        is_straight(rounds, index) and rounds[index].stitches == rounds[first - 1].stitches
+      }
+    }
+}
+
+// The last number on the first `count` of these lines, or 0 if there are none.
+spec fn last_number(spans: [Span], count: Int) -> Int {
+  if count <= 0 or spans.size == 0 { 0 } else { spans[min(count, spans.size) - 1].last }
+}
+
+// Whether the numbers run from 1 to the last round, with none skipped or covered twice.
+spec fn divides(spans: [Span], rounds: [Round]) -> Bool {
+  last_number(spans, spans.size) == rounds.size and every index, span in spans {
+    span.first == last_number(spans, index) + 1 and fits_one_line(rounds, span.first, span.last)
+  }
+}
+
+// Whether these are the lines of a file that has the whole design.
+spec fn shows(lines: [List<u8>], layout: Layout) -> Bool {
+  divides(layout.spans, layout.design.pattern.rounds)
+    and has_lines(lines, layout.design, layout.spans)
+}
+
+// Each span has a line, in order, with its first round's shorthand and the number of stitches that
+// working it makes. Any waiting rounds come last, under their heading.
+spec fn has_lines(lines: [List<u8>], design: Design, spans: [Span]) -> Bool {
   rounds = design.pattern.rounds
-  end = lines_before_rounds(design) + rounds.size
+  end = lines_before_rounds(design) + spans.size
   first_waiting = lines.size - design.waiting.size
   size = if design.waiting.size > 0 { first_waiting - 2 } else { lines.size }
   (size == end or (size == end + 2 and lines[end] == "" and lines[end + 1] == ending))
@@ -76,8 +115,9 @@ pub spec fn shows(lines: [List<u8>], design: Design) -> Bool {
         and lines[6] == measured_line(measured, :profile)
         and lines[7] == ""
     }
-    and every index, round in rounds {
-      lines[lines_before_rounds(design) + index] == round_line(index + 1, round)
+    and every index, span in spans {
+      rounds.get(span.first - 1) is some(round)
+        and lines[lines_before_rounds(design) + index] == round_line(span, round)
     }
     and (design.waiting.size == 0 or (lines[size] == "" and lines[size + 1] == waiting_heading))
     and every index, round in design.waiting { lines[first_waiting + index] == waiting_line(round) }
@@ -87,14 +127,19 @@ spec fn measured_line(measured: Measurements, field: Field) -> List<u8> {
   field.label + ": " + spelled_field(measured, field)
 }
 
-spec fn round_line(number: Int, round: Round) -> List<u8> {
-  "Rnd " + signed_decimal(number) + ":" + after_label(round, number == 1)
+spec fn round_line(span: Span, round: Round) -> List<u8> {
+  spelled_label(span.first, span.last) + after_label(round, span.first == 1)
+}
+
+spec fn spelled_label(first: Int, last: Int) -> List<u8> {
+  if first == last { return "Rnd " + signed_decimal(first) + ":" }
+  "Rnds " + signed_decimal(first) + "-" + signed_decimal(last) + ":"
 }
 
 spec fn waiting_line(round: Round) -> List<u8> { "- " + spelled(round.groups) }
 
 fn lines(design: Design) -> List<Text> {
-  claim shows(result, design)
+  claim shows(result, layout_of(design))
 
   rounds = design.pattern.rounds
   var lines: List<Text> = [title(design.target.title()), "", legend[0], legend[1], ""]
@@ -102,7 +147,7 @@ fn lines(design: Design) -> List<Text> {
     lines.append([field_line(measured, :gauge), field_line(measured, :profile), ""])
   }
 
-  for index, span in spans_of(rounds) {
+  for index, span in spans_of(design.pattern) {
     invariant lines.size == lines_before_rounds(design) + index
 
     lines.push(line_for(span, rounds[span.first - 1]))
@@ -123,9 +168,24 @@ fn field_line(measured: Measurements, field: Field) -> Text {
 // The rounds that go on each line. A round that repeats the one before uses as many stitches as it
 // makes, so both are straight, unless one is round 1. Straight rounds with different stitches stay
 // apart, since the line's one shorthand would lose all but the first.
-fn spans_of(rounds: [Round]) -> List<Span> {
+fn spans_of(pattern: Pattern) -> List<Span> {
+  claim divides(result, pattern.rounds)
+
+  // No line could have taken the next round too.
+  claim every span in result { not fits_one_line(pattern.rounds, span.first, span.last + 1) }
+
+  rounds = pattern.rounds
   var spans = List<Span>()
   for index, round in rounds {
+    invariant spans.size <= index and last_number(spans, spans.size) == index
+    invariant every at, span in spans {
+      span.first == last_number(spans, at) + 1 and fits_one_line(rounds, span.first, span.last)
+    }
+
+    invariant every at in 0..spans.size - 1 {
+      not fits_one_line(rounds, spans[at].first, spans[at].last + 1)
+    }
+
     is_repeat = index > 1 and round.stitches == rounds[index - 1].stitches
     if is_repeat and spans[spans.size - 1].size() < max_span {
       spans[spans.size - 1].last += 1
@@ -138,13 +198,11 @@ fn spans_of(rounds: [Round]) -> List<Span> {
 }
 
 fn line_for(span: Span, round: Round) -> Text {
-  claim result == round_line(span.first, round)
+  claim result == round_line(span, round)
 
   place = if span.first == 1 { " in a magic ring" } else { "" }
   "{span.label()} {round.shorthand()}{place} ({round.makes})"
 }
-
-fn label(number: Int) -> Text { "Rnd {number}:" }
 
 pub data BadLine { number: Int, reason: Text }
 
@@ -168,15 +226,25 @@ spec fn has_round(line: Str, prefix: Str, round: Round) -> Bool {
     and entry.round == round
 }
 
+// Whether the line is labeled with this span, and has each of the rounds in it.
+spec fn has_span(line: Str, span: Span, rounds: [Round]) -> Bool {
+  1 <= span.first <= span.last <= rounds.size
+    and span.last - span.first + 1 <= 200
+    and has_round(line, span.label(), rounds[span.first - 1])
+    and every index in span.first..span.last { rounds[index] == rounds[span.first - 1] }
+}
+
 // Whether these rounds are those on the lines after the title, with none left out or added.
 spec fn are_rounds_of(lines: [Str], rounds: [Round]) -> Bool {
-  require 0 < lines.size < Int.max_value()
+  decreases lines.size
 
-  rounds.size == lines[1..].count(line => is_worked_line(line)) and every index in 1..lines.size {
-    earlier = lines[1..index].count(line => is_worked_line(line))
-    if is_worked_line(lines[index]) {
-      earlier < rounds.size and has_round(lines[index].trim(), label(earlier + 1), rounds[earlier])
-    }
+  if lines.size <= 1 { return rounds.size == 0 }
+  (earlier, line) = (lines[..lines.size - 1], lines[lines.size - 1])
+  if not is_worked_line(line) { return are_rounds_of(earlier, rounds) }
+  any span: Span {
+    span.last == rounds.size
+      and has_span(line.trim(), span, rounds)
+      and are_rounds_of(earlier, rounds[..span.first - 1])
   }
 }
 
@@ -205,6 +273,16 @@ spec fn is_worked_like(one: Design, other: Design) -> Bool {
 // The next run carries on from just what was saved.
 pub proof fn reads_back(design: Design) { claim is_worked_like(read(write(design)), design) }
 
+// A file with a line for each round, as earlier versions saved, is read back too.
+pub proof fn line_for_each_round_is_read(text: Str, design: Design, spans: List<Span>) {
+  require spans.size == design.pattern.rounds.size
+  require every index, span in spans { span.first == index + 1 and span.last == index + 1 }
+  require is_ascii(text) and has_lines(text.lines(), design, spans)
+  claim is_worked_like(read(text), design)
+
+  prove shows(text.lines(), Layout { design, spans })
+}
+
 // Checks each round as if it were typed. A line that `write` wouldn't put back is refused, since
 // the next save would lose it.
 pub fn read(text: Str) -> Design {
@@ -214,12 +292,12 @@ pub fn read(text: Str) -> Design {
       and are_waiting_in(spaced.lines()[heading..], result.waiting)
   }
 
-  claim every design: Design {
-    if shows(with_plain_spaces(text).lines(), design) {
-      succeeds and is_worked_like(result, design)
+  claim every layout: Layout {
+    if shows(with_plain_spaces(text).lines(), layout) {
+      succeeds and is_worked_like(result, layout.design)
     }
   } by {
-    file_is_not_blank(with_plain_spaces(text), design)
+    file_is_not_blank(with_plain_spaces(text), layout)
   }
 
   plain = with_plain_spaces(text)
@@ -249,10 +327,10 @@ fn find_heading(all_lines: [Str]) -> Size {
   claim min(1, all_lines.size) <= result <= all_lines.size
   claim every index in 1..result { all_lines[index].trim() != waiting_heading }
   claim result == all_lines.size or all_lines[result].trim() == waiting_heading
-  claim every design: Design {
-    if shows(all_lines, design) { result == heading_of(all_lines.size, design) }
+  claim every layout: Layout {
+    if shows(all_lines, layout) { result == heading_of(all_lines.size, layout.design) }
   } by {
-    line_is_read(all_lines, result, design)
+    line_is_read(all_lines, result, layout)
   }
 
   for index in 1..all_lines.size {
@@ -279,22 +357,26 @@ fn squeezed(text: Str) -> Text { text.lower_ascii().replace(" ", "") }
 data FieldLine { number: Int, text: Str }
 
 fn find_field(all_lines: [Str], field: Field) -> FieldLine? {
-  claim every design: Design {
-    if shows(all_lines, design) { succeeds and is_found(result, field, design) }
+  claim every layout: Layout {
+    if shows(all_lines, layout) { succeeds and is_found(result, field, layout.design) }
   }
 
   var found: FieldLine? = none
   for index, line in all_lines {
-    invariant every design: Design {
-      if shows(all_lines, design) {
-        if index > position_of(field) { is_found(found, field, design) } else { found is none }
+    invariant every layout: Layout {
+      if shows(all_lines, layout) {
+        if index > position_of(field) {
+          is_found(found, field, layout.design)
+        } else {
+          found is none
+        }
       }
     }
 
-    prove every design: Design {
-      if shows(all_lines, design) { is_labeled_as(line.trim(), index, design) }
+    prove every layout: Layout {
+      if shows(all_lines, layout) { is_labeled_as(line.trim(), index, layout.design) }
     } by {
-      line_is_labeled(all_lines, index, design)
+      line_is_labeled(all_lines, index, layout)
     }
 
     if field_of(line.trim()) != field { continue }
@@ -315,8 +397,8 @@ fn find_field(all_lines: [Str], field: Field) -> FieldLine? {
 }
 
 fn read_measurements(all_lines: [Str]) -> Measurements? {
-  claim every design: Design {
-    if shows(all_lines, design) { succeeds and result == design.target.measurements() }
+  claim every layout: Layout {
+    if shows(all_lines, layout) { succeeds and result == layout.design.target.measurements() }
   }
 
   match (find_field(all_lines, :gauge), find_field(all_lines, :profile)) {
@@ -344,31 +426,32 @@ fn is_skipped(line: Str) -> Bool {
 fn read_worked(all_lines: [Str], heading: Size) -> Pattern {
   require 1 <= heading <= all_lines.size
   claim if succeeds { are_rounds_of(all_lines[..heading], result.rounds) }
-  claim every design: Design {
-    if shows(all_lines, design) and heading == heading_of(all_lines.size, design) {
-      succeeds and are_worked_alike(result.rounds, design.pattern.rounds)
+  claim every layout: Layout {
+    if shows(all_lines, layout) and heading == heading_of(all_lines.size, layout.design) {
+      succeeds and are_worked_alike(result.rounds, layout.design.pattern.rounds)
     }
   }
 
   var pattern = Pattern.new()
   for index in 1..heading {
     invariant are_rounds_of(all_lines[..index], pattern.rounds)
-    invariant every design: Design {
-      if shows(all_lines, design) and heading == heading_of(all_lines.size, design) {
-        rounds = design.pattern.rounds
-        pattern.rounds.size == min(max(index - lines_before_rounds(design), 0), rounds.size)
+    invariant every layout: Layout {
+      if shows(all_lines, layout) and heading == heading_of(all_lines.size, layout.design) {
+        rounds = layout.design.pattern.rounds
+        pattern.rounds.size == last_number(layout.spans, index - lines_before_rounds(layout.design))
+          and pattern.rounds.size <= rounds.size
           and every i, round in pattern.rounds { round.stitches == rounds[i].stitches }
       }
     }
 
-    prove every design: Design {
-      if shows(all_lines, design) {
-        is_read_as(all_lines[index].trim(), index, all_lines.size, design)
-          and is_labeled_as(all_lines[index].trim(), index, design)
+    prove every layout: Layout {
+      if shows(all_lines, layout) {
+        is_read_as(all_lines[index].trim(), index, all_lines.size, layout)
+          and is_labeled_as(all_lines[index].trim(), index, layout.design)
       }
     } by {
-      line_is_read(all_lines, index, design)
-      line_is_labeled(all_lines, index, design)
+      line_is_read(all_lines, index, layout)
+      line_is_labeled(all_lines, index, layout)
     }
 
     line = all_lines[index].trim()
@@ -382,27 +465,27 @@ fn read_worked(all_lines: [Str], heading: Size) -> Pattern {
 fn read_waiting(all_lines: [Str], heading: Size) -> List<Round> {
   require 1 <= heading <= all_lines.size
   claim if succeeds { are_waiting_in(all_lines[heading..], result) }
-  claim every design: Design {
-    if shows(all_lines, design) and heading == heading_of(all_lines.size, design) {
-      succeeds and are_worked_alike(result, design.waiting)
+  claim every layout: Layout {
+    if shows(all_lines, layout) and heading == heading_of(all_lines.size, layout.design) {
+      succeeds and are_worked_alike(result, layout.design.waiting)
     }
   }
 
   var waiting = List<Round>()
   for index in heading..all_lines.size {
-    invariant every design: Design {
-      if shows(all_lines, design) and heading == heading_of(all_lines.size, design) {
+    invariant every layout: Layout {
+      if shows(all_lines, layout) and heading == heading_of(all_lines.size, layout.design) {
         waiting.size == max(index - heading - 1, 0)
-          and every i, round in waiting { round.stitches == design.waiting[i].stitches }
+          and every i, round in waiting { round.stitches == layout.design.waiting[i].stitches }
       }
     }
 
-    prove every design: Design {
-      if shows(all_lines, design) {
-        is_read_as(all_lines[index].trim(), index, all_lines.size, design)
+    prove every layout: Layout {
+      if shows(all_lines, layout) {
+        is_read_as(all_lines[index].trim(), index, all_lines.size, layout)
       }
     } by {
-      line_is_read(all_lines, index, design)
+      line_is_read(all_lines, index, layout)
     }
 
     line = all_lines[index].trim()
@@ -415,27 +498,48 @@ fn read_waiting(all_lines: [Str], heading: Size) -> List<Round> {
 
 fn add_rounds(edit pattern: Pattern, line: Str, number: Int) {
   claim if succeeds {
-    pattern.rounds.last() is some(round)
-      and pattern.rounds == old pattern.rounds + [round]
-      and has_round(line, label(pattern.rounds.size), round)
+    (old pattern.rounds).is_prefix_of(pattern.rounds)
+      and has_span(
+        line,
+        Span { first: (old pattern.rounds).size + 1, last: pattern.rounds.size },
+        pattern.rounds,
+      )
   }
 
-  claim every round: Round {
-    if line == round_line((old pattern.rounds).size + 1, round)
-        and may_follow(old pattern.rounds, Entry { round }) {
-      succeeds and pattern.rounds.last() is some(last) and last.stitches == round.stitches
+  claim every span: Span {
+    every round: Round {
+      if line == round_line(span, round) and may_repeat(old pattern.rounds, span, round) {
+        succeeds and pattern.rounds.size == span.last and every index in span.first - 1..span.last {
+          pattern.rounds[index].stitches == round.stitches
+        }
+      }
     }
   }
 
   span = read_span(pattern.rounds.size + 1, line, number)
   entry = entry_after(span.label(), line, number)
-  for _ in 0..span.size() {
+  for done in 0..span.size() {
+    invariant pattern.rounds.size == span.first - 1 + done
+    invariant (old pattern.rounds).is_prefix_of(pattern.rounds)
+    invariant every index in span.first - 1..pattern.rounds.size {
+      pattern.rounds[index] == entry.round
+    }
+
     pattern.add(entry) catch refusal { fail BadLine { number, reason: refusal.message() } }
   }
 }
 
 // The rounds that a line covers, if `first` is the next round's number.
 fn read_span(first: Size, line: Str, number: Int) -> Span {
+  claim if succeeds { result.first == first and first <= result.last < first + 200 }
+  claim every span: Span {
+    if span.first == first
+        and first <= span.last < first + 200
+        and line.starts_with(spelled_label(first, span.last)) {
+      succeeds and result == span
+    }
+  }
+
   if not line.starts_with("Rnds") { return Span { first, last: first } }
 
   (digits, _) = text_after("Rnds {first}-", line, number).cut(':')

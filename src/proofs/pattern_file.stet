@@ -5,9 +5,10 @@ spec fn is_one_line(line: [u8]) -> Bool {
   every byte in line { ' ' <= byte < 128 }
 }
 
-proof fn round_line_is_one_line(number: Int, round: Round) {
-  require number >= 1
-  claim is_one_line(round_line(number, round))
+proof fn round_line_is_one_line(span: Span, round: Round) {
+  claim is_one_line(round_line(span, round))
+  claim round_line(span, round).trim() == round_line(span, round)
+    and round_line(span, round).first() == 'R'
 
   shorthand.round_is_plain(round)
 }
@@ -20,19 +21,20 @@ proof fn measured_line_is_tidy(measured: Measurements, field: Field) {
   measurements.field_is_tidy(measured, field)
 }
 
-proof fn joined_lines_split(lines: [List<u8>], design: Design) {
-  require shows(lines, design)
+proof fn joined_lines_split(lines: [List<u8>], layout: Layout) {
+  require shows(lines, layout)
   claim (lines.join("\n") + "\n").line_list() == lines
   claim is_ascii(lines.join("\n"))
 
-  prove every index, round in design.pattern.rounds {
-    is_one_line(round_line(index + 1, round))
+  design = layout.design
+  prove every span in layout.spans {
+    is_one_line(round_line(span, design.pattern.rounds[span.first - 1]))
   } by {
-    round_line_is_one_line(index + 1, round)
+    round_line_is_one_line(span, design.pattern.rounds[span.first - 1])
   }
 
   prove every index in lines_before_rounds(design)
-      ..lines_before_rounds(design) + design.pattern.rounds.size {
+      ..lines_before_rounds(design) + layout.spans.size {
     is_one_line(lines[index])
   }
 
@@ -48,8 +50,8 @@ proof fn joined_lines_split(lines: [List<u8>], design: Design) {
   prove every index in lines.size - design.waiting.size..lines.size { is_one_line(lines[index]) }
 }
 
-proof fn file_is_not_blank(text: Str, design: Design) {
-  claim if shows(text.lines(), design) { not text.is_blank() }
+proof fn file_is_not_blank(text: Str, layout: Layout) {
+  claim if shows(text.lines(), layout) { not text.is_blank() }
 }
 
 // Where the heading is in the design's file of this many lines, or its end if nothing waits.
@@ -58,32 +60,49 @@ spec fn heading_of(size: Int, design: Design) -> Int {
 }
 
 // Whether the line at this position of the design's file, once trimmed, is its round or is skipped.
-spec fn is_read_as(line: [u8], index: Int, size: Int, design: Design) -> Bool {
-  heading = heading_of(size, design)
+spec fn is_read_as(line: [u8], index: Int, size: Int, layout: Layout) -> Bool {
+  heading = heading_of(size, layout.design)
   is_fixed = line == "" or line == ending or line == legend[0] or line == legend[1]
   (line == waiting_heading) == (index == heading)
-    and if design.pattern.rounds.get(index - lines_before_rounds(design)) is some(round) {
-      not is_fixed and line == round_line(index - lines_before_rounds(design) + 1, round)
-    } else if design.waiting.get(index - heading - 1) is some(round) {
+    and if layout.spans.get(index - lines_before_rounds(layout.design)) is some(span) {
+      not is_fixed
+        and layout.design.pattern.rounds.get(span.first - 1) is some(round)
+        and line == round_line(span, round)
+    } else if layout.design.waiting.get(index - heading - 1) is some(round) {
       not is_fixed and line == waiting_line(round)
     } else {
-      is_fixed or index == heading or (5 <= index < 7 and design.target.measurements() is not none)
+      is_fixed
+        or index == heading
+        or (5 <= index < 7 and layout.design.target.measurements() is not none)
     }
 }
 
-proof fn line_is_read(lines: [List<u8>], index: Int, design: Design) {
-  claim if shows(lines, design) and 1 <= index < lines.size {
-    is_read_as(lines[index].trim(), index, lines.size, design)
+proof fn line_is_read(lines: [List<u8>], index: Int, layout: Layout) {
+  claim if shows(lines, layout) and 1 <= index < lines.size {
+    is_read_as(lines[index].trim(), index, lines.size, layout)
   }
 
-  if design.waiting.get(index - heading_of(lines.size, design) - 1) is some(round) {
+  if layout.spans.get(index - lines_before_rounds(layout.design)) is some(span)
+      and layout.design.pattern.rounds.get(span.first - 1) is some(round) {
+    round_line_is_one_line(span, round)
+  }
+
+  if layout.design.waiting.get(index - heading_of(lines.size, layout.design) - 1) is some(round) {
     shorthand.round_is_plain(round)
   }
 
-  if design.target.measurements() is some(measured) {
+  if layout.design.target.measurements() is some(measured) {
     measured_line_is_tidy(measured, :gauge)
     measured_line_is_tidy(measured, :profile)
   }
+}
+
+// Whether the span comes next after these rounds, and this round can be worked all through it.
+spec fn may_repeat(rounds: [Round], span: Span, round: Round) -> Bool {
+  span.first == rounds.size + 1
+    and span.first <= span.last < span.first + 200
+    and may_follow(rounds, Entry { round })
+    and if span.first < span.last { span.first > 1 and round.uses == round.makes }
 }
 
 spec fn position_of(field: Field) -> Int {
@@ -110,13 +129,13 @@ spec fn is_labeled_as(line: [u8], index: Int, design: Design) -> Bool {
   }
 }
 
-proof fn line_is_labeled(lines: [List<u8>], index: Int, design: Design) {
-  claim if shows(lines, design) and 0 <= index < lines.size {
-    is_labeled_as(lines[index].trim(), index, design)
+proof fn line_is_labeled(lines: [List<u8>], index: Int, layout: Layout) {
+  claim if shows(lines, layout) and 0 <= index < lines.size {
+    is_labeled_as(lines[index].trim(), index, layout.design)
   }
 
-  line_is_read(lines, index, design)
-  if design.target.measurements() is some(measured) {
+  line_is_read(lines, index, layout)
+  if layout.design.target.measurements() is some(measured) {
     measured_line_is_tidy(measured, :gauge)
     measured_line_is_tidy(measured, :profile)
   }
