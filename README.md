@@ -34,6 +34,23 @@ how many are waiting. They're saved at the end of the file, so they're still the
 | ? | Shows the help |
 | Ctrl-Q, Ctrl-C | Quit |
 
+## Straight walls
+A round is straight if it makes the same count as the round before, so round 1 never is. In the saved
+pattern, two or more straight rounds in a row share a line, with the first one's shorthand:
+
+    Rnd 8: (2 sc, inc, 4 sc) x6 (48)
+    Rnds 9-32: 48 sc (48)
+
+They only share it if their stitches are the same, so `inc, dec, 45 sc` isn't lost among plain rounds.
+A wall of more than 200 rounds takes several lines. The screen still lists each round, and Ctrl-Z
+takes back just one.
+
+You may write or edit a `Rnds` line by hand, such as to make the wall taller. Its first number is the
+next round's, and its last is greater, with just a plain hyphen between them. It covers 200 rounds at
+most, and its shorthand and count are checked as if you'd typed them for each. Otherwise it's refused
+by its line number. A file with a line for every round still opens, and stays as it is until you
+change something.
+
 ## Your own jar, in your own yarn
 Ctrl-O opens a form with two fields, and your current measurements if you have any:
 
@@ -96,11 +113,15 @@ screen says so and that key is undone.
   flagged for corners exactly when one is three deep, and the flag has the right number. There's a
   warning for the newest round if, and only if, it's flagged. Its wording, the labels in the list
   and the chart are only tested.
-- **The pattern's text.** It has a line for each round, in order, with the round's shorthand and the
-  number of stitches that it makes. The waiting rounds follow. It reads back as the same target, the
-  same measurements and the same stitches, worked and waiting, in the same order. A file that's been
-  edited by hand is either refused, or read with none of its rounds left out, and no waiting round
-  taken for a worked one. Reading measurements that were edited by hand is only tested.
+- **The pattern's text.** Its numbers run from 1 to the last round, with none skipped or covered
+  twice. Each line has its first round's shorthand and the number of stitches that it makes. Rounds
+  share a line only if they're straight and have the same stitches, and each line takes all that it
+  can, up to 200. The waiting rounds follow, on a line each. It reads back as the same target, the
+  same measurements and the same stitches, worked and waiting, in the same order. So does a file
+  that was saved with a line for every round. A file that's been edited by hand is either refused,
+  or read with just the rounds that its lines number, 200 at most from each, and no waiting round
+  taken for a worked one. Reading measurements that were edited by hand is only tested, and so is
+  which line a refusal names.
 - **Saving.** Only saving changes a file. The check before a save passes a file only if it's
   missing, already has the new text, or has a text that this run read as a pattern or began to
   write. After a save fails, the file is never assumed to hold the pattern, so quitting saves again,
@@ -118,5 +139,6 @@ screen says so and that key is undone.
 - The file is compared with plain lists of measurements and of worked and waiting rounds after each
   change, through restarts, crashes and failed saves. Saving is also tested with signals, another
   program's changes and two runs on one file.
+- That opening and quitting leaves a file with a line for every round as it was is tested by example.
 - Scripts run the built program on a terminal, with the largest rounds, the largest jar, a terminal
   that's closed, and links, pipes and devices in place of the file.
