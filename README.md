@@ -84,50 +84,59 @@ you'd typed them. A bad or repeated line, one without the other, or the title "M
 is refused by its line number.
 
 ## What's proved
-Each proof covers the calls that finish, and doesn't rule out a panic. If a key causes one, the
-screen says so and that key is undone.
+These gaps apply to all the rules below:
 
-- **Accepting.** In every pattern, round 1 is plain, and each later round uses exactly the stitches
-  that the one before made. Enter adds such a round, unless it ends with a wrong count or names the
-  ring after round 1. A round is too large only if it makes more than 9,999 stitches. A refusal
-  changes nothing but the message.
-- **Waiting.** A round that's taken back waits ahead of any others. Each accepted round takes the
-  place of the first that's waiting, and the next is offered. Ctrl-X and the number on the screen
-  are only tested.
-- **Reading.** A round in the spelling that the program writes is read as the same stitches, and in
-  a saved line, as the same count. Reading the other spellings, and no-break spaces, is only tested.
+- The proofs cover what an action does. That the right key starts it, and that the screen shows its
+  result, is only tested.
+- Reading is proved for the spelling that the program saves, such as `6 inc`. Any other that you type
+  or put in the file, such as `inc x6`, `10cm` or a no-break space, is only tested.
+- The proofs don't rule out a hang or an internal error. If a key causes such an error, the screen
+  says so and that key is undone.
+
+The rules:
+
+- **Accepting.** Round 1 is plain stitches, and each later round uses exactly the stitches that the
+  one before made. Enter adds any such round, unless it makes more than 9,999 stitches, ends with a
+  wrong count, or names the ring after round 1. A refusal changes nothing but the message.
+- **Waiting.** A round that's taken back waits ahead of any others. Any round that you then add
+  replaces the first that's waiting, even if it's a different one, and the next is offered. Ctrl-X is
+  only tested.
 - **Suggesting.** If any round could make the count that's wanted, Tab offers one that does, and
   Enter accepts it stitch for stitch. It's even: it never mixes increases with decreases, and every
   stretch of it has its fair share of them, rounded up or down. No even round with that count makes
-  fewer corners. Tab never changes the pattern. Reading the count that you typed, which count
-  the outline needs, and the rest of staggering are only tested.
+  fewer corners. Tab never changes the pattern. Reading the count that you typed, avoiding stacks
+  that aren't yet corners, and staggering decreases are only tested.
 - **Measuring.** Once its numbers are read, a jar is accepted if, and only if, it's within the
-  limits above. Opening the form changes nothing else. Enter there makes that jar the target, or
-  keeps what you typed, and never changes a round, a waiting round or the draft. Changing the target
-  keeps the measurements. The spelling that's saved is read as exactly the same numbers. Other
-  spellings, the reasons for a refusal and the form's other keys are only tested.
-- **Following the outline.** For any jar, the count that the outline asks for is within six of the
-  last, so it never ruffles or puckers. That such a round can be made, is on the outline and leads
-  to the rim is only tested, and so are the verdict on a round and the real size.
-- **Flags.** A round is flagged exactly when an increase is stacked, as NOTES.md defines that. It's
-  flagged for corners exactly when one is three deep, and the flag has the right number. There's a
-  warning for the newest round if, and only if, it's flagged. Its wording, the labels in the list
-  and the chart are only tested.
+  limits above. Enter then makes it the target, and a refusal keeps what you typed. Opening the form
+  or pressing Enter in it never changes a round, a waiting round or the draft. Changing the target
+  keeps the measurements. The reasons for a refusal and the form's other keys are only tested.
+- **Following the outline.** The outline never asks you to change the count by more than six, so it
+  never asks for a ruffle or a pucker. The rest is only tested: that its counts can be made, stay on
+  the outline and reach the rim, when a jar is finished, "too wide" and "too narrow", and the real
+  size.
+- **Flags.** A round is flagged exactly when it works an increase into an increase of the round
+  below, unless that round is all increases. It's flagged for corners exactly when a stack is three
+  or more deep. The flag counts the corners, or else the stacked increases. The warning follows the
+  draft's flag if Enter would accept the draft, and otherwise the last round's. Its wording is only
+  tested.
 - **The pattern's text.** Its numbers run from 1 to the last round, with none skipped or covered
   twice. Each line has its first round's shorthand and the number of stitches that it makes. Rounds
   share a line only if they're straight and have the same stitches, and each line takes all that it
-  can, up to 200. The waiting rounds follow, on a line each. It reads back as the same target, the
-  same measurements and the same stitches, worked and waiting, in the same order. So does a file
-  that was saved with a line for every round. A file that's been edited by hand is either refused,
-  or read with just the rounds that its lines number, 200 at most from each, and no waiting round
-  taken for a worked one. Reading measurements that were edited by hand is only tested, and so is
-  which line a refusal names.
+  can, up to 200. The waiting rounds follow, on a line each. Whether it says "Fasten off." is only
+  tested.
+- **Reading it back.** The saved text gives the same target, the same measurements and the same
+  stitches, worked and waiting, in the same order. So does that text with a line for every round.
+  That earlier versions wrote the same title, legend and spelling is only tested.
+- **Editing by hand.** The file is either refused, or read with just the rounds that its lines
+  number, 200 at most from each. No waiting round is taken for a worked one. It's only tested that a
+  good edit opens, that a wrong count or bad measurements are refused, and that a refusal names the
+  right line.
 - **Saving.** Only saving changes a file. The check before a save passes a file only if it's
   missing, already has the new text, or has a text that this run read as a pattern or began to
-  write. After a save fails, the file is never assumed to hold the pattern, so quitting saves again,
-  or else exits with 1. It's only tested that each save goes through that check and is given the
-  current pattern, that the next run starts from what was read, and that quitting puts back a
-  deleted file, or else prints a pattern that isn't in its file.
+  write. If the last save failed, quitting saves again, or else exits with 1. It's only tested that
+  every change is saved, that each save goes through that check, and that the next run starts from
+  what was read. So is putting back a deleted file on quitting, or printing a pattern that isn't in
+  its file.
 
 ## What's only tested
 - The other spellings are generated, and compared with the stitches and the count that were meant.
