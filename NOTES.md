@@ -1,11 +1,7 @@
 # Notes
 
 ## Open questions
-- Should straight rounds with different stitches share a line? The ticket goes by the count alone,
-  but `6 sc` and then `inc, dec, 3 sc` would come back as `6 sc` twice, which breaks rules 6 and 7.
-  So for now they don't.
-- How should a wall of more than 200 straight rounds be saved? One line for it all would be refused
-  at the next start, which breaks rule 7. So for now it takes several.
+None.
 
 ## What must always hold
 1. My round is accepted if, and only if, it uses exactly the stitches that the round before made.
