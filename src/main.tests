@@ -4,7 +4,9 @@ import extra/tui
 import server/scenarios {
   HostProcess, becomes_true, main_host, read_file, remove_file, start_command, write_file,
 }
-import ./samples { measure, open_form, square_gauge, tin_file, tin_gauge, tin_profile }
+import ./samples {
+  flask_profile, measure, open_form, square_gauge, tin_file, tin_gauge, tin_profile,
+}
 
 const quit = "\x11"
 const next_target = "\x14"
@@ -553,6 +555,42 @@ test "a wall that can't be saved is printed on one line" with scenarios {
     app = start()
     expect finish(app, "48 sc\r{quit}") == 1 and saved_text() == finished_tin
     expect app.terminal_output().replace("\r", "").contains(finished_tin.replace("9-32", "9-33"))
+  })
+}
+
+test "the flask is fastened off once its mouth fits, and stays so" with scenarios {
+  scenarios.run(main, autostart: false, () => {
+    app = start()
+    press_and_settle(app, measure(tin_gauge, flask_profile) + "\t\r".repeat(32))
+    expect saved_text() == "{tin_base}Rnds 9-32: 48 sc (48)\n".replace(tin_profile, flask_profile)
+    expect screen(app).contains("To follow the outline, make 42, which is 6 fewer.")
+
+    for ending in ["(42)\n", "(36)\n", "(30)\n", "(24)\n\nFasten off.\n"] {
+      press_and_settle(app, "\t\r")
+      expect saved_text().ends_with(ending)
+    }
+
+    expect screen(app).contains("12.0 cm around, 10.0 cm high")
+    expect screen(app).contains("36 of 36 rounds on the outline")
+    press_and_settle(app, "(3 sc, inc) x6\r")
+    expect saved_text().ends_with("Rnd 37: (3 sc, inc) x6 (30)\n\nFasten off.\n")
+    press_and_settle(app, take_back.repeat(2))
+    expect not saved_text().contains("Fasten off.")
+  })
+}
+
+test "a flask that was fastened off too wide opens unfinished" with scenarios {
+  scenarios.run(main, autostart: false, () => {
+    tube = finished_tin.replace(tin_profile, flask_profile)
+    write_file("jar.txt", tube)
+    first = start()
+    press(first, "", "Round 33")
+    press(first, "\t", "Uses all 48 and makes 42.")
+    expect finish(first) == 0 and saved_text() == tube
+
+    second = start()
+    press_and_settle(second, "24 dec\r")
+    expect saved_text().ends_with("Rnd 33: 24 dec (24)\n\nFasten off.\n")
   })
 }
 

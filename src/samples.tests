@@ -44,6 +44,9 @@ pub fn respaced(text: Str, spaces: [Space; 3]) -> Text {
 pub const tin_gauge = "20 sts, 24 rnds per 10 cm"
 pub const tin_profile = "24 at 0, 24 at 10"
 
+// The tin, with a mouth half as wide. Its shoulder is less than half a round high.
+pub const flask_profile = "24 at 0, 24 at 10, 12 at 10.2"
+
 pub fn tin() -> Measurements { measurements.parse(tin_gauge, tin_profile) }
 
 pub const tin_file = """

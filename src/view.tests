@@ -549,6 +549,19 @@ test "Tab and Enter alone finish a jar, a bottle and a dish, with every round on
   expect screen.contains("It has {count} of {count} rounds on the outline")
 }
 
+test "Tab and Enter go on until the mouth is within two stitches of the rim" {
+  (rim, rounds, last_counts) = each(
+    ("12 at 10.6", 36, "48, 42, 37, 32, 26"),
+    ("32 at 10.2", 35, "48, 54, 60, 64"),
+    ("23 at 10.2", 32, "48, 48"),
+    ("22.75 at 10.2", 33, "48, 46"),
+  )
+  var app = App {}
+  screen = press(edit app, measure(tin_gauge, "{tin_profile}, {rim}") + "\t\r".repeat(rounds + 1))
+  expect screen.contains("It has {rounds} of {rounds} rounds on the outline")
+  expect app.pattern.rounds.map(round => "{round.makes}").join(", ").ends_with(last_counts)
+}
+
 test "a round may turn in flat along a bottle's shoulder, but not climb past it" {
   var app = App {}
   base = List.filled_by(10, index => "{6 * index + 6}\t\r").join("")
