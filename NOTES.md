@@ -14,11 +14,12 @@ None.
    hasn't read as a pattern.
 7. Quitting and starting again loses no round, whether worked or waiting, and keeps their order.
 8. A waiting round joins my pattern only if Enter accepts it.
-9. From an empty pattern, Tab and Enter alone reach the rim of every jar that the form accepts, with
-   no ruffle or pucker.
+9. From an empty pattern, Tab and Enter alone finish every jar, with every round on the outline, and
+   with no ruffle or pucker.
 10. Measuring never changes a round, and my measurements come back exactly after quitting.
 11. The numbers in my saved pattern run from 1 to my last round, with none skipped or covered twice.
-12. Every file that was saved with a line for each round still opens.
+12. Every file that an earlier version saved still opens, with the same stitches.
+13. My jar is never finished before a round fits its rim.
 
 ## Other rules
 - A round makes 9,999 stitches at most. A larger one is refused with a message.
@@ -36,13 +37,15 @@ None.
 - Six increases or decreases in a round lie flat. More are accepted with a warning, and drawn flat.
 - A round is on the outline if it's within 2 stitches of it, or is part of a flat base that's
   narrower than the jar's. The distance is rounded to whole stitches first. For My jar it's counted
-  from the nearest part of the outline between half a round below and half a round above. The jar is
-  finished within half a round of the rim, and the file then ends with "Fasten off." More rounds may
-  still be added.
+  from the nearest part of the outline between half a round below and half a round above.
+- A round is high enough once it's no more than half a round below the rim. That finishes a fixed
+  jar, whatever its count. A finished jar's file ends with "Fasten off.", and more rounds may still
+  be added. The rounds decide that, and not the file's own "Fasten off.", which is put right at the
+  next change.
 - Evenness comes before staggering, and an even round never mixes increases with decreases. Among
   even rounds, a suggestion has the fewest corners, and then the fewest stacks. It's flagged like
   any other. Decreases are staggered too, but are never flagged. Suggestions alone make each of
-  the four fixed jars with nothing stacked, and any jar with every round on the outline.
+  the four fixed jars with nothing stacked.
 - Tab and Ctrl-Z replace whatever has been typed. Tab never adds the round by itself, and follows
   the outline unless what's typed is a count or a round that Enter would accept. Digits alone are a
   count however large, with commas between all the thousands or with none, so `1,00` isn't one. A

@@ -73,7 +73,12 @@ climbs less, and six increases or decreases lie flat.
 Real jars have sharp shoulders, so a round is on this outline if it's within 2 stitches of any part
 of it from half a round below to half a round above. "Too wide" and "too narrow" count from the
 nearest such part. Tab follows the outline, changing the count by six at most, and turns flat along
-a shoulder. New measurements judge your rounds afresh, so "Fasten off." may come or go.
+a shoulder.
+
+**My jar is finished** once some round is no more than half a round below the rim, and is within 2
+stitches of the rim's own count. Later rounds leave it finished. If the wall is high enough but the
+mouth doesn't fit yet, the coaching goes on, and Tab heads for the rim's count, with halves rounded
+up. New measurements judge your rounds afresh, so "Fasten off." may come or go.
 
 **The real size** at the top round shows under My jar, as in "24.0 cm around, 3.3 cm high". The top
 round is the draft, if Enter would accept it.
@@ -144,7 +149,8 @@ The rules:
   generated input. The flags are also compared with a plain model, and Tab's round with every other
   even round.
 - Tab's counts are followed to the rim of generated jars, from an empty pattern and from a wall that
-  has strayed. The distance from My jar's outline and the real size are compared with plain models.
+  has strayed. The distance from My jar's outline, when it's finished and the real size are compared
+  with plain models.
 - The file is compared with plain lists of measurements and of worked and waiting rounds after each
   change, through restarts, crashes and failed saves. Saving is also tested with signals, another
   program's changes and two runs on one file.

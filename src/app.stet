@@ -235,13 +235,13 @@ pub fn App.suggest(edit self) {
   @set_draft(suggestion.round_after(@pattern.rounds, count).shorthand())
 }
 
-// The count that the outline needs next, or none once the wall has reached the rim.
+// The count that the outline needs next, or none once the jar is finished.
 pub fn App.aim(self) -> Int? {
   // It never asks for a ruffle or a pucker.
   claim if result is some(count) { (count - (@pattern.rounds.last()?.makes else 0)).abs() <= 6 }
 
-  top = wall.top(@pattern.rounds)
-  if @target.is_reached_by(top) { none } else { @target.aim(top) }
+  if @target.is_finished_by(wall.edges(@pattern.rounds)) { return none }
+  @target.aim(wall.top(@pattern.rounds))
 }
 
 fn App.complain_of_range(edit self, fewest: Int, most: Int) {

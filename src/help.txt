@@ -19,4 +19,4 @@ Ctrl-O   measures My jar. Give your gauge in cm or in, and the way around
 
 My jar shows its real size at the top round. A round is on its outline
 within 2 stitches of any part from half a round below to half a round above,
-and Tab turns flat along a shoulder.
+and Tab turns flat along a shoulder. It's finished once its mouth fits too.

@@ -19,8 +19,11 @@ table profile(jar: Jar) -> List<u8> {
 
 const spacing = 8
 
-// A round is on the outline if it's within this many stitches of it.
-const tolerance = 2
+// A round fits the outline, or the rim, if it's within this many whole stitches of it.
+pub const tolerance = 2
+
+// Halves are rounded away from zero.
+pub fn whole_stitches(exact: F64) -> Int { exact.round().to_int() else panic("counts are small") }
 
 pub fn Jar.next(self) -> Jar { Jar.all[(Int(self) + 1) % Jar.all.size] }
 
@@ -47,7 +50,7 @@ pub fn Jar.fit(self, edge: Edge) -> Fit { fit_for(edge, @excess(edge)) }
 
 // The fit of an edge that has this many stitches more than its outline.
 pub fn fit_for(edge: Edge, exact_excess: F64) -> Fit {
-  excess = exact_excess.round().to_int() else panic("counts are small")
+  excess = whole_stitches(exact_excess)
   is_in_base = edge.height == 0.0 and excess < 0
   if is_in_base or excess.abs() <= tolerance { return :on_outline }
   if excess > 0 { :wide(excess) } else { :narrow(-excess) }

@@ -3,7 +3,7 @@ import ./target { Target }
 // The edges of a wall that goes on from `start`, with the count that's aimed for in each round.
 fn aimed_wall(jar: Jar, start: Edge) -> List<Edge> {
   var edges = List<Edge>(), edge = start
-  while not Target.fixed(jar, none).is_reached_by(edge) {
+  while not Target.fixed(jar, none).is_finished_by([edge]) {
     expect edges.size < 100
     edge = edge.next(jar.aim(edge))
     edges.push(edge)

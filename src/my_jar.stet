@@ -1,6 +1,6 @@
 // The outline of the learner's own jar, in the units of wall.stet.
 import math { tau }
-import ./jar { Fit, fit_for }
+import ./jar { Fit, fit_for, tolerance, whole_stitches }
 import ./measurements { Gauge, Measurements }
 import ./round { can_make }
 import ./wall { Edge, Point, flat_change, half_round }
@@ -42,7 +42,12 @@ fn length_of(amount: F64, rate: Int, gauge: Gauge) -> Text {
 
 fn Outline.rim(self) -> Point { @points.last() else panic("a jar has measurements") }
 
-pub fn Outline.height(self) -> F64 { @rim().height }
+fn Outline.height(self) -> F64 { @rim().height }
+
+// Being on the outline isn't enough, since that may be a part of it below the rim.
+pub fn Outline.is_finished_by(self, edge: Edge) -> Bool {
+  edge.reaches(@height()) and whole_stitches(F64(edge.count) - @rim().count).abs() <= tolerance
+}
 
 // The stitches around the jar at this height. Above the rim, the outline goes straight up.
 pub fn Outline.count_at(self, height: F64) -> F64 {
@@ -84,10 +89,17 @@ pub fn Outline.aim(self, edge: Edge) -> Size {
   claim (result - edge.count).abs() <= 6
 
   if edge.count == 0 { return flat_change }
+  if edge.reaches(@height()) { return @toward_rim(edge.count) }
+
   foot = @feet(edge).min_by(count => @straying(Edge { ..edge, count }))
     else panic("the edge is a foot itself")
   if foot == edge.count { return @climb(edge).count }
   if foot > edge.count { edge.count + flat_change } else { edge.count - flat_change }
+}
+
+// The nearest count to the rim's that can follow this one, without a ruffle or a pucker.
+fn Outline.toward_rim(self, count: Size) -> Size {
+  whole_stitches(@rim().count).clamp(count - flat_change, min(count + flat_change, 2 * count))
 }
 
 // The edge's count, and those that flat rounds reach from it without going beyond the outline.

@@ -97,7 +97,8 @@ test "the distance from the outline matches a plain model" (jar: AnyJar, count: 
 // round. Every one of those rounds can be made, and none ruffles or puckers.
 fn aimed_wall(outline: Outline, start: Edge = wall.center) -> List<Edge> {
   var edges = List<Edge>(), edge = start
-  while edge.height < outline.height() - wall.half_round {
+  while edge.height < outline.height() - wall.half_round
+      or (F64(edge.count) - outline.rim().count).abs() >= 2.5 {
     count = outline.aim(edge)
     expect edges.size < 2_000 and (count - edge.count).abs() <= 6
     expect edge.count == 0 or can_make(edge.count, count)
@@ -105,6 +106,7 @@ fn aimed_wall(outline: Outline, start: Edge = wall.center) -> List<Edge> {
     edges.push(edge)
   }
 
+  expect outline.is_finished_by(edge)
   edges
 }
 

@@ -2,7 +2,7 @@
 import ./jar { Fit, Jar }
 import ./measurements { Measurements }
 import ./my_jar { Outline }
-import ./wall { Edge, Point, half_round }
+import ./wall { Edge, Point }
 
 // The measurements are kept whichever jar is the target.
 pub type Target = fixed(Jar, Measurements?) | mine(Measurements)
@@ -49,14 +49,18 @@ pub fn Target.stretch(self) -> F64 {
   if self is :mine(measured) { my_jar.stretch(measured.gauge) } else { 1.0 }
 }
 
-// Whether a wall is nearer to the rim than another round would leave it.
-pub fn Target.is_reached_by(self, edge: Edge) -> Bool {
-  rim = match self {
-    :fixed(jar, _) => jar.height()
-    :mine(measured) => Outline.new(measured).height()
+// Whether any of a wall's edges makes the rim. Later rounds leave the jar finished.
+pub fn Target.is_finished_by(self, edges: [Edge]) -> Bool {
+  match self {
+    :fixed(jar, _) => {
+      rim = jar.height()
+      edges.any(edge => edge.reaches(rim))
+    }
+    :mine(measured) => {
+      outline = Outline.new(measured)
+      edges.any(edge => outline.is_finished_by(edge))
+    }
   }
-
-  edge.height >= rim - half_round
 }
 
 pub fn Target.fit(self, edge: Edge) -> Fit {

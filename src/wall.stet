@@ -25,6 +25,9 @@ pub fn Edge.next(self, count: Size) -> Edge {
   Edge { count, height: @height + rise }
 }
 
+// Whether the wall is nearer to this height than another round would leave it.
+pub fn Edge.reaches(self, height: F64) -> Bool { @height >= height - half_round }
+
 pub fn edges(rounds: [Round]) -> List<Edge> {
   claim result.size == rounds.size
   claim every index, edge in result { edge.count == rounds[index].makes }
