@@ -594,6 +594,31 @@ test "a flask that was fastened off too wide opens unfinished" with scenarios {
   })
 }
 
+test "Ctrl-X asks before it drops the waiting rounds" with scenarios {
+  scenarios.run(main, autostart: false, () => {
+    first = start()
+    press_and_settle(first, measure_tin + "\t\r".repeat(32) + take_back.repeat(26))
+    saved = saved_text()
+    press_and_settle(first, drop_waiting)
+    expect saved_text() == saved and screen(first).contains("│ (5 sc, inc) x6 ")
+    expect screen(first).contains("Press Ctrl-X again to drop 26 waiting rounds.")
+    press(first, take_back, "(27 waiting)")
+    press(first, drop_waiting, "Press Ctrl-X again to drop 27 waiting rounds.")
+    expect finish(first) == 0
+
+    second = start()
+    press(second, "", "(27 waiting)")
+    press(second, drop_waiting, "Press Ctrl-X again to drop 27 waiting rounds.")
+    press_and_settle(second, drop_waiting)
+    expect screen(second).contains("│ shorthand, like")
+    expect saved_text().ends_with("Rnd 5: (3 sc, inc) x6 (30)\n")
+
+    // The save that follows Ctrl-Z doesn't call it off.
+    press_and_settle(second, "{take_back}{drop_waiting}")
+    expect screen(second).contains("Press Ctrl-X again to drop 1 waiting round.")
+  })
+}
+
 // What the learner should have, worked out from counts alone.
 data ModelRound { typed: Text, uses: Int, makes: Int }
 
