@@ -352,6 +352,50 @@ const some_keys: List<Text> = [
   "dec,",
 ]
 
+// None of these changes a round or the draft's text, so they're easy to overlook as keys.
+const idle_keys: List<Text> = [
+  "?",
+  open_form,
+  escape,
+  "\x1b[D",
+  "\x1b[B",
+  "\x1b[5~",
+  "\x1b[Z",
+  "\x1bOP",
+  "\x01",
+  "\x07",
+  "\x0c",
+  "\x1bx",
+]
+
+fn app_with_two_waiting() -> App {
+  var app = App {}
+  _ = press(edit app, "6 sc\r6 inc\r12 sc\r{take_back.repeat(2)}")
+  app
+}
+
+test "whatever is pressed, only two Ctrl-X in a row leave fewer rounds" (choices: List<u8?>) {
+  keys = some_keys + idle_keys
+  var app = app_with_two_waiting(), previous = ""
+  for choice in choices.first_items(12) {
+    key = if choice is some(index) { keys[index % keys.size] } else { drop_waiting }
+    total = app.pattern.rounds.size + app.waiting.size
+    _ = press(edit app, key, (40, 16))
+    expect app.pattern.rounds.size + app.waiting.size >= total
+      or (key == drop_waiting and previous == drop_waiting)
+    previous = key
+  }
+}
+
+test "after one Ctrl-X, any other key does just what it would have done without it" {
+  key = each(
+    (some_keys + idle_keys + ["\x1b[200~sc\x1b[201~"]).filter(other => other != drop_waiting)
+  )
+  var slipped = app_with_two_waiting(), steady = app_with_two_waiting()
+  expect press(edit slipped, "{drop_waiting}{key}") == press(edit steady, key)
+  expect slipped == steady
+}
+
 // Everything comes back as it was, except that rounds on one line are spelled like the first.
 fn expect_read_back_after(keys: Str) {
   var app = App {}
