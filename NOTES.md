@@ -20,6 +20,7 @@ None.
 11. The numbers in my saved pattern run from 1 to my last round, with none skipped or covered twice.
 12. Every file that an earlier version saved still opens, with the same stitches.
 13. My jar is never finished before a round fits its rim.
+14. One Ctrl-X by itself never loses a round.
 
 ## Other rules
 - A round makes 9,999 stitches at most. A larger one is refused with a message.
@@ -52,6 +53,7 @@ None.
   count that's out of reach stays in the draft, and Tab says what the round can make.
 - Ctrl-Z takes a round back, and doesn't suspend the program. Each accepted round takes the place
   of one waiting round. A waiting round needn't fit the round before it until Enter is pressed.
+- A paste calls off Ctrl-X's question, as a key does. The mouse, a resize and a pause don't.
 - If rounds are waiting, the file ends, after any "Fasten off.", with a blank line, the line
   `Taken back, to work again:`, and a line such as `- 6 inc` for each, next first. One that's edited
   by hand is refused if it isn't shorthand, is too large or ends with a wrong count. A right count

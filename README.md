@@ -26,7 +26,7 @@ how many are waiting. They're saved at the end of the file, so they're still the
 | Enter | Adds the round, if it uses exactly the stitches that the last one made |
 | Tab | Suggests a round that follows the outline. After a number, such as `28` or `1,000`, it suggests one that makes that many. After a round of your own, it evens that out |
 | Ctrl-Z | Takes back the last round, to mend it or to work it again with Enter |
-| Ctrl-X | Drops all the waiting rounds, and clears the draft. With none waiting, it does nothing |
+| Ctrl-X | Asks first. If the very next key is Ctrl-X too, it drops all the waiting rounds, and clears the draft. Any other key calls that off. With none waiting, it does nothing |
 | Up, Down | Bring back earlier rounds to type over |
 | Page Up, Page Down | Scroll the pattern |
 | Ctrl-T | Changes the target: a honey pot, a jam jar, a ginger jar, a bud vase, or My jar once you've measured it |
@@ -104,8 +104,9 @@ The rules:
   one before made. Enter adds any such round, unless it makes more than 9,999 stitches, ends with a
   wrong count, or names the ring after round 1. A refusal changes nothing but the message.
 - **Waiting.** A round that's taken back waits ahead of any others. Any round that you then add
-  replaces the first that's waiting, even if it's a different one, and the next is offered. Ctrl-X is
-  only tested.
+  replaces the first that's waiting, even if it's a different one, and the next is offered. A first
+  Ctrl-X only asks, and a second drops the waiting rounds and the draft, but no worked round. That
+  any other key in between calls it off is only tested.
 - **Suggesting.** If any round could make the count that's wanted, Tab offers one that does, and
   Enter accepts it stitch for stitch. It's even: it never mixes increases with decreases, and every
   stretch of it has its fair share of them, rounded up or down. No even round with that count makes

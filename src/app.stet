@@ -18,6 +18,8 @@ pub data App {
   // The rounds that were taken back, with the next one to work first. Each is offered as the draft
   // in its turn, so mending an early round doesn't mean typing the later ones again.
   waiting: List<Round> = [],
+  // Whether the last key asked to drop those, so that the same key again would do it.
+  is_confirming_drop: Bool = false,
   // Why the last key did nothing, until the draft or the target changes.
   complaint: Text? = none,
   // Why the last change isn't in the file.
@@ -37,7 +39,7 @@ pub fn App.design(self) -> Design {
 
 // Carries on from what was saved.
 pub fn App.resume(design: Design) -> App {
-  claim result.design() == design and offers_next(result)
+  claim result.design() == design and offers_next(result) and not result.is_confirming_drop
 
   var app = App { target: design.target, pattern: design.pattern, waiting: design.waiting }
   app.offer_next()
@@ -98,9 +100,21 @@ pub fn App.unravel(edit self) {
   @offer_next()
 }
 
+// Dropping can't be undone, so the first call only asks.
 pub fn App.drop_waiting(edit self) {
-  @waiting.clear()
-  @set_draft("")
+  claim self
+    == if old @is_confirming_drop {
+      App { ..old self, waiting: [], draft: "", complaint: none, is_confirming_drop: false }
+    } else {
+      App { ..old self, is_confirming_drop: true }
+    }
+
+  if @is_confirming_drop {
+    @waiting.clear()
+    @set_draft("")
+  }
+
+  @is_confirming_drop = not @is_confirming_drop
 }
 
 pub fn App.change_target(edit self) {

@@ -21,6 +21,11 @@ pub fn on_arithmetic(app: App) -> Remark {
     shorthand.parse(app.draft) returns entry and may_follow(app.pattern.rounds, entry)
   }
 
+  if app.is_confirming_drop {
+    waiting = app.waiting.size.with_noun("waiting round", "waiting rounds")
+    return Remark { tone: :warning, text: "Press Ctrl-X again to drop {waiting}." }
+  }
+
   if app.complaint is some(text) { return Remark { tone: :bad, text } }
   if app.draft.is_blank() { return Remark { tone: :quiet, text: task(app) } }
 

@@ -12,7 +12,7 @@ corner. To stagger them, follow (3 sc, inc) x6 with (sc, inc, 3 sc) x6.
 Tab      suggests a round, or evens out yours. Try 40 and Tab.
 Up       brings back an earlier round. PgUp scrolls the pattern.
 Ctrl-Z   takes a round back. Enter works it again.
-Ctrl-X   drops all the rounds that you took back.
+Ctrl-X   drops all the rounds that you took back, if you press it twice.
 Ctrl-T   changes the target jar, and keeps your rounds and measurements.
 Ctrl-O   measures My jar. Give your gauge in cm or in, and the way around
          at 2 to 12 heights, from 0 up to the rim. They're saved for you.

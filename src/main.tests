@@ -125,7 +125,7 @@ test "a waiting round that no longer fits still waits, until it's dropped" with 
     press_and_settle(app, "\r")
     expect screen(app).contains("Not accepted. That uses 18 stitches, but the last round made 12")
     expect screen(app).contains("1 waiting") and saved_text() == saved
-    press_and_settle(app, drop_waiting)
+    press_and_settle(app, drop_waiting.repeat(2))
     expect not screen(app).contains("(inc, 2 sc) x6")
       and saved_text().ends_with("Rnd 3: 12 sc (12)\n")
   })
@@ -619,6 +619,13 @@ test "Ctrl-X asks before it drops the waiting rounds" with scenarios {
   })
 }
 
+test "Ctrl-L, which only redraws, calls off a drop too" with scenarios {
+  scenarios.run(main, autostart: false, () => {
+    expect finish(start(), "6 sc\r{take_back}{drop_waiting}\x0c{drop_waiting}{quit}") == 0
+    expect saved_text().ends_with("\n- 6 sc\n")
+  })
+}
+
 // What the learner should have, worked out from counts alone.
 data ModelRound { typed: Text, uses: Int, makes: Int }
 
@@ -735,7 +742,7 @@ fn Model.apply(edit self, change: Edit) -> Text {
     :drop_all => {
       if @waiting.size > 0 { @is_draft_miscounted = false }
       @waiting.clear()
-      drop_waiting
+      drop_waiting.repeat(2)
     }
     :retarget => {
       @jar = (@jar + 1) % if @profile is none { 4 } else { 5 }

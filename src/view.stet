@@ -64,8 +64,10 @@ fn shortcuts(edit app: App) {
   if ui.is_pressed(:char('o'), mods: :ctrl) { app.open_form() }
   if ui.is_pressed(:char('q'), mods: :ctrl, help: "quit") { ui.quit() }
 
-  // The input would take a question mark, which is never part of a round.
   ui.intercept_keys(event => {
+    if event is not :key(:char('x'), :ctrl) { app.is_confirming_drop = false }
+
+    // The input would take a question mark, which is never part of a round.
     is_help_key = event is :key(:char('?'), _)
     if is_help_key { app.shows_help = not app.shows_help }
     is_help_key

@@ -320,9 +320,9 @@ test "the screen says how many rounds are waiting, while any are" {
   expect not press(edit app, "\r").contains("waiting")
 }
 
-test "Ctrl-X drops the waiting rounds and the draft, and with none waiting does nothing" {
+test "Ctrl-X twice drops the waiting rounds and the draft, and with none waiting does nothing" {
   var app = App {}
-  _ = press(edit app, "6 sc\r6 inc\r6 dec\r{take_back.repeat(2)}, sc\r{drop_waiting}")
+  _ = press(edit app, "6 sc\r6 inc\r6 dec\r{take_back.repeat(2)}, sc\r{drop_waiting.repeat(2)}")
   expect app == App { pattern: pattern_of(["6 sc"]) }
 
   screen = press(edit app, "5 inc\r")
