@@ -626,6 +626,16 @@ test "Ctrl-L, which only redraws, calls off a drop too" with scenarios {
   })
 }
 
+test "a closing (6 sc) is round 1's count, whether it's typed or in the file" with scenarios {
+  scenarios.run(main, autostart: false, () => {
+    typed = each("6 sc (6 sc)", "6 sc in a magic ring (6 sc)")
+    expect finish(start(), "{typed}\r{quit}") == 0 and saved_rounds() == [ring]
+
+    write_file("jar.txt", saved_text().replace(ring, "Rnd 1: {typed}"))
+    press(start(), "", "Use exactly 6 stitches.")
+  })
+}
+
 // What the learner should have, worked out from counts alone.
 data ModelRound { typed: Text, uses: Int, makes: Int }
 

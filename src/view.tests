@@ -40,6 +40,18 @@ test "the arithmetic follows the typing" {
   expect screen_after("6 sc\r(sc, inc) x3 (8)").contains("You counted 8, but that round makes 9.")
 }
 
+test "a closing count may say sc, unless it's the whole round or follows a comma" {
+  (typed, said) = each(
+    ("(sc, inc) x6 (18 sc)", "Uses all 12 and makes 18."),
+    ("(sc, inc) x6 [18 SC]", "Uses all 12 and makes 18."),
+    ("(sc, inc) x6 (17 sc)", "You counted 17, but that round makes 18."),
+    ("(12 sc)", "Uses all 12 and makes 12."),
+    ("6 sc, (6 sc)", "Uses all 12 and makes 12."),
+    ("6 sc (3 sc) x2", "Uses all 12 and makes 12."),
+  )
+  expect screen_after("6 sc\r6 inc\r{typed}").contains(said)
+}
+
 test "a refused round stays to be mended" {
   var app = App {}
   expect press(edit app, "6 sc\rinc x5\r").contains("Not accepted. That uses 5 stitches")
