@@ -47,7 +47,9 @@ type Piece = run(TypedRun) | group(TypedGroup)
 
 type Pieces = List<Piece> where 1 <= it.size <= 4
 
-data ClosingCount { brackets: Brackets, count: u16, says_sts: Bool }
+type Unit = unnamed | sts | sc
+
+data ClosingCount { brackets: Brackets, count: u16, unit: Unit }
 
 // How the text so far ends. `sc` and then `2 inc` gives the same text as `sc 2` and then `inc`.
 type Tail = settled | could_take_number | bare_number
@@ -103,6 +105,19 @@ fn Writing.repeat(edit self, start: Size, sign: Sign, times: Int) {
   @tail = if sign is :bare { :bare_number } else { :settled }
 }
 
+// Brackets that would be a count in `6 sc (6 sc)` are stitches in `6 sc, (6 sc)`.
+fn Writing.end(edit self, ring: Ring?, closing: ClosingCount?) {
+  if ring is some(named) { @words.push(named.phrase) }
+  if closing is some(end) {
+    if end.unit is :sc and @words.last() == "," { _ = @words.pop() }
+    @words.append(["{end.brackets.open}", "{end.count}"])
+    if end.unit is not :unnamed { @words.push(end.unit.name) }
+    @words.push(end.brackets.close)
+  } else if @words.last_items(5) is [earlier, "(" | "[", number, "sc", ")" | "]"] {
+    if earlier != "," and number.to_int() is not none { @words.insert(@words.size - 4, ",") }
+  }
+}
+
 data WordStyle { has_space: Bool, is_capital: Bool }
 
 // Two words or two numbers always get a space between them.
@@ -134,13 +149,7 @@ test "a round in any spelling is read as the stitches and the count that were me
     }
   }
 
-  if ring is some(named) { writing.words.push(named.phrase) }
-  if closing is some(end) {
-    writing.words.append(["{end.brackets.open}", "{end.count}"])
-    if end.says_sts { writing.words.push("sts") }
-    writing.words.push(end.brackets.close)
-  }
-
+  writing.end(ring, closing)
   text = respaced(joined(writing.words, styles), spaces)
   makes = writing.stitches.size + writing.stitches.count(stitch => stitch == :inc)
   if writing.is_ambiguous {
