@@ -32,6 +32,7 @@ None.
 - A count may come before or after its stitch, as in `2 sc`, `sc 2` or `sc x2`. Case doesn't matter,
   `[ ]` is `( )`, and `*` or `×` is `x`. Commas are optional, except where `sc 2 inc` could be read
   in two ways. A group can't hold another. Rounds are listed and saved in one tidy spelling.
+- `(6 sc)` is a count only at the very end, so `6 sc (6 sc) (12)` and `6 sc (6 sc) in mr` make 12.
 - The no-break spaces U+00A0 and U+202F are read as spaces, in the draft and anywhere in the file.
   Only plain spaces are written.
 - Round 1 may end with `in a magic ring`, `in ring` or `in mr`. No later round may.

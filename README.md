@@ -16,7 +16,9 @@ It looks best at 80 by 24 or larger, in a font that has Braille. Try these, with
     (inc, 2 sc) x6 (24)
 
 `sc` is a plain stitch, `inc` makes two from one, and `dec` joins two. A count in brackets at the
-end is optional, and has to be right.
+end is optional, and has to be right. Write it as `(24)`, `(24 sts)` or `(24 sc)`. That last one is
+still 24 stitches if it's the whole round or follows a comma, so `6 sc (6 sc)` makes 6, but
+`6 sc, (6 sc)` makes 12.
 
 Rounds that you take back wait to be worked again, and each is offered in its turn. The screen says
 how many are waiting. They're saved at the end of the file, so they're still there after you quit.

@@ -159,6 +159,11 @@ test "waiting rounds that were edited by hand are tidied" {
   expect read("{small_pot}{heading}") == small_design()
 }
 
+test "a closing count in sc is read on a shared line and on a waiting one" {
+  expect write(read("{small_pot}Rnds 5-6: 15 sc (15 sc)\n{heading}- 6 inc (12 sc)\n- sc, (2 sc)\n"))
+    == "{small_pot}Rnds 5-6: 15 sc (15)\n{heading}- 6 inc\n- sc, 2 sc\n"
+}
+
 test "a bad waiting line is refused, with its line" {
   (line, reason) = each(
     ("- 6 dc", "\"dc\" isn't a stitch. The stitches are sc, inc and dec."),

@@ -116,7 +116,7 @@ pub fn parse_count(text: Str) -> Size? {
   if typed == bare or typed == bare.with_commas() { count } else { none }
 }
 
-// Separates a closing `(18)`, `[18]` or `(18 sts)` from what comes before it.
+// Separates a closing `(18)`, `[18]`, `(18 sts)` or `(18 sc)` from what comes before it.
 fn split_off_count(text: Str) -> (Str, Int?) {
   claim if tidy_count(text) is some((body, count)) { result.0 == body and result.1 == count }
 
@@ -127,7 +127,19 @@ fn split_off_count(text: Str) -> (Str, Int?) {
     return (before.trim(), count)
   }
 
-  (text, none)
+  split_off_sc_count(text) else (text, none)
+}
+
+// Whatever this passes over is read as a group of stitches, so it takes a group's brackets, which
+// needn't be of one kind.
+fn split_off_sc_count(text: Str) -> (Str, Int?)? {
+  unclosed = try (text.strip_suffix(")") else text.strip_suffix("]"))
+  open = try unclosed.bytes.find_last_where(byte => byte is '(' | '[')
+  before = unclosed[..open].trim()
+  if before.is_empty() or before.ends_with(",") { return none }
+
+  number = try unclosed[open + 1..].trim().strip_suffix("sc")
+  (before, try number.trim().parse_digits(10))
 }
 
 type Token = stitch(Stitch) | number(Count) | times | open | close | comma

@@ -18,6 +18,14 @@ test "a round can end with the ring and with its count" {
   expect parse("(6 sc)").stated_count is none and not parse("6 sc").names_ring
 }
 
+test "only closing brackets with just a number and then sc are a count" {
+  counted = parse(each("6 sc( 6sc )", "(6 sc) (6 sc)", "6 sc (6 sc]", "6 sc, in mr [6 sc)"))
+  expect counted.round.makes == 6 and counted.stated_count == 6
+
+  ending = each("(sc 6)", "(6 sc,)", "(3 sc 3 sc)", "(3 inc)", "(6 sc) (12)", "(6 sc) in mr")
+  expect parse("6 sc {ending}").round.makes == 12
+}
+
 test "each mistake is named" {
   expect parse("6 dc") fails Mistake.unknown("dc")
   expect parse("-6 sc") fails Mistake.unknown("-")
