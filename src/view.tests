@@ -52,6 +52,39 @@ test "a closing count may say sc, unless it's the whole round or follows a comma
   expect screen_after("6 sc\r6 inc\r{typed}").contains(said)
 }
 
+test "a misplaced repeat is told how to write one" {
+  typed = each(
+    "2 sc x6",
+    "6 x (sc, inc)",
+    "6 (sc, inc)",
+    "*sc, inc* x6",
+    "6 (2 sc)",
+    "6 x (2 sc)",
+    "(sc, inc)* x6",
+  )
+  expect screen_after("6 sc\r6 inc\r{typed}\r")
+    .contains("Not accepted. Write a repeat as in (sc, inc) x6.")
+}
+
+test "a count with a thousands comma is refused for its comma" {
+  typed = each("1,000 sc", "1,200 sc", "sc x1,000", "1000 sc (1,000)", "1,000,000 sc")
+  expect screen_after("{typed}\r").contains("Not accepted. Write the count without a comma.")
+}
+
+test "no other round is blamed for a repeat or a comma" {
+  (typed, said) = each(
+    ("sc, 12", "A stitch is missing: sc, inc or dec."),
+    ("sc 1,100 sc, 12 (113 sc)", "A stitch is missing: sc, inc or dec."),
+    ("1, 200 sc", "A stitch is missing: sc, inc or dec."),
+    ("1,20 sc", "A stitch is missing: sc, inc or dec."),
+    ("0 sc", "A count has to be from 1 to 9,999."),
+    ("sc 1,100 sc, 0 sc", "A count has to be from 1 to 9,999."),
+    ("sc 1,100 dc", "\"dc\" isn't a stitch."),
+    ("sc 1,100 sc", "Use exactly 101 stitches."),
+  )
+  expect screen_after("{typed}\r").contains(said)
+}
+
 test "a refused round stays to be mended" {
   var app = App {}
   expect press(edit app, "6 sc\rinc x5\r").contains("Not accepted. That uses 5 stitches")
