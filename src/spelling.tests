@@ -60,6 +60,20 @@ data Writing {
   stitches: List<Stitch> = [],
   tail: Tail = :settled,
   is_ambiguous: Bool = false,
+  // The places among the words where no stitch or group is waiting for a count.
+  settled_places: List<Size> = [0],
+}
+
+fn Writing.new(pieces: [Piece]) -> Writing {
+  var writing = Writing {}
+  for piece in pieces {
+    match piece {
+      :run(run) => writing.add_run(run)
+      :group(group) => writing.add_group(group)
+    }
+  }
+
+  writing
 }
 
 fn Writing.add_run(edit self, run: TypedRun) {
@@ -67,7 +81,7 @@ fn Writing.add_run(edit self, run: TypedRun) {
     if @tail is :could_take_number { @is_ambiguous = true }
     @words.append(["{amount.count()}", "{run.stitch.name}"])
     @stitches.grow_by(amount.count(), run.stitch)
-    @tail = :settled
+    @settle()
   } else {
     if @tail is :bare_number { @is_ambiguous = true }
     @add_countable(run.stitch.name)
@@ -89,7 +103,12 @@ fn Writing.add_group(edit self, group: TypedGroup) {
 
 fn Writing.add_mark(edit self, mark: Str) {
   @words.push(mark)
+  @settle()
+}
+
+fn Writing.settle(edit self) {
   @tail = :settled
+  @settled_places.push(@words.size)
 }
 
 fn Writing.add_countable(edit self, word: Str) {
@@ -102,7 +121,7 @@ fn Writing.repeat(edit self, start: Size, sign: Sign, times: Int) {
   if sign is not :bare { @words.push(sign.symbol) }
   @words.push("{times}")
   @stitches.append(@stitches[start..].repeat(times - 1))
-  @tail = if sign is :bare { :bare_number } else { :settled }
+  if sign is :bare { @tail = :bare_number } else { @settle() }
 }
 
 // Brackets that would be a count in `6 sc (6 sc)` are stitches in `6 sc, (6 sc)`.
@@ -141,14 +160,7 @@ test "a round in any spelling is read as the stitches and the count that were me
   styles: [WordStyle; 5],
   spaces: [Space; 3],
 ) {
-  var writing = Writing {}
-  for piece in pieces {
-    match piece {
-      :run(run) => writing.add_run(run)
-      :group(group) => writing.add_group(group)
-    }
-  }
-
+  var writing = Writing.new(pieces)
   writing.end(ring, closing)
   text = respaced(joined(writing.words, styles), spaces)
   makes = writing.stitches.size + writing.stitches.count(stitch => stitch == :inc)
@@ -161,6 +173,54 @@ test "a round in any spelling is read as the stitches and the count that were me
     expect entry.round.stitches == writing.stitches
     expect entry.names_ring == (ring is not none)
     expect entry.stated_count == closing.map(end => Int(end.count))
+  }
+}
+
+fn reason_for(text: Str) -> Text? {
+  _ = parse(text) catch mistake { return mistake.message() }
+  none
+}
+
+test "a repeat with nothing before it to repeat is told how to write one" (
+  pieces: Pieces,
+  times: Few,
+  styles: [WordStyle; 5],
+) {
+  writing = Writing.new(pieces)
+  if writing.is_ambiguous { return }
+
+  sign = each("x", "*", "×")
+  for place in writing.settled_places {
+    var slips: List<Text> = [sign, "{sign}{times}", "{times} {sign}"]
+    if writing.words.get(place) is some("(" | "[") { slips.push("{times}") }
+    for slip in slips {
+      // The count keeps a last group such as `(2 sc)` from being read as one.
+      words = writing.words[..place] + [slip] + writing.words[place..] + ["(6)"]
+      expect reason_for(joined(words, styles)) == "Write a repeat as in (sc, inc) x6."
+    }
+  }
+}
+
+test "a thousands comma in any number is named, unless it can come between two counts" (
+  pieces: Pieces,
+  ring: Ring?,
+  closing: ClosingCount?,
+  styles: [WordStyle; 5],
+) {
+  var writing = Writing.new(pieces)
+  writing.end(ring, closing)
+  if writing.is_ambiguous { return }
+
+  number = each("1,000", "2,050", "12,345")
+  for place, word in writing.words {
+    if word.to_int() is none { continue }
+    text = joined(writing.words[..place] + ["{number}"] + writing.words[place + 1..], styles)
+    parted = text.replace(number, number.replace(",", ", "))
+    match reason_for(parted) {
+      none => expect parse(text) == parse(parted)
+      some(reason) if reason == Mistake.too_large.message() => expect reason_for(text) == reason
+      some(_) => expect reason_for(text) == "Write the count without a comma."
+    }
   }
 }
 
