@@ -33,6 +33,11 @@ None.
   `[ ]` is `( )`, and `*` or `×` is `x`. Commas are optional, except where `sc 2 inc` could be read
   in two ways. A group can't hold another. Rounds are listed and saved in one tidy spelling.
 - `(6 sc)` is a count only at the very end, so `6 sc (6 sc) (12)` and `6 sc (6 sc) in mr` make 12.
+- A repeat's sign that has nothing just before it to count, a doubled sign, or a loose number before
+  a sign or a bracket, is told how to write a repeat. So is `6 (2 sc)`. Any other loose number, as in
+  `sc, 12`, is missing its stitch.
+- A thousands comma has one to three digits just before it, and three after. It's refused, unless
+  each side is a count of its own, so `sc 1,100 sc` makes 101.
 - The no-break spaces U+00A0 and U+202F are read as spaces, in the draft and anywhere in the file.
   Only plain spaces are written.
 - Round 1 may end with `in a magic ring`, `in ring` or `in mr`. No later round may.

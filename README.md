@@ -20,6 +20,9 @@ end is optional, and has to be right. Write it as `(24)`, `(24 sts)` or `(24 sc)
 still 24 stitches if it's the whole round or follows a comma, so `6 sc (6 sc)` makes 6, but
 `6 sc, (6 sc)` makes 12.
 
+A repeat follows its brackets, as in `(2 sc) x6`, and a count in a round has no thousands comma, as
+in `1200 sc`. If you write `2 sc x6`, `6 x (sc, inc)` or `1,200 sc`, you're told which to mend.
+
 Rounds that you take back wait to be worked again, and each is offered in its turn. The screen says
 how many are waiting. They're saved at the end of the file, so they're still there after you quit.
 

@@ -19,7 +19,9 @@ pub data Entry {
 pub type Mistake =
   | unknown(Text)
   | bad_count
+  | comma_in_count
   | no_stitch
+  | misplaced_repeat
   | no_repeat_count
   | unclosed
   | nested
@@ -30,7 +32,9 @@ pub fn Mistake.message(self) -> Text {
   match self {
     :unknown(word) => "\"{word}\" isn't a stitch. The stitches are sc, inc and dec."
     :bad_count => "A count has to be from 1 to {max_stitches.with_commas()}."
+    :comma_in_count => "Write the count without a comma."
     :no_stitch => "A stitch is missing: sc, inc or dec."
+    :misplaced_repeat => "Write a repeat as in (sc, inc) x6."
     :no_repeat_count => "Say how many times, as in (sc, inc) x6."
     :unclosed => "Close the bracket, as in (sc, inc) x6."
     :nested => "A group can't hold another group. Write them one after the other."
@@ -118,12 +122,14 @@ pub fn parse_count(text: Str) -> Size? {
 
 // Separates a closing `(18)`, `[18]`, `(18 sts)` or `(18 sc)` from what comes before it.
 fn split_off_count(text: Str) -> (Str, Int?) {
-  claim if tidy_count(text) is some((body, count)) { result.0 == body and result.1 == count }
+  claim if tidy_count(text) is some((body, count)) {
+    succeeds and result.0 == body and result.1 == count
+  }
 
   for (open, close) in [("(", ")"), ("[", "]")] {
     unclosed = text.strip_suffix(close) else continue
     (before, some(inside)) = unclosed.cut_last(open[0]) else continue
-    count = inside.trim().trim_suffix("sts").trim().parse_digits(10) else continue
+    count = closing_number(inside.trim().trim_suffix("sts")) else continue
     return (before.trim(), count)
   }
 
@@ -138,11 +144,21 @@ fn split_off_sc_count(text: Str) -> (Str, Int?)? {
   before = unclosed[..open].trim()
   if before.is_empty() or before.ends_with(",") { return none }
 
+  // They're the only stitches of `6 (2 sc)`, which is refused for its repeat.
+  if before.bytes.all(byte => byte.is_digit()) { return none }
+
   number = try unclosed[open + 1..].trim().strip_suffix("sc")
-  (before, try number.trim().parse_digits(10))
+  (before, try closing_number(number))
 }
 
-type Token = stitch(Stitch) | number(Count) | times | open | close | comma
+fn closing_number(text: Str) -> Int? {
+  if text.trim().parse_digits(10) is some(count) { return count }
+  if text.has(',') and parse_count(text) is not none { fail Mistake.comma_in_count }
+  none
+}
+
+// A `tight_comma` is written like the one in `1,200 sc`, but may end a run, as in `sc 1,200 sc`.
+type Token = stitch(Stitch) | number(Count) | times | open | close | comma | tight_comma
 
 const digits = ascii_set("0123456789")
 const letters = ascii_set_where(c => c is 'a'..='z')
@@ -173,6 +189,10 @@ fn tokenize(text: Str) -> List<Token> {
       tokens.push(:number(Count.of(number) else fail Mistake.bad_count))
     } else if letters.has(first) {
       tokens.push(token_for(scanner.eat_while(letters)))
+    } else if is_tight_comma(text.bytes[..text.size - scanner.rest.size], scanner.rest) {
+      if scanner.rest.starts_with(",000") { fail Mistake.comma_in_count }
+      _ = scanner.next()
+      tokens.push(:tight_comma)
     } else if scanner.next() is some(symbol) {
       tokens.push(token_for("{symbol}"))
     }
@@ -187,6 +207,13 @@ fn tokenize(text: Str) -> List<Token> {
   }
 
   tokens
+}
+
+// Whether `rest` begins with a comma that has three digits after it, and one to three before it.
+fn is_tight_comma(before: [u8], rest: [u8]) -> Bool {
+  if rest is not [',', '0'..='9', ..] or rest.skip(1, digits) != 4 { return false }
+  number_start = 1 + (before.find_last_where(byte => not digits.has(byte)) else -1)
+  1 <= before.size - number_start <= 3
 }
 
 fn token_for(word: Str) -> Token {
@@ -211,6 +238,10 @@ fn Parser.eat(edit self, token: Token) -> Bool {
   is_next
 }
 
+fn Parser.skip_comma(edit self) {
+  if @rest is [:comma, ..] | [:tight_comma, _, :stitch(_), ..] { @skip(1) }
+}
+
 fn Parser.groups(edit self) -> List<Group> {
   claim if tidy_groups(old @rest) is some(tidy) { succeeds and worked(result) == tidy }
 
@@ -221,7 +252,7 @@ fn Parser.groups(edit self) -> List<Group> {
     }
 
     groups.push(if @eat(:open) { @bracketed_group() } else { Group { runs: [@run()] } })
-    _ = @eat(:comma)
+    @skip_comma()
     if @rest.is_empty() { return groups }
   }
 }
@@ -244,7 +275,7 @@ fn Parser.bracketed_group(edit self) -> Group {
         and left.rest == later.rest
     }
 
-    _ = @eat(:comma)
+    @skip_comma()
     if @eat(:close) { return Group { runs, times: @count_after() else 1 } }
     if @rest.is_empty() { fail Mistake.unclosed }
     runs.push(@run())
@@ -267,6 +298,8 @@ fn Parser.run(edit self) -> Run {
       Run { stitch, count: @count_after() else 1 }
     }
     [:open, ..] => fail Mistake.nested
+    [:times, ..] | [:number(_), :times | :open, ..] => fail Mistake.misplaced_repeat
+    [:tight_comma, ..] | [:number(_), :tight_comma, ..] => fail Mistake.comma_in_count
     else => fail Mistake.no_stitch
   }
 }
@@ -278,6 +311,7 @@ fn Parser.count_after(edit self) -> Count? {
       @skip(2)
       count
     }
+    [:times, :times, ..] => fail Mistake.misplaced_repeat
     [:times, ..] => fail Mistake.no_repeat_count
 
     // `sc 2 inc` could mean either `sc 2, inc` or `sc, 2 inc`.

@@ -39,6 +39,11 @@ test "each mistake is named" {
   expect parse("(9999 sc) x9999") fails Mistake.too_large
 }
 
+test "a comma between two counts ends a run, whatever comes later" {
+  expect tidied("dec x2,050 sc 1 inc") == "2 dec, 50 sc, inc"
+  expect parse(each("sc 1,100 sc x6", "(dec x2,050 sc x1)")) fails Mistake.misplaced_repeat
+}
+
 type Few = Int where 1 <= it <= 12
 
 test "a round's shorthand reads back as the same stitches" (

@@ -215,11 +215,13 @@ test "a thousands comma in any number is named, unless it can come between two c
   for place, word in writing.words {
     if word.to_int() is none { continue }
     text = joined(writing.words[..place] + ["{number}"] + writing.words[place + 1..], styles)
-    parted = text.replace(number, number.replace(",", ", "))
-    match reason_for(parted) {
-      none => expect parse(text) == parse(parted)
-      some(reason) if reason == Mistake.too_large.message() => expect reason_for(text) == reason
-      some(_) => expect reason_for(text) == "Write the count without a comma."
+    is_between_counts = number != "1,000"
+      and writing.words.get(place - 1) is some("x" | "*" | "×")
+      and writing.words.get(place + 1) is some("sc" | "inc" | "dec")
+    if is_between_counts {
+      expect reason_for(text) == reason_for(text.replace(number, number.replace(",", ", ")))
+    } else {
+      expect reason_for(text) == "Write the count without a comma."
     }
   }
 }

@@ -77,6 +77,7 @@ spec fn tidy_token(text: [u8]) -> (Token, Int)? {
   claim if result is some((_, size)) { 0 < size <= text.size and ' ' < text[0] < 128 }
 
   first = try text.first()
+  if first == ',' and text.get(1) != ' ' { return none }
   if digits.has(first) {
     size = text.skip(0, digits)
     number = try parsed_int(text[..size])
@@ -164,6 +165,8 @@ proof fn run_parses(run: Run, rest: [Token]) {
   claim tidy_run(run_tokens(run) + rest) is some(read)
     and read.stitches == [run.stitch].repeat(run.count)
     and read.rest == rest
+
+  prove [run.stitch].repeat(1) == [run.stitch]
 }
 
 proof fn bracket_parses(runs: [Run], times: Count, rest: [Token]) {
