@@ -19,8 +19,8 @@ table profile(jar: Jar) -> List<u8> {
 
 const spacing = 8
 
-// A round fits the outline, or the rim, if it's within this many whole stitches of it.
-pub const tolerance = 2
+// A round fits the outline, or the rim, if it's within two whole stitches of it.
+pub fn is_near_enough(exact_excess: F64) -> Bool { exact_excess.round().abs() <= 2.0 }
 
 // Halves are rounded away from zero.
 pub fn whole_stitches(exact: F64) -> Int { exact.round().to_int() else panic("counts are small") }
@@ -52,7 +52,7 @@ pub fn Jar.fit(self, edge: Edge) -> Fit { fit_for(edge, @excess(edge)) }
 pub fn fit_for(edge: Edge, exact_excess: F64) -> Fit {
   excess = whole_stitches(exact_excess)
   is_in_base = edge.height == 0.0 and excess < 0
-  if is_in_base or excess.abs() <= tolerance { return :on_outline }
+  if is_in_base or is_near_enough(exact_excess) { return :on_outline }
   if excess > 0 { :wide(excess) } else { :narrow(-excess) }
 }
 

@@ -1,6 +1,6 @@
 // The outline of the learner's own jar, in the units of wall.stet.
 import math { tau }
-import ./jar { Fit, fit_for, tolerance, whole_stitches }
+import ./jar { Fit, fit_for, is_near_enough, whole_stitches }
 import ./measurements { Gauge, Measurements }
 import ./round { can_make }
 import ./wall { Edge, Point, flat_change, half_round }
@@ -46,7 +46,7 @@ fn Outline.height(self) -> F64 { @rim().height }
 
 // Being on the outline isn't enough, since that may be a part of it below the rim.
 pub fn Outline.is_finished_by(self, edge: Edge) -> Bool {
-  edge.reaches(@height()) and whole_stitches(F64(edge.count) - @rim().count).abs() <= tolerance
+  edge.reaches(@height()) and is_near_enough(F64(edge.count) - @rim().count)
 }
 
 // The stitches around the jar at this height. Above the rim, the outline goes straight up.
