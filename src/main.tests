@@ -591,6 +591,7 @@ test "a flask that was fastened off too wide opens unfinished" with scenarios {
     second = start()
     press_and_settle(second, "24 dec\r")
     expect saved_text().ends_with("Rnd 33: 24 dec (24)\n\nFasten off.\n")
+    expect screen(second).contains("32 of 33 rounds on the outline")
   })
 }
 

@@ -9,13 +9,15 @@ import ./samples {
 import ./shorthand
 import ./target { Target }
 
-// Types the keys, and returns the text on the screen.
-fn press(edit app: App, keys: Str, size: (Int, Int) = (80, 24)) -> Text {
+fn frame_after(edit app: App, keys: Str, size: (Int, Int) = (80, 24)) -> tui.Frame {
   var session = ui.Session.new(size)
   session.send_keys(keys)
-  session
-    .render((edit provider) => with ui.View = edit provider { show(edit app, "jar.txt") })
-    .text()
+  session.render((edit provider) => with ui.View = edit provider { show(edit app, "jar.txt") })
+}
+
+// Types the keys, and returns the text on the screen.
+fn press(edit app: App, keys: Str, size: (Int, Int) = (80, 24)) -> Text {
+  frame_after(edit app, keys, size).text()
 }
 
 fn screen_after(keys: Str) -> Text {
@@ -133,6 +135,29 @@ test "a wall that reaches the rim gets its score" {
 
   hexagon = "6 sc\r6 inc\r(sc, inc) x6\r(2 sc, inc) x6\r(3 sc, inc) x6\r"
   expect screen_after(hexagon + "\t\r".repeat(20)).contains("on the outline, and corners in 1.")
+}
+
+fn yellow_text(frame: tui.Frame) -> Text {
+  frame.runs()
+    .flat_map(row => row.filter(run => run.style.color == :yellow))
+    .map(run => run.text)
+    .join("")
+}
+
+fn has_dots(text: Str) -> Bool { text.char_list().any(glyph => glyph is '⠁'..='⣿') }
+
+test "a ruffle or a fold in the base spoils the verdict, and shows in the picture" {
+  (third, said, score) = each(
+    ("12 inc", "It ruffles, since only 6 increases can lie flat.", "21 of 22"),
+    ("6 dec", "It turns in flat, and is 24 stitches too narrow.", "24 of 25"),
+  )
+  var app = App {}
+  expect not has_dots(yellow_text(frame_after(edit app, "6 sc\r6 inc\r")))
+  expect press(edit app, third).contains(said)
+
+  yellow = yellow_text(frame_after(edit app, "\r" + "\t\r".repeat(22)))
+  expect yellow.contains("It has {score} rounds on the outline, and no corners.")
+  expect has_dots(yellow)
 }
 
 test "any size of screen can be drawn" {
