@@ -53,3 +53,32 @@ test "My jar is finished once a round is high enough and fits the rim, and Tab g
 
   expect is_finished
 }
+
+test "the verdict counts the rounds that lie smooth, and are near the outline or spread its base" (
+  fixed: jar.Jar?,
+  tube: Stitches,
+  steps: Steps,
+) {
+  var app = App {
+    target: if fixed is some(chosen) {
+      :fixed(chosen, none)
+    } else {
+      measured("{tube} at 0, {tube} at 4")
+    },
+  }
+
+  for step in steps + List.filled(60, Step.follow) { _ = work(edit app, step) }
+
+  var fitting = 0, below = 0
+  for edge in wall.edges(app.pattern.rounds) {
+    needed = if fixed is some(chosen) { chosen.count_at(edge.height) } else { F64(tube) }
+    is_near = (F64(edge.count) - needed).abs() < 2.5
+    spreads_base = edge.height == 0.0 and edge.count > below and F64(edge.count) < needed
+    if (edge.count - below).abs() <= 6 and (is_near or spreads_base) { fitting += 1 }
+    below = edge.count
+  }
+
+  said = on_shape(app)
+  expect said.text.starts_with("It has {fitting} of {app.pattern.rounds.size} rounds")
+  if fitting < app.pattern.rounds.size { expect said.tone == :warning }
+}
