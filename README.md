@@ -23,6 +23,11 @@ still 24 stitches if it's the whole round or follows a comma, so `6 sc (6 sc)` m
 A repeat follows its brackets, as in `(2 sc) x6`, and a count in a round has no thousands comma, as
 in `1200 sc`. If you write `2 sc x6`, `6 x (sc, inc)` or `1,200 sc`, you're told which to mend.
 
+A round that changes the count by more than six ruffles or puckers. It's accepted with a warning, but
+on any jar it's off the outline, in the picture's colors and in the final verdict. A flat base is on
+the outline while it spreads toward the jar's, but a round that folds it back in is judged by its
+distance, like any other.
+
 Rounds that you take back wait to be worked again, and each is offered in its turn. The screen says
 how many are waiting. They're saved at the end of the file, so they're still there after you quit.
 
@@ -122,9 +127,9 @@ The rules:
   or pressing Enter in it never changes a round, a waiting round or the draft. Changing the target
   keeps the measurements. The reasons for a refusal and the form's other keys are only tested.
 - **Following the outline.** The outline never asks you to change the count by more than six, so it
-  never asks for a ruffle or a pucker. The rest is only tested: that its counts can be made, stay on
-  the outline and reach the rim, when a jar is finished, "too wide" and "too narrow", and the real
-  size.
+  never asks for a ruffle or a pucker. A round that does either is never judged to be on the outline.
+  The rest is only tested: that the outline's counts can be made, stay on it and reach the rim, when
+  a jar is finished, a folded base, "too wide" and "too narrow", the verdict, and the real size.
 - **Flags.** A round is flagged exactly when it works an increase into an increase of the round
   below, unless that round is all increases. It's flagged for corners exactly when a stack is three
   or more deep. The flag counts the corners, or else the stacked increases. The warning follows the

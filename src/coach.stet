@@ -77,23 +77,20 @@ fn change_note(from: Size, to: Size) -> Text {
 }
 
 fn effect_of_last(target: Target, rounds: [Round]) -> Remark {
-  below = wall.top(rounds[..rounds.size - 1])
   top = wall.top(rounds)
-  slope = wall.slope(top.count - below.count)
-  if slope is :ruffled | :puckered { return Remark { tone: :warning, text: "It {slope.phrase}." } }
-
   fit = target.fit(top)
   Remark {
     tone: if fit is :on_outline { :good } else { :warning },
-    text: "It {slope.phrase}, and is {fit_phrase(fit)}.",
+    text: "It {wall.slope(top.change).phrase}{fit_note(fit)}.",
   }
 }
 
-fn fit_phrase(fit: Fit) -> Text {
+fn fit_note(fit: Fit) -> Text {
   match fit {
-    :on_outline => "on the outline"
-    :wide(stitches) => "{stitches} stitches too wide"
-    :narrow(stitches) => "{stitches} stitches too narrow"
+    :on_outline => ", and is on the outline"
+    :wide(stitches) => ", and is {stitches} stitches too wide"
+    :narrow(stitches) => ", and is {stitches} stitches too narrow"
+    :buckled => ""  // The slope says what's wrong.
   }
 }
 

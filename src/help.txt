@@ -1,12 +1,12 @@
 sc    a plain stitch   uses 1, makes 1
 inc   an increase      uses 1, makes 2    (2 sc, inc) x6 uses 3 x 6 = 18,
 dec   a decrease       uses 2, makes 1    and makes 4 x 6 = 24.
-Each round has to use exactly what the last one made.
-To test your own count, end with it: (2 sc, inc) x6 (24)
+Each round has to use exactly what the last one made. Write 1000, not 1,000.
+To test your own count, end with it: (2 sc, inc) x6 (24 sc), or just (24)
 
-The change in the count is the slope of the wall. Six more lies flat, fewer
-leans out, the same climbs straight up, and a lower count leans in. Green
-rounds are on the outline. An inc on an inc is stacked, and three deep is a
+Six more stitches lie flat, fewer lean out, the same count climbs straight
+up, and a lower one leans in. Green rounds are on the outline, and a ruffle
+or a pucker never is. An inc on an inc is stacked, and three deep is a
 corner. To stagger them, follow (3 sc, inc) x6 with (sc, inc, 3 sc) x6.
 
 Tab      suggests a round, or evens out yours. Try 40 and Tab.

@@ -44,14 +44,17 @@ pub fn Jar.points(self) -> List<Point> {
   heights.map(height => Point { count: @count_at(height), height })
 }
 
-pub type Fit = on_outline | wide(Int) | narrow(Int)
+// A round that ruffles or puckers is `buckled`, wherever it lies.
+pub type Fit = on_outline | wide(Int) | narrow(Int) | buckled
 
 pub fn Jar.fit(self, edge: Edge) -> Fit { fit_for(edge, @excess(edge)) }
 
 // The fit of an edge that has this many stitches more than its outline.
 pub fn fit_for(edge: Edge, exact_excess: F64) -> Fit {
+  if wall.slope(edge.change) is :ruffled | :puckered { return :buckled }
+
   excess = whole_stitches(exact_excess)
-  is_in_base = edge.height == 0.0 and excess < 0
+  is_in_base = edge.height == 0.0 and excess < 0 and edge.change >= 0
   if is_in_base or is_near_enough(exact_excess) { return :on_outline }
   if excess > 0 { :wide(excess) } else { :narrow(-excess) }
 }

@@ -8,7 +8,14 @@ import ./wall { Edge }
 const tilt = 0.14
 
 const outline_style = Style { color: :cyan, dim: true }
-const draft_style = Style { bold: true }
+
+// They're drawn in this order, since a cell has just one color, and the rounds of a flat base share
+// their cells. Otherwise later rounds would hide one that's off the outline.
+table Yarn    | style: Style {
+  on_outline  | Style { color: :green }
+  off_outline | Style { color: :yellow }
+  draft       | Style { bold: true }
+}
 
 // The edges from `first_draft` on are of a round that hasn't been accepted yet.
 pub fn draw(edit frame: Frame, target: Target, edges: [Edge], first_draft: Size) {
@@ -17,19 +24,24 @@ pub fn draw(edit frame: Frame, target: Target, edges: [Edge], first_draft: Size)
   var scene = Scene.new(frame.columns, frame.rows, target.stretch(), outline, edges)
   scene.outline(outline)
 
-  var below = wall.center
-  for index, edge in edges {
-    style = if index >= first_draft { draft_style } else { yarn_style(target, edge) }
-    scene.sides(F64(below.count), below.height, F64(edge.count), edge.height, style)
-    scene.ring(F64(edge.count), edge.height, is_open: index == edges.size - 1, style: style)
-    below = edge
+  yarns = List.filled_by(edges.size, index => {
+    if index >= first_draft { Yarn.draft } else { yarn_for(target, edges[index]) }
+  })
+
+  for yarn in Yarn.all {
+    for index, edge in edges {
+      if yarns[index] != yarn { continue }
+      below = if index == 0 { wall.center } else { edges[index - 1] }
+      scene.sides(F64(below.count), below.height, F64(edge.count), edge.height, yarn.style)
+      scene.ring(F64(edge.count), edge.height, is_open: index == edges.size - 1, style: yarn.style)
+    }
   }
 
   scene.dots.paint(edit frame)
 }
 
-fn yarn_style(target: Target, edge: Edge) -> Style {
-  Style { color: if target.fit(edge) is :on_outline { :green } else { :yellow } }
+fn yarn_for(target: Target, edge: Edge) -> Yarn {
+  if target.fit(edge) is :on_outline { :on_outline } else { :off_outline }
 }
 
 // `scale` is in dots for each of the wall's units, and heights are multiplied by `stretch` too.

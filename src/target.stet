@@ -64,6 +64,8 @@ pub fn Target.is_finished_by(self, edges: [Edge]) -> Bool {
 }
 
 pub fn Target.fit(self, edge: Edge) -> Fit {
+  claim if result is :on_outline { edge.change.abs() <= 6 }
+
   match self {
     :fixed(jar, _) => jar.fit(edge)
     :mine(measured) => Outline.new(measured).fit(edge)

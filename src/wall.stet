@@ -9,8 +9,8 @@ pub const flat_change = 6
 pub const round_height = F64(flat_change)
 pub const half_round = round_height / 2.0
 
-// Where a round's top edge lies.
-pub data Edge { count: Size, height: F64 }
+// Where a round's top edge lies, and how many more stitches it has than the one below.
+pub data Edge { count: Size, height: F64, change: Int = 0 }
 
 // A point of an outline, whose count needn't be whole.
 pub data Point { count: F64, height: F64 }
@@ -22,7 +22,7 @@ pub fn Edge.next(self, count: Size) -> Edge {
   change = F64(count - @count)
   is_flat = change.abs() >= round_height
   rise = if is_flat { 0.0 } else { (round_height * round_height - change * change).sqrt() }
-  Edge { count, height: @height + rise }
+  Edge { count, height: @height + rise, change: count - @count }
 }
 
 // Whether the wall is nearer to this height than another round would leave it.
@@ -31,6 +31,9 @@ pub fn Edge.reaches(self, height: F64) -> Bool { @height >= height - half_round 
 pub fn edges(rounds: [Round]) -> List<Edge> {
   claim result.size == rounds.size
   claim every index, edge in result { edge.count == rounds[index].makes }
+  claim every index, edge in result {
+    edge.change == rounds[index].makes - if index == 0 { 0 } else { rounds[index - 1].makes }
+  }
 
   var found = List<Edge>(), edge = center
   for round in rounds {
