@@ -13,6 +13,7 @@ USES = {"sc": 1, "inc": 1, "dec": 2}
 MAKES = {"sc": 1, "inc": 2, "dec": 1}
 QUIT = "\x11"
 TAKE_BACK = "\x1a"
+DROP = "\x18"
 MEASURE = "\x0f"
 
 
@@ -81,6 +82,11 @@ assert checked_counts() == wanted + [9999] * 194 + [9998] * 2
 with open("big.txt") as saved:
     assert saved.read().endswith("again:\n" + "- 9998 sc\n" * 199)
 
+for presses, left in [(1, 199), (2, 0)]:
+    assert run(DROP * presses + QUIT) == 0
+    with open("big.txt") as saved:
+        assert saved.read().count("\n- ") == left
+
 # The largest jar that the form accepts, with as many shoulders as it can have. Tab alone makes it.
 os.remove("big.txt")
 profile = (
@@ -108,3 +114,11 @@ for rest in ["Rnd 202", "Rnds 202-203"]:
     with open("big.txt") as saved:
         assert f"\nRnds 2-201: 9999 sc (9999)\n{rest}: 9999 sc (9999)\n" in saved.read()
 assert checked_counts() == [9999] * 203
+
+# The tallest and widest wall closes to the narrowest mouth, once it's high enough.
+os.remove("big.txt")
+profile = "150 at 0, 150 at 99.99, 3 at 100"
+assert run(f"{MEASURE}20 sts, 20 rnds per 10 cm\t{profile}\r" + "\t\r" * 310 + QUIT) == 0
+assert checked_counts()[-50:] == list(range(298, 6, -6)) + [6]
+with open("big.txt") as saved:
+    assert saved.read().endswith("(6)\n\nFasten off.\n")
