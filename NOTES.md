@@ -61,7 +61,8 @@ None.
   count that's out of reach stays in the draft, and Tab says what the round can make.
 - Ctrl-Z takes a round back, and doesn't suspend the program. Each accepted round takes the place
   of one waiting round. A waiting round needn't fit the round before it until Enter is pressed.
-- A paste calls off Ctrl-X's question, as a key does. The mouse, a resize and a pause don't.
+- A paste calls off Ctrl-X's question, as a key does. The mouse, a resize and a pause don't, and nor
+  does a key that the program can't read, such as the keypad's 5 without Num Lock.
 - If rounds are waiting, the file ends, after any "Fasten off.", with a blank line, the line
   `Taken back, to work again:`, and a line such as `- 6 inc` for each, next first. One that's edited
   by hand is refused if it isn't shorthand, is too large or ends with a wrong count. A right count

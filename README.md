@@ -21,7 +21,7 @@ still 24 stitches if it's the whole round or follows a comma, so `6 sc (6 sc)` m
 `6 sc, (6 sc)` makes 12.
 
 A repeat follows its brackets, as in `(2 sc) x6`, and a count in a round has no thousands comma, as
-in `1200 sc`. If you write `2 sc x6`, `6 x (sc, inc)` or `1,200 sc`, you're told which to mend.
+in `1200 sc`. So `2 sc x6`, `6 x (sc, inc)` and `1,200 sc` are refused, and you're told what to mend.
 
 A round that changes the count by more than six ruffles or puckers. It's accepted with a warning, but
 on any jar it's off the outline, in the picture's colors and in the final verdict. A flat base is on
@@ -156,6 +156,7 @@ The rules:
 
 ## What's only tested
 - The other spellings are generated, and compared with the stitches and the count that were meant.
+  A misplaced repeat or a thousands comma is put into them too, to check the reason for the refusal.
 - Which key does what, what the screen shows and the wall's shape are tested by example and on
   generated input. The flags are also compared with a plain model, and Tab's round with every other
   even round.
