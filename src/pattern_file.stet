@@ -520,7 +520,6 @@ fn add_rounds(edit pattern: Pattern, line: Str, number: Int) {
   entry = entry_after(span.label(), line, number)
   for done in 0..span.size() {
     invariant pattern.rounds.size == span.first - 1 + done
-    invariant (old pattern.rounds).is_prefix_of(pattern.rounds)
     invariant every index in span.first - 1..pattern.rounds.size {
       pattern.rounds[index] == entry.round
     }

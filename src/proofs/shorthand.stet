@@ -246,11 +246,6 @@ proof fn token_scans(word: [u8], token: Token, rest: [u8], later: [Token]) {
   claim scans_as(word + rest, [token] + later) and begins_word(word + rest)
 }
 
-proof fn space_scans(text: [u8], tokens: [Token]) {
-  require begins_word(text), scans_as(text, tokens)
-  claim scans_as(" " + text, tokens)
-}
-
 proof fn number_scans(count: Count, rest: [u8], later: [Token]) {
   require ends_word(rest), scans_as(rest, later)
   claim scans_as(decimal(count) + rest, [Token.number(count)] + later)
@@ -298,7 +293,6 @@ proof fn times_scan(times: Count, rest: [u8], later: [Token]) {
 
   (text, tokens) = (decimal(times) + rest, [Token.number(times)] + later)
   token_scans("x", :times, text, tokens)
-  space_scans("x" + text, [Token.times] + tokens)
   token_scans(")", :close, " x" + text, [Token.times] + tokens)
 }
 
