@@ -43,9 +43,10 @@ None.
 - Round 1 may end with `in a magic ring`, `in ring` or `in mr`. No later round may.
 - Six increases or decreases in a round lie flat. More are accepted with a warning, and drawn flat.
   Round 1 counts from nothing, so a ring of more than six ruffles, and is off the outline.
-- A round is on the outline if it's within 2 stitches of it, or is part of a flat base that's
-  narrower than the jar's. The distance is rounded to whole stitches first. For My jar it's counted
-  from the nearest part of the outline between half a round below and half a round above.
+- Unless it ruffles or puckers, a round is on the outline if it's within 2 stitches of it, or widens
+  a flat base that's still narrower than the jar's, even after a fold. The distance is rounded to
+  whole stitches first. For My jar it's counted from the nearest part of the outline between half a
+  round below and half a round above.
 - Where rounds share a cell of the picture, one that's off the outline gives it its color.
 - A round is high enough once it's no more than half a round below the rim. That finishes a fixed
   jar, whatever its count. A finished jar's file ends with "Fasten off.", and more rounds may still
