@@ -4,34 +4,30 @@
 None.
 
 ## What must always hold
-1. My round is accepted if, and only if, it uses exactly the stitches that the round before made.
-2. A refused round changes nothing that I've already made.
-3. A suggested round is always one that's accepted, and its increases or decreases are spread as
+1. A round joins my pattern only when Enter accepts it, even if it was suggested or waiting. It's
+   accepted if, and only if, it uses exactly the stitches that the round before made, and keeps the
+   rules for writing a round.
+2. I never lose a round by accident. A worked round only leaves when I take it back. A refusal,
+   measuring or one Ctrl-X by itself changes no round, whether worked or waiting.
+3. What I saved comes back when I start again, whichever version saved it: the same stitches, worked
+   and waiting, in the same order, and exactly the same measurements.
+4. No file is overwritten that the program hasn't read as a pattern.
+5. My saved pattern shows the correct count after every round, and its numbers run from 1 to my last
+   round, with none skipped or covered twice.
+6. A suggested round is always one that's accepted, and its increases or decreases are spread as
    evenly as whole stitches allow. No even round with that count makes fewer corners.
-4. My saved pattern shows the correct count after every round.
-5. I'm told whenever my increases stack, and never when they don't.
-6. I don't lose an accepted round unless I take it back, and no file is overwritten that the program
-   hasn't read as a pattern.
-7. Quitting and starting again loses no round, whether worked or waiting, and keeps their order.
-8. A waiting round joins my pattern only if Enter accepts it.
-9. From an empty pattern, Tab and Enter alone finish every jar, with every round on the outline, and
+7. I'm told whenever my increases stack, and never when they don't.
+8. From an empty pattern, Tab and Enter alone finish every jar, with every round on the outline, and
    with no ruffle or pucker.
-10. Measuring never changes a round, and my measurements come back exactly after quitting.
-11. The numbers in my saved pattern run from 1 to my last round, with none skipped or covered twice.
-12. Every file that an earlier version saved still opens, with the same stitches.
-13. My jar is never finished before a round fits its rim.
-14. One Ctrl-X by itself never loses a round.
+9. My jar is never finished before a round fits its rim.
 
 ## Other rules
-- A round makes 9,999 stitches at most. A larger one is refused with a message.
-- Round 1 is worked into a magic ring, which takes plain stitches, and no increases or decreases.
-- An increase that's worked into an increase of the round just below is flagged as stacked, even in
-  the common `sc, inc, (2 sc, inc) x5, sc` after `(sc, inc) x6`. A third on top is flagged as a
-  corner. Nothing stacks on a round of increases alone, since that's the same all the way around.
-  A flag never refuses a round.
+
+### Writing a round
 - A count may come before or after its stitch, as in `2 sc`, `sc 2` or `sc x2`. Case doesn't matter,
   `[ ]` is `( )`, and `*` or `×` is `x`. Commas are optional, except where `sc 2 inc` could be read
   in two ways. A group can't hold another. Rounds are listed and saved in one tidy spelling.
+- Round 1 may end with `in a magic ring`, `in ring` or `in mr`. No later round may.
 - `(6 sc)` is a count only at the very end, so `6 sc (6 sc) (12)` and `6 sc (6 sc) in mr` make 12.
 - A repeat's sign that has nothing just before it to count, a doubled sign, or a loose number before
   a sign or a bracket, is told how to write a repeat. So is `6 (2 sc)`. Any other loose number, as in
@@ -40,47 +36,37 @@ None.
   each side is a count of its own, so `sc 1,100 sc` makes 101.
 - The no-break spaces U+00A0 and U+202F are read as spaces, in the draft and anywhere in the file.
   Only plain spaces are written.
-- Round 1 may end with `in a magic ring`, `in ring` or `in mr`. No later round may.
-- Six increases or decreases in a round lie flat. More are accepted with a warning, and drawn flat.
-  Round 1 counts from nothing, so a ring of more than six ruffles, and is off the outline.
+
+### Stacks and suggestions
+- Either stitch of an increase can be stacked on, so the common `sc, inc, (2 sc, inc) x5, sc` after
+  `(sc, inc) x6` is flagged. A flag never refuses a round.
+- Evenness comes before staggering. Among even rounds with the fewest corners, a suggestion has the
+  fewest stacks. It's flagged like any other. Decreases are staggered too, but are never flagged.
+  Suggestions alone make each of the four fixed jars with nothing stacked.
+- Tab follows the outline unless what's typed is a count or a round that Enter would accept. Digits
+  alone are a count however large, with commas between all the thousands or with none, so `1,00`
+  isn't one. A count that's out of reach stays in the draft, and Tab says what the round can make.
+- On My jar, Tab may pass over a ridge, a groove or a foot that's no more than a round thick.
+
+### The outline, and finishing
+- A ruffle or a pucker is drawn flat. Round 1 counts from nothing, so a ring of more than six
+  ruffles, and is off the outline.
 - Unless it ruffles or puckers, a round is on the outline if it's within 2 stitches of it, or widens
   a flat base that's still narrower than the jar's, even after a fold. The distance is rounded to
-  whole stitches first. For My jar it's counted from the nearest part of the outline between half a
-  round below and half a round above.
+  whole stitches first.
 - Where rounds share a cell of the picture, one that's off the outline gives it its color.
-- A round is high enough once it's no more than half a round below the rim. That finishes a fixed
-  jar, whatever its count. A finished jar's file ends with "Fasten off.", and more rounds may still
-  be added. The rounds decide that, and not the file's own "Fasten off.", which is put right at the
-  next change.
-- Evenness comes before staggering, and an even round never mixes increases with decreases. Among
-  even rounds, a suggestion has the fewest corners, and then the fewest stacks. It's flagged like
-  any other. Decreases are staggered too, but are never flagged. Suggestions alone make each of
-  the four fixed jars with nothing stacked.
-- Tab and Ctrl-Z replace whatever has been typed. Tab never adds the round by itself, and follows
-  the outline unless what's typed is a count or a round that Enter would accept. Digits alone are a
-  count however large, with commas between all the thousands or with none, so `1,00` isn't one. A
-  count that's out of reach stays in the draft, and Tab says what the round can make.
-- Ctrl-Z takes a round back, and doesn't suspend the program. Each accepted round takes the place
-  of one waiting round. A waiting round needn't fit the round before it until Enter is pressed.
+- A fixed jar is finished once a round is no more than half a round below the rim, whatever its
+  count.
+- The rounds decide whether a jar is finished, and not the file's own "Fasten off.", which is put
+  right at the next change.
+
+### Waiting rounds
+- Ctrl-Z replaces whatever has been typed, as Tab does, and never suspends the program. A waiting
+  round needn't fit the round before it until Enter is pressed.
 - A paste calls off Ctrl-X's question, as a key does. The mouse, a resize and a pause don't, and nor
   does a key that the program can't read, such as the keypad's 5 without Num Lock.
-- If rounds are waiting, the file ends, after any "Fasten off.", with a blank line, the line
-  `Taken back, to work again:`, and a line such as `- 6 inc` for each, next first. One that's edited
-  by hand is refused if it isn't shorthand, is too large or ends with a wrong count. A right count
-  or a ring is read, and isn't written back. No `Rnd` or `Rnds` line may follow that heading.
-- A FILE that exists and isn't an ordinary file or a link to one, such as a pipe or a device, is
-  named on standard error, and the exit code is 1. A link that leads nowhere is a missing file, and
-  the first save makes its target.
-- No file is made until something changes. A file may be edited by hand between runs, and its rounds
-  are checked as if typed. If one fails, or a line isn't part of a pattern, the program names the
-  line and exits with 1.
-- If a save fails, or finds that another program has changed the file, the screen says so. The save
-  is tried again at the next change and on quitting. If it still fails, the pattern is printed, and
-  the exit code is 1. With the pattern in its file, that's 0 after Ctrl-Q, and 130 after Ctrl-C.
-- If there are measurements, or any round is worked or waiting, quitting puts back a file that's
-  missing, even if the terminal was closed. If that fails, or the file is there but changed, the
-  whole text is printed, and the exit code is 1. After a signal, such as a closed terminal's, the
-  program ends by that signal.
+
+### Measuring
 - A number in the form is digits with an optional point, as in `5`, `05`, `.5` or `5.50`. It has no
   sign, and `5.500` has too many decimals. Spaces between the parts are optional, as in `10cm`.
 - If both fields are wrong, the form names the gauge. A jar that's too small or too large for the
@@ -88,15 +74,33 @@ None.
 - In the form, Ctrl-Z, Ctrl-X, Ctrl-T and Ctrl-O do nothing, and `?` shows the help.
 - My jar is drawn in its real proportions, whatever the gauge. Its real size has one decimal, with
   halves rounded up. Where no size is shown, a hint about Ctrl-O takes its place.
-- On My jar, Tab may pass over a ridge, a groove or a foot that's no more than a round thick.
-- The measurements are saved after the legend's blank line, as a `Gauge:` line, an
-  `Around at each height:` line and a blank line, with no needless zeros. Edited by hand, the two
-  may come in either order, anywhere between the title and the waiting rounds, and case and spaces
-  don't matter in their labels.
-- Straight rounds share a `Rnds` line only if they have the same stitches in the same order, however
-  those are grouped. A line takes as many as it can, up to 200, and the rest start another. If just
-  one is left over, it has a `Rnd` line.
-- A `Rnds` line is read as if its shorthand were typed once for each round. So `Rnds 1-3: 6 sc`
-  opens, though round 1 is then saved on its own line, and it's refused if it names the ring.
+
+### The file's lines
+- The measurements are saved after the legend's blank line, with a blank line after them, and with
+  no needless zeros. Edited by hand, their two lines may come in either order, anywhere between the
+  title and the waiting rounds, and case and spaces don't matter in their labels.
+- Straight rounds with the same stitches in the same order share a `Rnds` line, however those are
+  grouped. If just one is left over after a full line, it has a `Rnd` line.
+- `Rnds 1-3: 6 sc` opens, though round 1 is then saved on its own line. It's refused if it names the
+  ring.
 - A `Rnds` label is as strict as a `Rnd` one: its case and spaces matter, and its numbers have no
   sign, comma or leading zero.
+- If rounds are waiting, the file ends, after any "Fasten off.", with a blank line, the line
+  `Taken back, to work again:`, and a line such as `- 6 inc` for each, next first. One that's edited
+  by hand is refused if it isn't shorthand, is too large or ends with a wrong count. A right count
+  or a ring is read, and isn't written back. No `Rnd` or `Rnds` line may follow that heading.
+
+### Opening, saving and quitting
+- A FILE that exists and isn't an ordinary file or a link to one, such as a pipe or a device, is
+  named on standard error, and the exit code is 1. A link that leads nowhere is a missing file, and
+  the first save makes its target.
+- No file is made until something changes. A file may be edited by hand between runs, and its rounds
+  are checked as if typed. If one fails, or a line isn't part of a pattern, the program names the
+  line and exits with 1.
+- If a save fails, or finds that another program has changed the file, the screen says so. The save
+  is tried again at the next change and on quitting.
+- If there are measurements, or any round is worked or waiting, quitting checks the file, and puts
+  back one that's missing, even if the terminal was closed.
+- If a save on quitting fails, or that check finds the file changed, the whole text is printed, and
+  the exit code is 1. Otherwise it's 0 after Ctrl-Q, and 130 after Ctrl-C. After a signal, such as a
+  closed terminal's, the program ends by that signal.
