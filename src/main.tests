@@ -461,6 +461,23 @@ test "measurements that were edited by hand are checked at the start" with scena
   })
 }
 
+test "a bad round is named first, then a bad waiting round, and then bad measurements"
+    with scenarios {
+  scenarios.run(main, autostart: false, () => {
+    expect finish(start(), "{measure_tin}6 sc\r6 inc\r{take_back}{quit}") == 0
+    saved = saved_text()
+    mistakes = [(9, "(6)", "(7)"), (12, "- 6 inc", "- 6 dc"), (7, "24 at 10", "24 at 0")]
+    for mended, (line_number, _, _) in mistakes {
+      var edited = copy saved
+      for (_, right, wrong) in mistakes[mended..] { edited = edited.replace(right, wrong) }
+      write_file("jar.txt", edited)
+      refused = start()
+      expect refused.wait_for_exit(5s) == 1 and saved_text() == edited
+      expect screen(refused).contains("jar.txt, line {line_number}: ")
+    }
+  })
+}
+
 const tin_base = tin_file + """
   Rnd 2: 6 inc (12)
   Rnd 3: (sc, inc) x6 (18)
@@ -595,6 +612,23 @@ test "a flask that was fastened off too wide opens unfinished" with scenarios {
   })
 }
 
+test "the same outline is judged and finished differently as My jar and as a fixed jar"
+    with scenarios {
+  scenarios.run(main, autostart: false, () => {
+    jam_jar = "36 at 0, 41 at 8, 42 at 16, 42 at 64, 40 at 72, 34 at 80, 32 at 88, 32 at 96"
+    app = start()
+    press_and_settle(app, measure("60 sts, 10 rnds per 60 cm", jam_jar) + "42 sc\r".repeat(13))
+    press(app, "42 sc", "is 4 stitches too wide")
+    press(app, next_target.repeat(2), "is 7 stitches too wide")
+    press_and_settle(app, "\r" + "42 sc\r".repeat(3))
+    expect screen(app).contains("Jam jar") and saved_text().ends_with("\nFasten off.\n")
+
+    press_and_settle(app, next_target.repeat(3))
+    expect screen(app).contains("My jar") and not saved_text().contains("Fasten off.")
+    expect screen(app).contains("To follow the outline, make 36, which is 6 fewer.")
+  })
+}
+
 test "Ctrl-X asks before it drops the waiting rounds" with scenarios {
   scenarios.run(main, autostart: false, () => {
     first = start()
@@ -617,6 +651,26 @@ test "Ctrl-X asks before it drops the waiting rounds" with scenarios {
     // The save that follows Ctrl-Z doesn't call it off.
     press_and_settle(second, "{take_back}{drop_waiting}")
     expect screen(second).contains("Press Ctrl-X again to drop 1 waiting round.")
+  })
+}
+
+test "Ctrl-X's question hides a refusal until it's called off, and outlasts a resize"
+    with scenarios {
+  scenarios.run(main, autostart: false, () => {
+    (refusal, question) =
+      ("Not accepted. That uses 5", "Press Ctrl-X again to drop 1 waiting round.")
+    app = start()
+    press(app, "6 sc\r6 inc\r{take_back}\x155 inc\r", refusal)
+    press(app, drop_waiting, question)
+    expect not screen(app).contains(refusal)
+    press(app, "\x1b[D", refusal)
+    press(app, drop_waiting, question)
+
+    drawn = app.terminal_output().size
+    app.resize(70, 24)
+    expect becomes_true(5s, () => app.terminal_output()[drawn..].contains(question))
+    press_and_settle(app, drop_waiting)
+    expect saved_text().ends_with("{ring}\n")
   })
 }
 
@@ -860,6 +914,16 @@ test "the terminal is put back after Ctrl-Q, Ctrl-C or SIGTERM" with scenarios {
     if each(true, false) { app.signal(:term) } else { app.type_text(each(quit, "\x03")) }
     expect app.wait_for_exit(5s) is not none and saved_rounds() == [ring]
     expect screen(app).trim() == "Your pattern is in jar.txt"
+  })
+}
+
+test "--help shows the usage, two files are refused, and neither makes a file" with scenarios {
+  scenarios.run(main, autostart: false, () => {
+    helped = scenarios.run_command("--help")
+    expect helped.exit_code == 0 and helped.stdout.starts_with("usage: jar [FILE]")
+    refused = scenarios.run_command("a.txt b.txt")
+    expect refused.exit_code == 2 and refused.stderr.contains("too many arguments")
+    for name in ["jar.txt", "--help", "a.txt", "b.txt"] { expect read_file(name) is none }
   })
 }
 

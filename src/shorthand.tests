@@ -26,6 +26,13 @@ test "only closing brackets with just a number and then sc are a count" {
   expect parse("6 sc {ending}").round.makes == 12
 }
 
+test "a bare closing count may follow a comma, but needs brackets of one kind" {
+  counted = parse(each("6 sc, (6)", "6 sc, (6 sts)", "6 sc (06)", "6 sc [6 sc)"))
+  expect counted.round.makes == 6 and counted.stated_count == 6
+  expect parse("6 sc (sc)").round.makes == 7 and parse("6 sc (6 sc) (12 sc)").round.makes == 12
+  expect parse("6 sc (6]") fails Mistake.no_stitch
+}
+
 test "each mistake is named" {
   expect parse("6 dc") fails Mistake.unknown("dc")
   expect parse("-6 sc") fails Mistake.unknown("-")
@@ -42,6 +49,15 @@ test "each mistake is named" {
 test "a comma between two counts ends a run, whatever comes later" {
   expect tidied("dec x2,050 sc 1 inc") == "2 dec, 50 sc, inc"
   expect parse(each("sc 1,100 sc x6", "(dec x2,050 sc x1)")) fails Mistake.misplaced_repeat
+}
+
+test "a comma among digits is refused only if it can't be anything but a thousands comma" {
+  accepted = ["(sc) x2,100 sc", "(sc 1,200 sc) x2", "sc 1000,200 sc"]
+  expect accepted.map(text => Int(parse(text).round.makes)) == [102, 402, 1200]
+  expect parse(
+    each("sc 1,000 sc", "sc 1,200 (sc)", "6 sc (1,000 sts)")
+  ) fails Mistake.comma_in_count
+  expect parse("sc 1,0000 sc") fails Mistake.bad_count
 }
 
 type Few = Int where 1 <= it <= 12

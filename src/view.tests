@@ -160,6 +160,13 @@ test "a ruffle or a fold in the base spoils the verdict, and shows in the pictur
   expect has_dots(yellow)
 }
 
+test "a ring of more than six ruffles, and is off the outline" {
+  var app = App {}
+  expect press(edit app, "8 sc").contains("It ruffles, since only 6 increases can lie flat.")
+  expect press(edit app, "\r" + "\t\r".repeat(22))
+    .contains("It has 22 of 23 rounds on the outline, and no corners.")
+}
+
 test "any size of screen can be drawn" {
   var app = App {}
   _ = press(edit app, "6 sc\r6 inc\r12 sc", (each(0, 1, 7, 9, 40, 300), each(0, 1, 8, 9, 100)))
@@ -295,6 +302,18 @@ test "suggestions alone make each jar, on its outline and with nothing stacked" 
   expect press(edit app, "\t").contains("has {rounds.size} of {rounds.size} rounds on the outline")
   expect app.complaint == "The jar is finished. To go on, type a count and press Tab."
   for end in 1..=rounds.size { expect stacking.flag(rounds[..end]) is none }
+}
+
+test "Tab and Enter alone finish each fixed jar with just these counts" {
+  (jar, counts) = each(
+    (Jar.honey_pot, "6 12 18 24 30 34 39 42 46 48 50 51 51 49 47 44 40 37 33 31 30 31 34"),
+    (Jar.jam_jar, "6 12 18 24 30 36 39 41 42 42 42 42 42 42 42 42 42 40 37 34 32 32 32"),
+    (Jar.ginger_jar, "6 12 18 24 25 27 29 32 35 38 40 43 45 48 49 50 50 48 45 41 36 31 27 23 22"),
+    (Jar.bud_vase, "6 12 18 24 27 30 34 36 37 37 35 32 28 24 20 16 13 12 12 12 12 13 15 18 21"),
+  )
+  var app = App { target: :fixed(jar, none) }
+  expect press(edit app, "\t\r".repeat(counts.words().count())).contains("has reached the rim!")
+  expect app.pattern.rounds.map(round => "{round.makes}").join(" ") == counts
 }
 
 test "Tab doesn't make a corner that the same round would miss from another start" {
