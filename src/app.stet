@@ -254,8 +254,9 @@ pub fn App.aim(self) -> Int? {
   // It never asks for a ruffle or a pucker.
   claim if result is some(count) { (count - (@pattern.rounds.last()?.makes else 0)).abs() <= 6 }
 
-  if @target.is_finished_by(wall.edges(@pattern.rounds)) { return none }
-  @target.aim(wall.top(@pattern.rounds))
+  outline = @target.outline()
+  if outline.is_finished_by(wall.edges(@pattern.rounds)) { return none }
+  outline.aim(wall.top(@pattern.rounds))
 }
 
 fn App.complain_of_range(edit self, fewest: Int, most: Int) {

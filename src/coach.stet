@@ -1,13 +1,12 @@
 // What the program says to the learner about the round in hand.
 import unicode
 import ./app { App }
-import ./jar { Fit }
 import ./my_jar
+import ./outline { Fit, Outline }
 import ./pattern { may_follow }
 import ./round { Round, max_stitches }
 import ./shorthand
 import ./stacking { stacks_of }
-import ./target { Target }
 import ./wall
 
 pub type Tone = quiet | good | warning | bad
@@ -64,9 +63,9 @@ fn task(app: App) -> Text {
 // What the draft would do to the wall, or else where the wall should go next.
 pub fn on_shape(app: App) -> Remark {
   rounds = app.rounds_with_draft()
-  if rounds.size > app.pattern.rounds.size { return effect_of_last(app.target, rounds) }
+  if rounds.size > app.pattern.rounds.size { return effect_of_last(app.target.outline(), rounds) }
 
-  aim = app.aim() else return verdict(app.target, rounds)
+  aim = app.aim() else return verdict(app.target.outline(), rounds)
   note = if app.pattern.available() is some(available) { change_note(available, aim) } else { "" }
   Remark { tone: :quiet, text: "To follow the outline, make {aim}{note}." }
 }
@@ -76,9 +75,9 @@ fn change_note(from: Size, to: Size) -> Text {
   if to > from { ", which is {to - from} more" } else { ", which is {from - to} fewer" }
 }
 
-fn effect_of_last(target: Target, rounds: [Round]) -> Remark {
+fn effect_of_last(outline: Outline, rounds: [Round]) -> Remark {
   top = wall.top(rounds)
-  fit = target.fit(top)
+  fit = outline.fit(top)
   Remark {
     tone: if fit is :on_outline { :good } else { :warning },
     text: "It {wall.slope(top.change).phrase}{fit_note(fit)}.",
@@ -94,8 +93,8 @@ fn fit_note(fit: Fit) -> Text {
   }
 }
 
-fn verdict(target: Target, rounds: [Round]) -> Remark {
-  fitting = wall.edges(rounds).count(edge => target.fit(edge) is :on_outline)
+fn verdict(outline: Outline, rounds: [Round]) -> Remark {
+  fitting = wall.edges(rounds).count(edge => outline.fit(edge) is :on_outline)
   var cornered = 0
   for end in 1..=rounds.size {
     if stacking.flag(rounds[..end]) is some(:corners(_)) { cornered += 1 }

@@ -1,5 +1,7 @@
+import ./jar
 import ./measurements
 import ./pattern_file
+import ./target { Target }
 
 // A round that Tab chooses, or one that changes the count by this much, if any round can.
 type Change = Int where -9 <= it <= 9
@@ -71,7 +73,7 @@ test "the verdict counts the rounds that lie smooth, and are near the outline or
 
   var fitting = 0, below = 0
   for edge in wall.edges(app.pattern.rounds) {
-    needed = if fixed is some(chosen) { chosen.count_at(edge.height) } else { F64(tube) }
+    needed = if fixed is some(chosen) { chosen.outline().count_at(edge.height) } else { F64(tube) }
     is_near = (F64(edge.count) - needed).abs() < 2.5
     spreads_base = edge.height == 0.0 and edge.count > below and F64(edge.count) < needed
     if (edge.count - below).abs() <= 6 and (is_near or spreads_base) { fitting += 1 }

@@ -153,7 +153,7 @@ fn lines(design: Design) -> List<Text> {
     lines.push(line_for(span, rounds[span.first - 1]))
   }
 
-  if design.target.is_finished_by(wall.edges(rounds)) { lines.append(["", ending]) }
+  if design.target.outline().is_finished_by(wall.edges(rounds)) { lines.append(["", ending]) }
   if design.waiting.size > 0 { lines.append(["", waiting_heading]) }
   lines.append(design.waiting.map(round => "{bullet}{round.shorthand()}"))
   lines

@@ -1,6 +1,7 @@
 // Draws the jar's outline and the learner's wall, from the side and a little above.
 import extra/tui { Frame, Style }
 import ./dots { Dots, Point, across_cell, down_cell }
+import ./outline { Outline }
 import ./target { Target }
 import ./wall { Edge }
 
@@ -20,12 +21,13 @@ table Yarn    | style: Style {
 // The edges from `first_draft` on are of a round that hasn't been accepted yet.
 pub fn draw(edit frame: Frame, target: Target, edges: [Edge], first_draft: Size) {
   if frame.columns < 2 or frame.rows < 1 { return }
-  outline = target.points()
-  var scene = Scene.new(frame.columns, frame.rows, target.stretch(), outline, edges)
-  scene.outline(outline)
+  outline = target.outline()
+  points = points_to_join(outline)
+  var scene = Scene.new(frame.columns, frame.rows, target.stretch(), points, edges)
+  scene.outline(points)
 
   yarns = List.filled_by(edges.size, index => {
-    if index >= first_draft { Yarn.draft } else { yarn_for(target, edges[index]) }
+    if index >= first_draft { Yarn.draft } else { yarn_for(outline, edges[index]) }
   })
 
   for yarn in Yarn.all {
@@ -40,8 +42,19 @@ pub fn draw(edit frame: Frame, target: Target, edges: [Edge], first_draft: Size)
   scene.dots.paint(edit frame)
 }
 
-fn yarn_for(target: Target, edge: Edge) -> Yarn {
-  if target.fit(edge) is :on_outline { :on_outline } else { :off_outline }
+// A fixed jar is drawn through each whole height. That could miss a thin ridge on a measured one.
+fn points_to_join(outline: Outline) -> List<wall.Point> {
+  if outline.kind is :measured { return outline.points }
+
+  rim = outline.rim().height.to_int() else panic("a fixed jar's height is small")
+  List.filled_by(rim + 1, height => wall.Point {
+    count: outline.count_at(F64(height)),
+    height: F64(height),
+  })
+}
+
+fn yarn_for(outline: Outline, edge: Edge) -> Yarn {
+  if outline.fit(edge) is :on_outline { :on_outline } else { :off_outline }
 }
 
 // `scale` is in dots for each of the wall's units, and heights are multiplied by `stretch` too.

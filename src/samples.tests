@@ -3,6 +3,7 @@ import ./measurements { Gauge, Measurement, Measurements, Number, Positive }
 import ./pattern { Pattern }
 import ./round { Stitch }
 import ./shorthand
+import ./wall { Edge }
 
 pub fn pattern_of(rounds: [Str]) -> Pattern {
   var pattern = Pattern.new()
@@ -22,6 +23,10 @@ pub fn following(plan: [Stitch], available: Int) -> Text {
 
   if left > 0 { names.push("{left} sc") }
   names.join(", ")
+}
+
+pub fn edge_at(count: Size, rounds: F64) -> Edge {
+  Edge { count, height: rounds * wall.round_height }
 }
 
 pub table Space | text: Str {

@@ -1,8 +1,8 @@
 // The jar that the learner is aiming for, and their own measurements if they've given any.
-import ./jar { Fit, Jar }
+import ./jar { Jar }
 import ./measurements { Measurements }
-import ./my_jar { Outline }
-import ./wall { Edge, Point }
+import ./my_jar
+import ./outline { Outline }
 
 // The measurements are kept whichever jar is the target.
 pub type Target = fixed(Jar, Measurements?) | mine(Measurements)
@@ -36,48 +36,14 @@ pub fn Target.next(take self) -> Target {
   }
 }
 
-// The outline runs straight from each of these to the next, from the base to the rim.
-pub fn Target.points(self) -> List<Point> {
+pub fn Target.outline(self) -> Outline {
   match self {
-    :fixed(jar, _) => jar.points()
-    :mine(measured) => Outline.new(measured).points
+    :fixed(jar, _) => jar.outline()
+    :mine(measured) => my_jar.outline_of(measured)
   }
 }
 
 // How much taller than wall.stet's units the jar really is, beside its width.
 pub fn Target.stretch(self) -> F64 {
   if self is :mine(measured) { my_jar.stretch(measured.gauge) } else { 1.0 }
-}
-
-// Whether any of a wall's edges makes the rim. Later rounds leave the jar finished.
-pub fn Target.is_finished_by(self, edges: [Edge]) -> Bool {
-  match self {
-    :fixed(jar, _) => {
-      rim = jar.height()
-      edges.any(edge => edge.reaches(rim))
-    }
-    :mine(measured) => {
-      outline = Outline.new(measured)
-      edges.any(edge => outline.is_finished_by(edge))
-    }
-  }
-}
-
-pub fn Target.fit(self, edge: Edge) -> Fit {
-  claim if result is :on_outline { edge.change.abs() <= 6 }
-
-  match self {
-    :fixed(jar, _) => jar.fit(edge)
-    :mine(measured) => Outline.new(measured).fit(edge)
-  }
-}
-
-// The count that the outline needs in the round after this edge.
-pub fn Target.aim(self, edge: Edge) -> Size {
-  claim (result - edge.count).abs() <= 6
-
-  match self {
-    :fixed(jar, _) => jar.aim(edge)
-    :mine(measured) => Outline.new(measured).aim(edge)
-  }
 }

@@ -1,5 +1,6 @@
 import ./measurements
 import ./samples { tin, tin_profile }
+import ./wall { Edge }
 
 fn titles_from(start: Target) -> List<Text> {
   var target = start, titles = List<Text>()
@@ -19,13 +20,11 @@ test "My jar follows the bud vase, but only once it's measured" {
 test "My jar is finished within half a round of its rim" {
   (rounds, is_reached) = each(("24", true), ("24.5", true), ("24.51", false))
   target = Target.mine(measurements.parse("20 sts, {rounds} rnds per 10 cm", tin_profile))
-  expect target.is_finished_by([Edge { count: 48, height: 24.0 * wall.round_height }]) == is_reached
+  expect target.outline().is_finished_by([Edge { count: 48, height: 24.0 * wall.round_height }])
+    == is_reached
 }
 
-test "keeping measurements changes nothing about a fixed jar" (jar: Jar, count: u8, height: u8) {
+test "keeping measurements changes nothing about a fixed jar" (jar: Jar) {
   (bare, kept) = (Target.fixed(jar, none), Target.fixed(jar, tin()))
-  edge = Edge { count, height: F64(height) }
-  expect kept.fit(edge) == bare.fit(edge) and kept.aim(edge) == bare.aim(edge)
-  expect kept.is_finished_by([edge]) == bare.is_finished_by([edge])
-  expect kept.points() == bare.points() and kept.stretch() == 1.0
+  expect kept.outline() == bare.outline() and kept.stretch() == 1.0
 }
