@@ -126,29 +126,34 @@ fn split_off_count(text: Str) -> (Str, Int?) {
     succeeds and result.0 == body and result.1 == count
   }
 
-  for (open, close) in [("(", ")"), ("[", "]")] {
-    unclosed = text.strip_suffix(close) else continue
-    (before, some(inside)) = unclosed.cut_last(open[0]) else continue
-    count = closing_number(inside.trim().trim_suffix("sts")) else continue
-    return (before.trim(), count)
-  }
-
-  split_off_sc_count(text) else (text, none)
+  brackets = closing_brackets(text) else return (text, none)
+  count = brackets.count() else return (text, none)
+  (brackets.before, count)
 }
 
-// Whatever this passes over is read as a group of stitches, so it takes a group's brackets, which
-// needn't be of one kind.
-fn split_off_sc_count(text: Str) -> (Str, Int?)? {
+// The brackets at the end of a round. Like a group's, they needn't be of one kind.
+data ClosingBrackets { before: Str, inside: Str, are_one_kind: Bool }
+
+fn closing_brackets(text: Str) -> ClosingBrackets? {
   unclosed = try (text.strip_suffix(")") else text.strip_suffix("]"))
   open = try unclosed.bytes.find_last_where(byte => byte is '(' | '[')
-  before = unclosed[..open].trim()
-  if before.is_empty() or before.ends_with(",") { return none }
+  ClosingBrackets {
+    before: unclosed[..open].trim(),
+    inside: unclosed[open + 1..].trim(),
+    are_one_kind: (unclosed[open] == '(') == text.ends_with(")"),
+  }
+}
 
-  // They're the only stitches of `6 (2 sc)`, which is refused for its repeat.
-  if before.bytes.all(byte => byte.is_digit()) { return none }
+// If they don't hold the round's count, they're left to be read as a group of stitches.
+fn ClosingBrackets.count(self) -> Int? {
+  if @inside.strip_suffix("sc") is some(number) {
+    // These are stitches in `(6 sc)` and `6 sc, (6 sc)`, and in the misplaced repeat `6 (2 sc)`.
+    are_stitches =
+      @before.is_empty() or @before.ends_with(",") or @before.bytes.all(byte => byte.is_digit())
+    return if are_stitches { none } else { closing_number(number) }
+  }
 
-  number = try unclosed[open + 1..].trim().strip_suffix("sc")
-  (before, try closing_number(number))
+  if @are_one_kind { closing_number(@inside.trim_suffix("sts")) } else { none }
 }
 
 fn closing_number(text: Str) -> Int? {
