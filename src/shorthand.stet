@@ -1,5 +1,5 @@
 // Reads a round of crochet shorthand, such as `sc, (inc, 2 sc) x5, inc, sc (24)`.
-part proofs/shorthand
+part thousands, proofs/shorthand
 
 import scan
 import ./round {
@@ -105,21 +105,6 @@ pub fn parse(text: Str) -> Entry {
   Entry { round, names_ring: ring_phrase is not none, stated_count }
 }
 
-// Reads digits alone, with or without commas between the thousands. A count that's too large for a
-// Size is read as the largest one, which is just as far out of any round's reach.
-pub fn parse_count(text: Str) -> Size? {
-  claim if with_plain_spaces(text).trim().parse_size_clamped() is some(count) { result == count }
-  claim if result is not none {
-    every byte in with_plain_spaces(text).trim().bytes { byte.is_digit() or byte == ',' }
-  }
-
-  plain = with_plain_spaces(text)
-  typed = plain.trim()
-  bare = typed.replace(",", "")
-  count = try bare.parse_size_clamped()
-  if typed == bare or typed == bare.with_commas() { count } else { none }
-}
-
 // Separates a closing `(18)`, `[18]`, `(18 sts)` or `(18 sc)` from what comes before it.
 fn split_off_count(text: Str) -> (Str, Int?) {
   claim if tidy_count(text) is some((body, count)) {
@@ -156,14 +141,8 @@ fn ClosingBrackets.count(self) -> Int? {
   if @are_one_kind { closing_number(@inside.trim_suffix("sts")) } else { none }
 }
 
-fn closing_number(text: Str) -> Int? {
-  if text.trim().parse_digits(10) is some(count) { return count }
-  if text.has(',') and parse_count(text) is not none { fail Mistake.comma_in_count }
-  none
-}
-
-// A `tight_comma` is written like the one in `1,200 sc`, but may end a run, as in `sc 1,200 sc`.
-type Token = stitch(Stitch) | number(Count) | times | open | close | comma | tight_comma
+// A `thousands_comma` is any that looks like one, though it may turn out to separate two runs.
+type Token = stitch(Stitch) | number(Count) | times | open | close | comma | thousands_comma
 
 const digits = ascii_set("0123456789")
 const letters = ascii_set_where(c => c is 'a'..='z')
@@ -194,10 +173,9 @@ fn tokenize(text: Str) -> List<Token> {
       tokens.push(:number(Count.of(number) else fail Mistake.bad_count))
     } else if letters.has(first) {
       tokens.push(token_for(scanner.eat_while(letters)))
-    } else if is_tight_comma(text.bytes[..text.size - scanner.rest.size], scanner.rest) {
-      if scanner.rest.starts_with(",000") { fail Mistake.comma_in_count }
+    } else if first == ',' {
+      tokens.push(comma_token(text.bytes[..text.size - scanner.rest.size], scanner.rest))
       _ = scanner.next()
-      tokens.push(:tight_comma)
     } else if scanner.next() is some(symbol) {
       tokens.push(token_for("{symbol}"))
     }
@@ -214,13 +192,6 @@ fn tokenize(text: Str) -> List<Token> {
   tokens
 }
 
-// Whether `rest` begins with a comma that has three digits after it, and one to three before it.
-fn is_tight_comma(before: [u8], rest: [u8]) -> Bool {
-  if rest is not [',', '0'..='9', ..] or rest.skip(1, digits) != 4 { return false }
-  number_start = 1 + (before.find_last_where(byte => not digits.has(byte)) else -1)
-  1 <= before.size - number_start <= 3
-}
-
 fn token_for(word: Str) -> Token {
   claim if tidy_word(word) is some(tidy) { succeeds and result == tidy }
 
@@ -228,7 +199,6 @@ fn token_for(word: Str) -> Token {
     "x" | "×" | "*" => :times
     "(" | "[" => :open
     ")" | "]" => :close
-    "," => :comma
     else => :stitch(Stitch.from_name(word) else fail Mistake.unknown(word))
   }
 }
@@ -243,10 +213,6 @@ fn Parser.eat(edit self, token: Token) -> Bool {
   is_next
 }
 
-fn Parser.skip_comma(edit self) {
-  if @rest is [:comma, ..] | [:tight_comma, _, :stitch(_), ..] { @skip(1) }
-}
-
 fn Parser.groups(edit self) -> List<Group> {
   claim if tidy_groups(old @rest) is some(tidy) { succeeds and worked(result) == tidy }
 
@@ -257,7 +223,7 @@ fn Parser.groups(edit self) -> List<Group> {
     }
 
     groups.push(if @eat(:open) { @bracketed_group() } else { Group { runs: [@run()] } })
-    @skip_comma()
+    _ = @eat(:comma)
     if @rest.is_empty() { return groups }
   }
 }
@@ -280,7 +246,7 @@ fn Parser.bracketed_group(edit self) -> Group {
         and left.rest == later.rest
     }
 
-    @skip_comma()
+    _ = @eat(:comma)
     if @eat(:close) { return Group { runs, times: @count_after() else 1 } }
     if @rest.is_empty() { fail Mistake.unclosed }
     runs.push(@run())
@@ -293,6 +259,7 @@ fn Parser.run(edit self) -> Run {
     succeeds and [result.stitch].repeat(result.count) == tidy.stitches and @rest == tidy.rest
   }
 
+  @skip_or_refuse_thousands_comma()
   match @rest {
     [:number(count), :stitch(stitch), ..] => {
       @skip(2)
@@ -304,7 +271,6 @@ fn Parser.run(edit self) -> Run {
     }
     [:open, ..] => fail Mistake.nested
     [:times, ..] | [:number(_), :times | :open, ..] => fail Mistake.misplaced_repeat
-    [:tight_comma, ..] | [:number(_), :tight_comma, ..] => fail Mistake.comma_in_count
     else => fail Mistake.no_stitch
   }
 }

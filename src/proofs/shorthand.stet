@@ -77,7 +77,10 @@ spec fn tidy_token(text: [u8]) -> (Token, Int)? {
   claim if result is some((_, size)) { 0 < size <= text.size and ' ' < text[0] < 128 }
 
   first = try text.first()
-  if first == ',' and text.get(1) != ' ' { return none }
+  if first == ',' {
+    return if text.get(1) == ' ' { (:comma, 1) } else { none }
+  }
+
   if digits.has(first) {
     size = text.skip(0, digits)
     number = try parsed_int(text[..size])
@@ -94,8 +97,7 @@ spec fn tidy_word(word: [u8]) -> Token? {
   if word == "dec" { return :stitch(:dec) }
   if word == "x" { return :times }
   if word == "(" { return :open }
-  if word == ")" { return :close }
-  if word == "," { :comma } else { none }
+  if word == ")" { :close } else { none }
 }
 
 pub spec fn is_ascii(text: [u8]) -> Bool {
