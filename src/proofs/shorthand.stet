@@ -1,7 +1,8 @@
 // Why the tidy spelling, which `Round.shorthand` writes, is read back as the same stitches.
 //
-// The `tidy_` functions read that one spelling, and give none for any other. The real reader is
-// proved to agree with them, and they're proved to undo the writer.
+// The `tidy_` functions read that spelling, and some that are close to it, such as `(sc,inc) x6`.
+// They give none for the rest. The real reader is proved to agree with them, and they're proved to
+// undo the writer.
 part of shorthand
 
 // What some tokens stand for, and the tokens that follow them.
@@ -77,10 +78,10 @@ spec fn tidy_token(text: [u8]) -> (Token, Int)? {
   claim if result is some((_, size)) { 0 < size <= text.size and ' ' < text[0] < 128 }
 
   first = try text.first()
-  if first == ',' {
-    return if text.get(1) == ' ' { (:comma, 1) } else { none }
-  }
 
+  // With a digit after it, it might be a thousands comma.
+  if text is [',', '0'..='9', ..] { return none }
+  if first == ',' { return (:comma, 1) }
   if digits.has(first) {
     size = text.skip(0, digits)
     number = try parsed_int(text[..size])
@@ -123,6 +124,9 @@ spec fn tidy_count(text: [u8]) -> ([u8], Int?)? {
   count = try text[open + 1..text.size - 1].parse_digits(10)
   (text[..open].trim(), count)
 }
+
+// The writer never leaves out that space, so no other proof would notice if this were lost.
+pub proof fn comma_needs_no_space() { claim tidy_entry("(sc,inc) x6") is not none }
 
 // The tokens of the tidy spelling.
 spec fn run_tokens(run: Run) -> List<Token> {
