@@ -1,7 +1,8 @@
 // The state of the exercise, and what the learner can do to it. It knows nothing of the screen.
+import ./design { Design }
 import ./measurements { Mistake }
 import ./pattern { Pattern, may_follow }
-import ./pattern_file { Design }
+import ./pattern_file
 import ./round { Count, Round, can_make, max_stitches, spelled }
 import ./shorthand { Entry }
 import ./spread { is_even, is_even_round }

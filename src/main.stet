@@ -8,7 +8,8 @@ import system
 import terminal
 import extra/term_ui as ui
 import ./app { App }
-import ./pattern_file { Design }
+import ./design { Design }
+import ./pattern_file
 import ./storage { Failure, Storage, is_missing }
 import ./view
 

@@ -1,3 +1,4 @@
+import ./design { Design }
 import ./round { Count, can_make }
 import ./samples { AnyJar, Space, pattern_of, respaced, tin, tin_file }
 import ./suggestion
@@ -264,7 +265,8 @@ type Wall = List<(Straight, u8)> where it.size <= 5
 test "any wall opens from a line for each round, and keeps its numbers and stitches when it's saved" (
   bands: Wall,
 ) {
-  var old_text = "{write(Design {})}Rnd 1: 6 sc in a magic ring (6)\n", typed: List<Str> = ["6 sc"]
+  var old_text = "{write(Design {})}Rnd 1: 6 sc in a magic ring (6)\n"
+  var typed: List<Str> = ["6 sc"]
   for (round, height) in bands {
     for _ in 0..height {
       typed.push(round.typed)

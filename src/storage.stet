@@ -1,6 +1,7 @@
 // Keeps the pattern's file up to date, without overwriting what anyone else has put there.
 import io
-import ./pattern_file { Design }
+import ./design { Design }
+import ./pattern_file
 
 pub type Storage {
   // The design that the file is known to hold. After a save that failed, there's none.

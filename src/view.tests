@@ -1,4 +1,5 @@
 // A Session runs the view with no terminal.
+import ./design { Design }
 import ./jar { Jar }
 import ./pattern_file
 import ./round { Round, Stitch }
@@ -496,10 +497,8 @@ fn expect_read_back_after(keys: Str) {
     spellings.push(if shares_line { spellings[index - 1] } else { round.shorthand() })
   }
 
-  expect pattern_file.read(pattern_file.write(app.design())) == pattern_file.Design {
-    ..app.design(),
-    pattern: samples.pattern_of(spellings.map(text => text[..])),
-  }
+  expect pattern_file.read(pattern_file.write(app.design()))
+    == Design { ..app.design(), pattern: samples.pattern_of(spellings.map(text => text[..])) }
 }
 
 test "whatever is pressed, the pattern can be saved and read back" (choices: List<u8>) {
