@@ -33,7 +33,7 @@ test "a round that's added by hand after the ending is kept, and other words the
   finished = write(Design { pattern: pattern_of(List.filled(17, "30 sc")) })
   expect write(read("{finished}Rnd 18: dec x15\n"))
     .ends_with("Rnds 2-17: 30 sc (30)\nRnd 18: 15 dec (15)\n\nFasten off.\n")
-  expect read("{finished}Weave in the ends.\n") fails BadLine { number: 10, .. }
+  expect read("{finished}Weave in the ends.\n") fails BadLine { line_number: 10, .. }
 }
 
 test "a pattern reads back, even after an editor has changed its line ends" {
@@ -43,16 +43,16 @@ test "a pattern reads back, even after an editor has changed its line ends" {
 }
 
 test "a file that's been changed for the worse is refused, with its line" {
-  expect read("eggs\nflour") fails BadLine { number: 1, .. }
+  expect read("eggs\nflour") fails BadLine { line_number: 1, .. }
   expect read(small_pot.replace("(12)", "(13)")) fails BadLine {
-    number: 7,
+    line_number: 7,
     reason: "You counted 13, but that round makes 12.",
   }
 
-  expect read(small_pot.replace("6 inc (12)", "6 sc")) fails BadLine { number: 8, .. }
-  expect read(small_pot.replace("6 inc", "6 dc")) fails BadLine { number: 7, .. }
+  expect read(small_pot.replace("6 inc (12)", "6 sc")) fails BadLine { line_number: 8, .. }
+  expect read(small_pot.replace("6 inc", "6 dc")) fails BadLine { line_number: 7, .. }
   expect read("{small_pot}Use blue yarn.") fails BadLine {
-    number: 10,
+    line_number: 10,
     reason: "It should begin with \"Rnd 5:\".",
   }
 }
@@ -112,7 +112,7 @@ test "a Rnds line with bad numbers is refused, with its line" {
     ("5-09", "It should begin with \"Rnds 5-9:\"."),
   )
   for numbers in labels.split('|') {
-    expect read("{small_pot}Rnds {numbers}: 15 sc\n") fails BadLine { number: 10, reason }
+    expect read("{small_pot}Rnds {numbers}: 15 sc\n") fails BadLine { line_number: 10, reason }
   }
 }
 
@@ -124,12 +124,12 @@ test "a Rnds line is refused unless each of its rounds would be accepted" {
     ("15 dc", "\"dc\" isn't a stitch. The stitches are sc, inc and dec."),
     ("", "A stitch is missing: sc, inc or dec."),
   )
-  expect read("{small_pot}Rnds 5-6: {typed}\n") fails BadLine { number: 10, reason }
+  expect read("{small_pot}Rnds 5-6: {typed}\n") fails BadLine { line_number: 10, reason }
 }
 
 test "the line after a Rnds line can't skip a round, or cover one again" {
   expect read("{small_pot}Rnds 5-8: 15 sc\nRnd {each(6, 8, 10)}: 15 sc\n") fails BadLine {
-    number: 11,
+    line_number: 11,
     reason: "It should begin with \"Rnd 9:\".",
   }
 }
@@ -138,7 +138,7 @@ test "a Rnds line may begin at round 1, unless it names the ring" {
   empty = write(Design {})
   expect read("{empty}Rnds 1-3: 6 sc").pattern == pattern_of(["6 sc", "6 sc", "6 sc"])
   expect read("{empty}Rnds 1-3: 6 sc in a magic ring") fails BadLine {
-    number: 6,
+    line_number: 6,
     reason: "Only round 1 goes into the ring.",
   }
 }
@@ -173,11 +173,11 @@ test "a bad waiting line is refused, with its line" {
     ("Rnd 5: 15 sc (15)", "It should begin with \"- \"."),
     ("Rnds 5-6: 15 sc (15)", "It should begin with \"- \"."),
   )
-  expect read("{small_pot}{heading}- 15 sc\n{line}\n") fails BadLine { number: 13, reason }
+  expect read("{small_pot}{heading}- 15 sc\n{line}\n") fails BadLine { line_number: 13, reason }
 }
 
 test "a waiting line without its heading is refused" {
-  expect read("{small_pot}- 15 sc\n") fails BadLine { number: 10, .. }
+  expect read("{small_pot}- 15 sc\n") fails BadLine { line_number: 10, .. }
 }
 
 test "a file is read the same with any kind of space" (spaces: [Space; 3]) {
@@ -207,7 +207,7 @@ test "measurements that were edited by hand are tidied" (spaces: [Space; 3]) {
 }
 
 test "a bad, repeated or lone line of measurements is refused, with its line" {
-  (from, to, number, reason) = each(
+  (from, to, line_number, reason) = each(
     ("24 at 10", "24 at 0", 7, "Around at each height: Heights have to rise, but 0 follows 0."),
     ("10 cm", "10 mm", 6, "Gauge: It has to end with its unit, cm or in."),
     ("Gauge", "Guage", 6, "It should begin with \"Rnd 1:\"."),
@@ -218,12 +218,12 @@ test "a bad, repeated or lone line of measurements is refused, with its line" {
     ("(6)\n", "(6)\n{heading}{gauge_line}"[..], 12, "It should begin with \"- \"."),
   )
   text = tin_file.replace("My jar", each("My jar", "Jam jar")).replace(from, to)
-  expect read(text) fails BadLine { number, reason }
+  expect read(text) fails BadLine { line_number, reason }
 }
 
 test "only My jar can't do without measurements" {
   bare = tin_file.replace(gauge_line, "").replace(profile_line, "")
-  expect read(bare) fails BadLine { number: 1, reason: "My jar's measurements are missing." }
+  expect read(bare) fails BadLine { line_number: 1, reason: "My jar's measurements are missing." }
   expect read(bare.replace("My jar", "Honey pot")) == Design { pattern: pattern_of(["6 sc"]) }
 }
 

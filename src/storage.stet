@@ -32,7 +32,7 @@ pub fn Storage.open(path: Path) -> Storage {
   }
 
   saved = pattern_file.read(text) catch bad {
-    fail Failure { message: "{path.display()}, line {bad.number}: {bad.reason}" }
+    fail Failure { message: "{path.display()}, line {bad.line_number}: {bad.reason}" }
   }
 
   Storage { saved, own_contents: [text] }

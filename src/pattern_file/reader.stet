@@ -1,7 +1,7 @@
 // Turns the text of a file, which may have been edited by hand, into a design.
 part of pattern_file
 
-pub data BadLine { number: Int, reason: Text }
+pub data BadLine { line_number: Int, reason: Text }
 
 // Checks each round as if it were typed. A line that `write` wouldn't put back is refused, since
 // the next save would lose it.
@@ -25,7 +25,7 @@ pub fn read(text: Str) -> Design {
   if plain.is_blank() { return Design {} }
   jar = Jar.all.first_where(jar => title(jar.title) == all_lines[0].trim())
   if jar is none and title(target.my_title) != all_lines[0].trim() {
-    fail BadLine { number: 1, reason: "That isn't the title of a jar pattern." }
+    fail BadLine { line_number: 1, reason: "That isn't the title of a jar pattern." }
   }
 
   heading = find_heading(all_lines)
@@ -39,7 +39,7 @@ pub fn read(text: Str) -> Design {
 // `jar` is none if the title names My jar.
 fn target_for(jar: Jar?, take measured: Measurements?) -> Target {
   if jar is some(fixed) { return :fixed(fixed, measured) }
-  :mine(measured else fail BadLine { number: 1, reason: "My jar's measurements are missing." })
+  :mine(measured else fail BadLine { line_number: 1, reason: "My jar's measurements are missing." })
 }
 
 // The position of the waiting rounds' heading, or the number of lines if there's none.
@@ -74,7 +74,7 @@ fn field_of(line: Str) -> Field? {
 fn squeezed(text: Str) -> Text { text.lower_ascii().replace(" ", "") }
 
 // What follows a field's label, and the number of its line.
-data FieldLine { number: Int, text: Str }
+data FieldLine { line_number: Int, text: Str }
 
 fn find_field(all_lines: [Str], field: Field) -> FieldLine? {
   claim every layout: Layout {
@@ -102,13 +102,13 @@ fn find_field(all_lines: [Str], field: Field) -> FieldLine? {
     if field_of(line.trim()) != field { continue }
     if found is some(earlier) {
       fail BadLine {
-        number: index + 1,
-        reason: "Line {earlier.number} is already \"{field.label}:\".",
+        line_number: index + 1,
+        reason: "Line {earlier.line_number} is already \"{field.label}:\".",
       }
     }
 
     found = FieldLine {
-      number: index + 1,
+      line_number: index + 1,
       text: (line.trim().cut(':').1 else panic("it has a label")).trim(),
     }
   }
@@ -126,15 +126,15 @@ fn read_measurements(all_lines: [Str]) -> Measurements? {
     (some(gauge), none) => fail lacking(gauge, :profile)
     (none, some(profile)) => fail lacking(profile, :gauge)
     (some(gauge), some(profile)) => measurements.parse(gauge.text, profile.text) catch mistake {
-      number = if mistake.field is :gauge { gauge.number } else { profile.number }
-      fail BadLine { number, reason: mistake.message() }
+      line_number = if mistake.field is :gauge { gauge.line_number } else { profile.line_number }
+      fail BadLine { line_number, reason: mistake.message() }
     }
   }
 }
 
 fn lacking(line: FieldLine, missing: Field) -> BadLine {
   BadLine {
-    number: line.number,
+    line_number: line.line_number,
     reason: "The \"{missing.label}:\" line that goes with it is missing.",
   }
 }
@@ -176,7 +176,7 @@ fn read_worked(all_lines: [Str], heading: Size) -> Pattern {
 
     line = all_lines[index].trim()
     if is_skipped(line) or field_of(line) is not none { continue }
-    add_rounds(edit pattern, line, index + 1)
+    add_rounds(edit pattern, line) catch mistake { fail mistake.on_line(index + 1) }
   }
 
   pattern
@@ -210,13 +210,21 @@ fn read_waiting(all_lines: [Str], heading: Size) -> List<Round> {
 
     line = all_lines[index].trim()
     if is_skipped(line) { continue }
-    waiting.push(waiting_round(line, index + 1))
+    round = waiting_round(line) catch mistake { fail mistake.on_line(index + 1) }
+    waiting.push(round)
   }
 
   waiting
 }
 
-fn add_rounds(edit pattern: Pattern, line: Str, number: Int) {
+// The functions below read one line, and don't know where it is in the file.
+data LineMistake { reason: Text }
+
+fn LineMistake.on_line(self, line_number: Int) -> BadLine {
+  BadLine { line_number, reason: @reason }
+}
+
+fn add_rounds(edit pattern: Pattern, line: Str) {
   claim if succeeds {
     (old pattern.rounds).is_prefix_of(pattern.rounds)
       and has_span(
@@ -236,20 +244,20 @@ fn add_rounds(edit pattern: Pattern, line: Str, number: Int) {
     }
   }
 
-  span = read_span(pattern.rounds.size + 1, line, number)
-  entry = entry_after(span.label(), line, number)
+  span = read_span(pattern.rounds.size + 1, line)
+  entry = entry_after(span.label(), line)
   for done in 0..span.size() {
     invariant pattern.rounds.size == span.first - 1 + done
     invariant every index in span.first - 1..pattern.rounds.size {
       pattern.rounds[index] == entry.round
     }
 
-    pattern.add(entry) catch refusal { fail BadLine { number, reason: refusal.message() } }
+    pattern.add(entry) catch refusal { fail LineMistake { reason: refusal.message() } }
   }
 }
 
 // The rounds that a line covers, if `first` is the next round's number.
-fn read_span(first: Size, line: Str, number: Int) -> Span {
+fn read_span(first: Size, line: Str) -> Span {
   claim if succeeds { result.first == first and first <= result.last < first + 200 }
   claim every span: Span {
     if span.first == first
@@ -261,44 +269,43 @@ fn read_span(first: Size, line: Str, number: Int) -> Span {
 
   if not line.starts_with("Rnds") { return Span { first, last: first } }
 
-  (digits, _) = text_after("Rnds {first}-", line, number).cut(':')
+  (digits, _) = text_after("Rnds {first}-", line).cut(':')
   last = digits.parse_size_clamped()
-    else fail BadLine { number, reason: "A number and a colon should follow the hyphen." }
+    else fail LineMistake { reason: "A number and a colon should follow the hyphen." }
   if last <= first {
-    fail BadLine { number, reason: "Its last round has to come after round {first}." }
+    fail LineMistake { reason: "Its last round has to come after round {first}." }
   }
 
   span = Span { first, last }
   if span.size() > max_span {
-    fail BadLine { number, reason: "A line can't cover more than {max_span} rounds." }
+    fail LineMistake { reason: "A line can't cover more than {max_span} rounds." }
   }
 
   span
 }
 
 // It isn't compared with any other round until Enter is pressed on it.
-fn waiting_round(line: Str, number: Int) -> Round {
+fn waiting_round(line: Str) -> Round {
   claim if succeeds { has_round(line, "- ", result) }
   claim every round: Round {
     if line == waiting_line(round) { succeeds and result.stitches == round.stitches }
   }
 
-  entry = entry_after(bullet, line, number)
+  entry = entry_after(bullet, line)
 
   // The count isn't kept, so Enter couldn't check it.
   if entry.stated_count is some(stated) and stated != entry.round.makes {
-    fail BadLine { number, reason: Refusal.wrong_count(stated, entry.round.makes).message() }
+    fail LineMistake { reason: Refusal.wrong_count(stated, entry.round.makes).message() }
   }
 
   entry.round
 }
 
-fn entry_after(prefix: Str, line: Str, number: Int) -> Entry {
-  text = text_after(prefix, line, number)
-  shorthand.parse(text) catch mistake { fail BadLine { number, reason: mistake.message() } }
+fn entry_after(prefix: Str, line: Str) -> Entry {
+  text = text_after(prefix, line)
+  shorthand.parse(text) catch mistake { fail LineMistake { reason: mistake.message() } }
 }
 
-fn text_after(prefix: Str, line: Str, number: Int) -> Str {
-  line.strip_prefix(prefix)
-    else fail BadLine { number, reason: "It should begin with \"{prefix}\"." }
+fn text_after(prefix: Str, line: Str) -> Str {
+  line.strip_prefix(prefix) else fail LineMistake { reason: "It should begin with \"{prefix}\"." }
 }
