@@ -15,9 +15,17 @@ pub proof fn line_for_each_round_is_read(text: Str, design: Design, spans: List<
   prove shows(text.lines(), Layout { design, spans })
 }
 
-// The title, the legend and any measurements come before the rounds, each with a blank line.
+// The header has the title, the legend's two lines and any measurements, each with a blank line
+// after it. These are their positions, counting from 0.
+const title_at = 0
+const legend_at = title_at + 2
+const after_legend = legend_at + 3
+const gauge_at = after_legend
+const profile_at = gauge_at + 1
+const after_measurements = profile_at + 2
+
 spec fn lines_before_rounds(design: Design) -> Int {
-  if design.target.measurements() is none { 5 } else { 8 }
+  if design.target.measurements() is none { after_legend } else { after_measurements }
 }
 
 // A design, and the rounds that go on each line of its file.
@@ -65,15 +73,15 @@ spec fn has_lines(lines: [List<u8>], design: Design, spans: [Span]) -> Bool {
   first_waiting = lines.size - design.waiting.size
   size = if design.waiting.size > 0 { first_waiting - 2 } else { lines.size }
   (size == end or (size == end + 2 and lines[end] == "" and lines[end + 1] == ending))
-    and lines[0] == title(design.target.title())
-    and lines[1] == ""
-    and lines[2] == legend[0]
-    and lines[3] == legend[1]
-    and lines[4] == ""
+    and lines[title_at] == title(design.target.title())
+    and lines[title_at + 1] == ""
+    and lines[legend_at] == legend[0]
+    and lines[legend_at + 1] == legend[1]
+    and lines[legend_at + 2] == ""
     and if design.target.measurements() is some(measured) {
-      lines[5] == measured_line(measured, :gauge)
-        and lines[6] == measured_line(measured, :profile)
-        and lines[7] == ""
+      lines[gauge_at] == measured_line(measured, :gauge)
+        and lines[profile_at] == measured_line(measured, :profile)
+        and lines[profile_at + 1] == ""
     }
     and every index, span in spans {
       rounds.get(span.first - 1) is some(round)

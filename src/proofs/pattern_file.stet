@@ -75,7 +75,7 @@ spec fn is_read_as(line: [u8], index: Int, size: Int, layout: Layout) -> Bool {
     } else {
       is_fixed
         or index == heading
-        or (5 <= index < 7 and layout.design.target.measurements() is not none)
+        or (gauge_at <= index <= profile_at and layout.design.target.measurements() is not none)
     }
 }
 
@@ -108,7 +108,7 @@ spec fn may_repeat(rounds: [Round], span: Span, round: Round) -> Bool {
 }
 
 spec fn position_of(field: Field) -> Int {
-  if field is :gauge { 5 } else { 6 }
+  if field is :gauge { gauge_at } else { profile_at }
 }
 
 // No other line of a saved pattern begins as a field's label could.
@@ -124,8 +124,8 @@ spec fn is_line_of(line: [u8], measured: Measurements, field: Field) -> Bool {
 
 // Whether the line at this position of the design's file, once trimmed, has its field or has none.
 spec fn is_labeled_as(line: [u8], index: Int, design: Design) -> Bool {
-  if design.target.measurements() is some(measured) and 5 <= index < 7 {
-    is_line_of(line, measured, if index == 5 { :gauge } else { :profile })
+  if design.target.measurements() is some(measured) and gauge_at <= index <= profile_at {
+    is_line_of(line, measured, if index == gauge_at { :gauge } else { :profile })
   } else {
     is_unlabeled(line)
   }
