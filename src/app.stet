@@ -118,6 +118,8 @@ pub fn App.drop_waiting(edit self) {
   @is_confirming_drop = not @is_confirming_drop
 }
 
+pub fn App.call_off_drop(edit self) { @is_confirming_drop = false }
+
 pub fn App.change_target(edit self) {
   claim @target.measurements() == (old @target).measurements()
 

@@ -13,8 +13,9 @@ pub type Tone = quiet | good | warning | bad
 
 pub data Remark { tone: Tone, text: Text }
 
-// The arithmetic of the draft as it stands.
-pub fn on_arithmetic(app: App) -> Remark {
+// The line under the draft. Ctrl-X's question comes first, then any complaint about the last key,
+// and otherwise the draft's arithmetic.
+pub fn status(app: App) -> Remark {
   // It only says to press Enter if `App.submit` would accept the round.
   claim if result.tone == :good {
     shorthand.parse(app.draft) returns entry and may_follow(app.pattern.rounds, entry)
@@ -26,6 +27,11 @@ pub fn on_arithmetic(app: App) -> Remark {
   }
 
   if app.complaint is some(text) { return Remark { tone: :bad, text } }
+  on_arithmetic(app)
+}
+
+// The arithmetic of the draft as it stands.
+fn on_arithmetic(app: App) -> Remark {
   if app.draft.is_blank() { return Remark { tone: :quiet, text: task(app) } }
 
   if app.typed_count() is some(count) {

@@ -30,7 +30,7 @@ pub fn show(edit app: App, file_name: Str) {
 
   ui.panel(draft_title(app), padding: (1, 0), () => {
     draft_input(edit app)
-    remark(coach.on_arithmetic(app))
+    remark(coach.status(app))
     remark(coach.on_shape(app))
     if coach.on_stacking(app) is some(warning) { remark(warning) } else { ui.label("") }
   })
@@ -56,17 +56,29 @@ fn key_hint(key: Str, meaning: Str) {
 fn shortcuts(edit app: App) {
   if ui.is_pressed(:tab, help: "suggest") { app.suggest() }
   if ui.is_pressed(:char('z'), mods: :ctrl, help: "take back") { app.unravel() }
+  drop_key(edit app)
+  if ui.is_pressed(:char('t'), mods: :ctrl, help: "target") { app.change_target() }
+  if ui.is_pressed(:char('o'), mods: :ctrl) { app.open_form() }
+  if ui.is_pressed(:char('q'), mods: :ctrl, help: "quit") { ui.quit() }
+  help_key(edit app)
+}
+
+// Ctrl-X asks, and drops the waiting rounds only if the very next key is Ctrl-X too.
+fn drop_key(edit app: App) {
   if app.waiting.size > 0 and ui.is_pressed(:char('x'), mods: :ctrl, help: "drop") {
     app.drop_waiting()
   }
 
-  if ui.is_pressed(:char('t'), mods: :ctrl, help: "target") { app.change_target() }
-  if ui.is_pressed(:char('o'), mods: :ctrl) { app.open_form() }
-  if ui.is_pressed(:char('q'), mods: :ctrl, help: "quit") { ui.quit() }
-
+  // This sees every key and paste, even one that an input will take, and passes it on. It has to
+  // come before `help_key`, or it would miss the question mark.
   ui.intercept_keys(event => {
-    if event is not :key(:char('x'), :ctrl) { app.is_confirming_drop = false }
+    if event is not :key(:char('x'), :ctrl) { app.call_off_drop() }
+    false
+  })
+}
 
+fn help_key(edit app: App) {
+  ui.intercept_keys(event => {
     // The input would take a question mark, which is never part of a round.
     is_help_key = event is :key(:char('?'), _)
     if is_help_key { app.shows_help = not app.shows_help }

@@ -285,7 +285,7 @@ test "a count is a count however large it is" (
 ) {
   groups = ["{first}"] + (middle + [last]).map(group => group.zero_pad(3))
   draft = groups.join(each("", ","))
-  expect coach.on_arithmetic(App { draft }).text.ends_with("a round that makes {draft}.")
+  expect coach.status(App { draft }).text.ends_with("a round that makes {draft}.")
   expect after_tab(draft)
     == App { draft, complaint: "This round can only make from 1 to 9,999 stitches." }
 }
