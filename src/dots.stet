@@ -10,7 +10,7 @@ const blank_braille = 0x2800
 const dot_bits: [[u8; 2]; 4] = [[0x01, 0x08], [0x02, 0x10], [0x04, 0x20], [0x40, 0x80]]
 
 // In dots, from the top left.
-pub data Point { x: F64, y: F64 }
+pub data Position { x: F64, y: F64 }
 
 data Cell { bits: u8 = 0, style: Style = Style {} }
 
@@ -21,20 +21,20 @@ pub fn Dots.new(columns: Size, rows: Size) -> Dots {
 }
 
 // A cell has one style, which is that of its latest dot. A dot outside the grid is left out.
-pub fn Dots.plot(edit self, point: Point, style: Style) {
+pub fn Dots.plot(edit self, point: Position, style: Style) {
   x = point.x.round().to_int(0, @columns * across_cell - 1) else return
   y = point.y.round().to_int(0, @rows * down_cell - 1) else return
   edit cell = @cells[y / down_cell * @columns + x / across_cell]
   cell = Cell { bits: cell.bits | dot_bits[y % down_cell][x % across_cell], style }
 }
 
-pub fn Dots.line(edit self, from: Point, to: Point, style: Style) {
+pub fn Dots.line(edit self, from: Position, to: Position, style: Style) {
   (across, down) = (to.x - from.x, to.y - from.y)
   steps = max(across.abs(), down.abs()).ceil().to_int() else panic("a line's ends are finite")
   @plot(from, style)
   for step in 1..=steps {
     share = F64(step) / F64(steps)
-    @plot(Point { x: from.x + across * share, y: from.y + down * share }, style)
+    @plot(Position { x: from.x + across * share, y: from.y + down * share }, style)
   }
 }
 
@@ -48,7 +48,7 @@ pub fn Dots.paint(self, edit frame: Frame) {
 
 test "a line is drawn in Braille, and is cut off at the edges" {
   var dots = Dots.new(2, 1), frame = Frame.new((2, 1))
-  dots.line(Point { x: -2.0, y: -2.0 }, Point { x: 9.0, y: 9.0 }, Style {})
+  dots.line(Position { x: -2.0, y: -2.0 }, Position { x: 9.0, y: 9.0 }, Style {})
   dots.paint(edit frame)
   expect frame.text().trim() == "⠑⢄"
 }

@@ -1,9 +1,9 @@
 // Draws the jar's outline and the learner's wall, from the side and a little above.
 import extra/tui { Frame, Style }
-import ./dots { Dots, Point, across_cell, down_cell }
+import ./dots { Dots, Position, across_cell, down_cell }
 import ./outline { Outline }
 import ./target { Target }
-import ./wall { Edge }
+import ./wall { Edge, Point }
 
 // How deep a level circle looks, as a share of its width.
 const tilt = 0.14
@@ -34,8 +34,8 @@ pub fn draw(edit frame: Frame, target: Target, edges: [Edge], first_draft: Size)
     for index, edge in edges {
       if yarns[index] != yarn { continue }
       below = if index == 0 { wall.center } else { edges[index - 1] }
-      scene.sides(F64(below.count), below.height, F64(edge.count), edge.height, yarn.style)
-      scene.ring(F64(edge.count), edge.height, is_open: index == edges.size - 1, style: yarn.style)
+      scene.sides(below.point(), edge.point(), yarn.style)
+      scene.ring(edge.point(), is_open: index == edges.size - 1, style: yarn.style)
     }
   }
 
@@ -43,11 +43,11 @@ pub fn draw(edit frame: Frame, target: Target, edges: [Edge], first_draft: Size)
 }
 
 // A fixed jar is drawn through each whole height. That could miss a thin ridge on a measured one.
-fn points_to_join(outline: Outline) -> List<wall.Point> {
+fn points_to_join(outline: Outline) -> List<Point> {
   if outline.kind is :measured { return outline.points }
 
   rim = outline.rim().height.to_int() else panic("a fixed jar's height is small")
-  List.filled_by(rim + 1, height => wall.Point {
+  List.filled_by(rim + 1, height => Point {
     count: outline.count_at(F64(height)),
     height: F64(height),
   })
@@ -59,16 +59,10 @@ fn yarn_for(outline: Outline, edge: Edge) -> Yarn {
 
 // `scale` is in dots for each of the wall's units, and heights are multiplied by `stretch` too.
 // `origin` is the middle of the base.
-type Scene { dots: Dots, scale: F64, stretch: F64, origin: Point }
+type Scene { dots: Dots, scale: F64, stretch: F64, origin: Position }
 
 // Fits the whole jar into the cells, and the wall too if that has outgrown it.
-fn Scene.new(
-  columns: Size,
-  rows: Size,
-  stretch: F64,
-  outline: [wall.Point],
-  edges: [Edge],
-) -> Scene {
+fn Scene.new(columns: Size, rows: Size, stretch: F64, outline: [Point], edges: [Edge]) -> Scene {
   (base, rim) = (outline[0], outline[outline.size - 1])
   var radius = 0.0
   for point in outline { radius = max(radius, point.count) }
@@ -89,43 +83,43 @@ fn Scene.new(
     dots: Dots.new(columns, rows),
     scale,
     stretch,
-    origin: Point { x: middle, y: floor + lowest * scale },
+    origin: Position { x: middle, y: floor + lowest * scale },
   }
 }
 
-fn Scene.point(self, right: F64, up: F64) -> Point {
-  Point { x: @origin.x + right * @scale, y: @origin.y - up * @scale }
+fn Scene.position(self, right: F64, up: F64) -> Position {
+  Position { x: @origin.x + right * @scale, y: @origin.y - up * @scale }
 }
 
-fn Scene.outline(edit self, points: [wall.Point]) {
-  for index in 1..points.size {
-    (low, high) = (points[index - 1], points[index])
-    @sides(low.count, low.height, high.count, high.height, outline_style)
-  }
+fn Scene.outline(edit self, points: [Point]) {
+  for index in 1..points.size { @sides(points[index - 1], points[index], outline_style) }
 
   (base, rim) = (points[0], points[points.size - 1])
-  @ring(base.count, base.height, is_open: false, style: outline_style)
-  @ring(rim.count, rim.height, is_open: true, style: outline_style)
+  @ring(base, is_open: false, style: outline_style)
+  @ring(rim, is_open: true, style: outline_style)
 }
 
-// Joins two circles, on the left and on the right.
-fn Scene.sides(edit self, low_radius: F64, low: F64, high_radius: F64, high: F64, style: Style) {
+// Joins the level circles through two points, on the left and on the right.
+fn Scene.sides(edit self, low: Point, high: Point, style: Style) {
   for side in [-1.0, 1.0] {
     @dots.line(
-      @point(side * low_radius, low * @stretch),
-      @point(side * high_radius, high * @stretch),
+      @position(side * low.count, low.height * @stretch),
+      @position(side * high.count, high.height * @stretch),
       style,
     )
   }
 }
 
 // Draws the near half of a level circle, and the far half too if nothing above hides it.
-fn Scene.ring(edit self, radius: F64, height: F64, is_open: Bool, style: Style) {
+fn Scene.ring(edit self, through: Point, is_open: Bool, style: Style) {
+  (radius, height) = (through.count, through.height)
   half_width = (radius * @scale).floor().to_int() else panic("the scene fits in its cells")
   for dot in -half_width..=half_width {
     right = F64(dot) / @scale
     depth = max(radius * radius - right * right, 0.0).sqrt() * tilt
-    @dots.plot(@point(right, height * @stretch - depth), style)
-    if is_open { @dots.plot(@point(right, height * @stretch + depth), style) }
+    @dots.plot(@position(right, height * @stretch - depth), style)
+    if is_open {
+      @dots.plot(@position(right, height * @stretch + depth), style)
+    }
   }
 }

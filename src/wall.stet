@@ -12,8 +12,10 @@ pub const half_round = round_height / 2.0
 // Where a round's top edge lies, and how many more stitches it has than the one below.
 pub data Edge { count: Size, height: F64, change: Int = 0 }
 
-// A point of an outline, whose count needn't be whole.
+// A point on the side of a wall or an outline, whose count needn't be whole.
 pub data Point { count: F64, height: F64 }
+
+pub fn Edge.point(self) -> Point { Point { count: F64(@count), height: @height } }
 
 pub const center = Edge { count: 0, height: 0.0 }
 
