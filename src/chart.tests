@@ -1,4 +1,4 @@
-import ./samples { pattern_of }
+import ./helpers/samples { pattern_of }
 
 test "stacked increases line up, and decreases are marked" {
   rounds = pattern_of(["4 sc", "(sc, inc) x2", "(2 sc, inc) x2", "dec, 6 sc"]).rounds

@@ -1,7 +1,6 @@
+import ./helpers/samples { measured_target }
 import ./jar
-import ./measurements
 import ./pattern_file
-import ./target { Target }
 
 // A round that Tab chooses, or one that changes the count by this much, if any round can.
 type Change = Int where -9 <= it <= 9
@@ -21,9 +20,7 @@ fn work(edit app: App, step: Step) -> Bool {
 }
 
 // A stitch is a centimeter wide, and a round is as tall.
-fn measured(profile: Str) -> Target {
-  :mine(measurements.parse("10 sts, 10 rnds per 10 cm", profile))
-}
+const centimeter_gauge = "10 sts, 10 rnds per 10 cm"
 
 type Stitches = Int where 6 <= it <= 40
 type Quarters = Int where 24 <= it <= 160
@@ -37,7 +34,13 @@ test "My jar is finished once a round is high enough and fits the rim, and Tab g
   later: Steps,
 ) {
   rim = F64(20 + shoulder) / 10.0
-  var app = App { target: measured("{body} at 0, {body} at 2, {F64(mouth) / 4.0} at {rim}") }
+  var app = App {
+    target: measured_target(
+      centimeter_gauge,
+      "{body} at 0, {body} at 2, {F64(mouth) / 4.0} at {rim}",
+    ),
+  }
+
   var is_finished = false
   for step in earlier + List.filled(40, Step.follow) + later {
     if not work(edit app, step) { continue }
@@ -65,7 +68,7 @@ test "the verdict counts the rounds that lie smooth, and are near the outline or
     target: if fixed is some(chosen) {
       :fixed(chosen, none)
     } else {
-      measured("{tube} at 0, {tube} at 4")
+      measured_target(centimeter_gauge, "{tube} at 0, {tube} at 4")
     },
   }
 

@@ -4,14 +4,11 @@ import extra/tui
 import server/scenarios {
   HostProcess, becomes_true, main_host, read_file, remove_file, start_command, write_file,
 }
-import ./samples {
-  flask_profile, measure, open_form, square_gauge, tin_file, tin_gauge, tin_profile,
+import ./helpers/keyboard {
+  clear_line, drop_waiting, escape, interrupt, left_arrow, measure, next_target, open_form, pasted,
+  quit, redraw, take_back,
 }
-
-const quit = "\x11"
-const next_target = "\x14"
-const take_back = "\x1a"
-const drop_waiting = "\x18"
+import ./helpers/samples { flask_profile, square_gauge, tin_file, tin_gauge, tin_profile }
 
 fn screen(app: HostProcess) -> Text {
   var pane = tui.Pane.new(80, 24, 0)
@@ -60,7 +57,7 @@ const ring = "Rnd 1: 6 sc in a magic ring (6)"
 test "each round is saved at once, and the next run carries on" with scenarios {
   scenarios.run(main, autostart: false, () => {
     first = start("pot.txt")
-    press(first, "\x146 sc\r5 inc\r", "Not accepted")
+    press(first, "{next_target}6 sc\r5 inc\r", "Not accepted")
     expect becomes_true(50ms, () => saved_rounds("pot.txt") == [ring])
     first.signal(:kill)
 
@@ -117,7 +114,7 @@ test "rounds that were taken back are saved, and the next run offers them" with 
 test "a waiting round that no longer fits still waits, until it's dropped" with scenarios {
   scenarios.run(main, autostart: false, () => {
     expect finish(start(), "{four_rounds}{take_back}{take_back}{quit}") == 0
-    expect finish(start(), "\x1512 sc\r{quit}") == 0
+    expect finish(start(), "{clear_line}12 sc\r{quit}") == 0
     saved = saved_text()
     expect saved.ends_with("Rnd 3: 12 sc (12)\n\nTaken back, to work again:\n- (inc, 2 sc) x6\n")
 
@@ -150,7 +147,7 @@ test "round 1 can wait too, and its line is checked when it's read" with scenari
 
 test "a round that's pasted with a no-break space is saved with a plain one" with scenarios {
   scenarios.run(main, autostart: false, () => {
-    expect finish(start(), "\x1b[200~6\u{a0}sc\x1b[201~\r{quit}") == 0 and saved_rounds() == [ring]
+    expect finish(start(), pasted("6\u{a0}sc") + "\r{quit}") == 0 and saved_rounds() == [ring]
   })
 }
 
@@ -164,7 +161,7 @@ test "nothing is saved until there's a change" with scenarios {
 
 test "a round that's typed just before quitting is saved" with scenarios {
   scenarios.run(main, autostart: false, () => {
-    (key, exit_code) = each((quit, 0), ("?{quit}", 0), ("\x03", 130))
+    (key, exit_code) = each((quit, 0), ("?{quit}", 0), (interrupt, 130))
     app = start()
     press(app, "", "Round 1")
     expect finish(app, "6 sc\r{key}") == exit_code and saved_rounds() == [ring]
@@ -218,7 +215,7 @@ test "a refused save doesn't let a run overwrite the same text from another run"
     press(second, "6 sc\r", "Not saved")
     press_and_settle(second, "6 sc\r")
 
-    press_and_settle(first, "{take_back}\x156 sc\r")
+    press_and_settle(first, "{take_back}{clear_line}6 sc\r")
     expect saved_rounds() == [ring]
     press_and_settle(second, "6 inc\r")
     expect saved_rounds() == [ring] and screen(second).contains("Not saved")
@@ -260,7 +257,7 @@ test "a failed save is tried again, however the program is ended" with scenarios
     if each(true, false) {
       app.signal(each(:term, :hup))
     } else {
-      app.type_text(each(quit, "\x03"))
+      app.type_text(each(quit, interrupt))
     }
 
     expect app.wait_for_exit(5s) is not none and saved_rounds() == [ring, "Rnd 2: 6 inc (12)"]
@@ -390,8 +387,8 @@ test "after only refusals and Esc, the target is the same and there's no file" w
   scenarios.run(main, autostart: false, () => {
     app = start()
     press(app, measure(square_gauge, "2.99 at 0, 24 at 10"), "Not accepted. Around at each height")
-    press(app, "\t\x150 sts, 20 rnds per 10 cm\r", "Not accepted. Gauge")
-    if each(true, false) { press(app, "\x1b", "Honey pot") }
+    press(app, "\t{clear_line}0 sts, 20 rnds per 10 cm\r", "Not accepted. Gauge")
+    if each(true, false) { press(app, escape, "Honey pot") }
     expect finish(app) == 0 and read_file("jar.txt") is none
   })
 }
@@ -399,7 +396,7 @@ test "after only refusals and Esc, the target is the same and there's no file" w
 test "measuring leaves the rounds and the draft, and is kept under another target" with scenarios {
   scenarios.run(main, autostart: false, () => {
     first = start()
-    press(first, "6 sc\r6 inc\r(sc, inc) x6\r{take_back}\x1512 s", "1 waiting")
+    press(first, "6 sc\r6 inc\r(sc, inc) x6\r{take_back}{clear_line}12 s", "1 waiting")
     press(first, "{open_form}{take_back}{drop_waiting}{measure_tin}", "6.0 cm around")
     expect screen(first).contains("Round 3 (1 waiting)") and screen(first).contains("│ 12 s ")
     press(first, next_target, "Honey pot")
@@ -660,10 +657,10 @@ test "Ctrl-X's question hides a refusal until it's called off, and outlasts a re
     (refusal, question) =
       ("Not accepted. That uses 5", "Press Ctrl-X again to drop 1 waiting round.")
     app = start()
-    press(app, "6 sc\r6 inc\r{take_back}\x155 inc\r", refusal)
+    press(app, "6 sc\r6 inc\r{take_back}{clear_line}5 inc\r", refusal)
     press(app, drop_waiting, question)
     expect not screen(app).contains(refusal)
-    press(app, "\x1b[D", refusal)
+    press(app, left_arrow, refusal)
     press(app, drop_waiting, question)
 
     drawn = app.terminal_output().size
@@ -676,7 +673,7 @@ test "Ctrl-X's question hides a refusal until it's called off, and outlasts a re
 
 test "Ctrl-L, which only redraws, calls off a drop too" with scenarios {
   scenarios.run(main, autostart: false, () => {
-    expect finish(start(), "6 sc\r{take_back}{drop_waiting}\x0c{drop_waiting}{quit}") == 0
+    expect finish(start(), "6 sc\r{take_back}{drop_waiting}{redraw}{drop_waiting}{quit}") == 0
     expect saved_text().ends_with("\n- 6 sc\n")
   })
 }
@@ -768,7 +765,6 @@ fn Model.accept(edit self, round: ModelRound) {
 
 // Makes the edit in the model, and returns the keys that make it in the program.
 fn Model.apply(edit self, change: Edit) -> Text {
-  clear_draft = "\x15"
   available = @rounds.last()?.makes
   match change {
     :work(shaping) => {
@@ -779,12 +775,12 @@ fn Model.apply(edit self, change: Edit) -> Text {
       }
 
       @accept(round)
-      "{clear_draft}{round.typed}\r"
+      "{clear_line}{round.typed}\r"
     }
     :miscount(shaping) => {
       @is_draft_miscounted = true
-      uses = available else return "{clear_draft}30 sc (31)\r"
-      "{clear_draft}{model_round(uses + 1, shaping).typed}\r"
+      uses = available else return "{clear_line}30 sc (31)\r"
+      "{clear_line}{model_round(uses + 1, shaping).typed}\r"
     }
     :unravel => {
       if @rounds.pop() is some(round) {
@@ -882,7 +878,7 @@ test "whatever happens to the file, quitting leaves each pattern in it or prints
       before = read_file("jar.txt")
       match leaving {
         :ctrl_q => runs[index].type_text(quit)
-        :ctrl_c => runs[index].type_text("\x03")
+        :ctrl_c => runs[index].type_text(interrupt)
         :hangup => runs[index].signal(:hup)
         :terminate => runs[index].signal(:term)
       }
@@ -911,7 +907,7 @@ test "the terminal is put back after Ctrl-Q, Ctrl-C or SIGTERM" with scenarios {
   scenarios.run(main, autostart: false, () => {
     app = start()
     press(app, "6 sc\r", "Round 2")
-    if each(true, false) { app.signal(:term) } else { app.type_text(each(quit, "\x03")) }
+    if each(true, false) { app.signal(:term) } else { app.type_text(each(quit, interrupt)) }
     expect app.wait_for_exit(5s) is not none and saved_rounds() == [ring]
     expect screen(app).trim() == "Your pattern is in jar.txt"
   })

@@ -1,4 +1,4 @@
-import ./samples { AnyJar, Space, respaced, square_gauge, tin_gauge, tin_profile }
+import ./helpers/samples { AnyJar, Space, respaced, square_gauge, tin_gauge, tin_profile }
 
 fn tidied(gauge: Str, profile: Str) -> List<Text> {
   measured = parse(gauge, profile)

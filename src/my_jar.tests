@@ -1,6 +1,6 @@
 import ./measurements { Number }
 import ./round
-import ./samples { edge_at }
+import ./helpers/samples { edge_at }
 
 // Tenths of the length that this many stitches or rounds take, in whole numbers, with halves up.
 fn plain_length(amount: Int, rate: Number, gauge: Gauge) -> Text {

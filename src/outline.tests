@@ -2,14 +2,11 @@ import random
 import ./jar { Jar }
 import ./measurements { Measurements, Number }
 import ./my_jar
-import ./samples { AnyJar, edge_at, square_gauge, tin_gauge, tin_profile }
+import ./helpers/samples { AnyJar, bottle, edge_at, square_gauge, tin_gauge, tin_profile }
 
 fn outline_of(profile: Str, gauge: Str = square_gauge) -> Outline {
   my_jar.outline_of(measurements.parse(gauge, profile))
 }
-
-// Its shoulder turns in from 60 stitches at 20 rounds to 18 stitches at 20.4.
-const bottle = "30 at 0, 30 at 10, 9 at 10.2, 9 at 14"
 
 test "the gauge turns lengths into stitches and rounds" {
   tin = outline_of(tin_profile, tin_gauge)
@@ -62,8 +59,8 @@ test "a flat base fits until it's wider than the jar's" {
   expect outline.fit(edge_at(6, 1.0)) == :narrow(54)
 }
 
-// The ticket's rule in real lengths. It cuts each straight part down to the half round on either
-// side, and takes the nearest. The answer is in stitches.
+// How many stitches a round is from the nearest part of My jar within half a round, worked out in
+// real lengths. It cuts each straight part down to that range of heights, and takes the nearest.
 fn plain_excess(measured: Measurements, count: Int, rounds: F64) -> F64 {
   gauge = measured.gauge
   stitch = F64(gauge.length) / F64(gauge.stitches)

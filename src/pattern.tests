@@ -1,4 +1,4 @@
-import ./samples { pattern_of }
+import ./helpers/samples { pattern_of }
 
 test "rounds that use exactly the last round's stitches are accepted" {
   pattern = pattern_of(["6 sc in mr", "6 inc (12)", "(sc, inc) x6", "(4 sc, dec) x3", "15 sc"])

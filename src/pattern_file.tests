@@ -1,6 +1,6 @@
 import ./design { Design }
 import ./round { Count, can_make }
-import ./samples { AnyJar, Space, pattern_of, respaced, tin, tin_file }
+import ./helpers/samples { AnyJar, Space, pattern_of, respaced, tin, tin_file }
 import ./suggestion
 
 const small_pot = """

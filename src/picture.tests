@@ -1,5 +1,4 @@
-import ./measurements
-import ./samples { AnyJar }
+import ./helpers/samples { AnyJar, measured_target, square_gauge }
 
 fn drawn(edges: [Edge], target: Target = :fixed(:jam_jar, none)) -> List<Text> {
   var frame = Frame.new((36, 16))
@@ -24,8 +23,6 @@ test "a wall that outgrows the jar stays in the picture" {
   expect drawn(tube(30, 100)).all(line => not line.is_blank())
 }
 
-fn measured(gauge: Str, profile: Str) -> Target { :mine(measurements.parse(gauge, profile)) }
-
 // How many columns and rows have dots.
 fn extent(lines: [Text]) -> (Int, Int) {
   widths = lines.map(line => line.trim().char_count()).filter(width => width > 0)
@@ -36,18 +33,18 @@ test "My jar is drawn in its real proportions, whatever the gauge" {
   // It's 10 across and 20 high, and a cell is twice as tall as it's wide. Its rings add a row.
   gauge =
     each("20 sts, 20 rnds per 10 cm", "10 sts, 40 rnds per 10 cm", "40 sts, 20 rnds per 10 cm")
-  (columns, rows) = extent(drawn([], measured(gauge, "31.42 at 0, 31.42 at 20")))
+  (columns, rows) = extent(drawn([], measured_target(gauge, "31.42 at 0, 31.42 at 20")))
   expect rows == 16 and 15 <= columns <= 16
 }
 
 test "a ridge is drawn to its full width, however thin it is" {
-  target = measured("20 sts, 20 rnds per 10 cm", "9 at 0, 9 at 2.01, 90 at 2.02, 9 at 2.03, 9 at 5")
+  target = measured_target(square_gauge, "9 at 0, 9 at 2.01, 90 at 2.02, 9 at 2.03, 9 at 5")
   expect extent(drawn([], target)).0 == 36
 }
 
 test "the rim of a shallow dish stays in the picture" {
   var frame = Frame.new((80, 3))
-  draw(edit frame, measured("20 sts, 20 rnds per 10 cm", "3 at 0, 150 at 0.5"), [], 0)
+  draw(edit frame, measured_target(square_gauge, "3 at 0, 150 at 0.5"), [], 0)
   lines = frame.text().lines().map(line => "{line}")
 
   // The ring spans the frame's 11 dots, which is 0.14 of its width, and a cell is two dots wide.

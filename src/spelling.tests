@@ -1,7 +1,7 @@
 // Types generated rounds in every spelling that NOTES.md allows. The text is put together without
 // `Round.shorthand`, and the stitches that it means are listed without `Round.new`.
 import ./round { Count, Stitch }
-import ./samples { Space, respaced }
+import ./helpers/samples { Space, respaced }
 import ./shorthand { Mistake, parse }
 
 // Most counts are small, so that most rounds fit, but every length of number is drawn.

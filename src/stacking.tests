@@ -1,4 +1,4 @@
-import ./samples { following, pattern_of }
+import ./helpers/samples { following, pattern_of }
 import ./shorthand
 
 fn flags(texts: [Str]) -> List<Flag?> {

@@ -1,4 +1,4 @@
-import ./samples { pattern_of }
+import ./helpers/samples { pattern_of }
 import ./shorthand
 import ./stacking
 

@@ -1,5 +1,4 @@
-import ./measurements
-import ./samples { tin, tin_profile }
+import ./helpers/samples { measured_target, tin, tin_profile }
 import ./wall { Edge }
 
 fn titles_from(start: Target) -> List<Text> {
@@ -19,7 +18,7 @@ test "My jar follows the bud vase, but only once it's measured" {
 
 test "My jar is finished within half a round of its rim" {
   (rounds, is_reached) = each(("24", true), ("24.5", true), ("24.51", false))
-  target = Target.mine(measurements.parse("20 sts, {rounds} rnds per 10 cm", tin_profile))
+  target = measured_target("20 sts, {rounds} rnds per 10 cm", tin_profile)
   expect target.outline().is_finished_by([Edge { count: 48, height: 24.0 * wall.round_height }])
     == is_reached
 }

@@ -1,12 +1,15 @@
 // A Session runs the view with no terminal.
 import ./design { Design }
+import ./helpers/keyboard {
+  backspace, clear_line, click_on_draft, down_arrow, drop_waiting, escape, left_arrow, measure,
+  next_target, open_form, page_down, page_up, pasted, redraw, shift_tab, take_back, up_arrow,
+}
+import ./helpers/samples {
+  Space, bottle, following, pattern_of, respaced, square_gauge, tin, tin_gauge, tin_profile,
+}
 import ./jar { Jar }
 import ./pattern_file
 import ./round { Round, Stitch }
-import ./samples {
-  Space, following, measure, open_form, pattern_of, respaced, square_gauge, tin, tin_gauge,
-  tin_profile,
-}
 import ./shorthand
 import ./target { Target }
 
@@ -92,7 +95,7 @@ test "a refused round stays to be mended" {
   var app = App {}
   expect press(edit app, "6 sc\rinc x5\r").contains("Not accepted. That uses 5 stitches")
   expect app.pattern.rounds.size == 1 and app.draft == "inc x5"
-  expect not press(edit app, "\x7f6").contains("Not accepted")
+  expect not press(edit app, "{backspace}6").contains("Not accepted")
   _ = press(edit app, "\r")
   expect app.pattern.available() == 12 and app.draft == ""
 }
@@ -117,20 +120,20 @@ test "the learner is told what the outline needs, and what the draft would do" {
 }
 
 test "Ctrl-T changes the target, and keeps the rounds" {
-  screen = screen_after("6 sc\r\x14")
+  screen = screen_after("6 sc\r{next_target}")
   expect screen.contains("Jam jar") and screen.contains("Round 2")
-  expect screen_after("\x14".repeat(4)).contains("Honey pot")
+  expect screen_after(next_target.repeat(4)).contains("Honey pot")
 }
 
 test "a finished jar isn't called finished once the target is taller" {
   keys = "\t\r".repeat(23) + "\t"
   expect screen_after(keys).contains("The jar is finished.")
-  screen = screen_after("{keys}\x14\x14")
+  screen = screen_after("{keys}{next_target}{next_target}")
   expect screen.contains("To follow the outline") and not screen.contains("The jar is finished.")
 }
 
 test "a wall that reaches the rim gets its score" {
-  screen = screen_after("\x14" + "42 sc\r".repeat(17))
+  screen = screen_after(next_target + "42 sc\r".repeat(17))
   expect screen.contains("Your jar has reached the rim!")
   expect screen.contains("It has 12 of 17 rounds on the outline, and no corners.")
 
@@ -318,7 +321,7 @@ test "Tab and Enter alone finish each fixed jar with just these counts" {
 }
 
 test "Tab doesn't make a corner that the same round would miss from another start" {
-  keys = each("\x14\x145 sc\r" + "\t\r".repeat(4), "6\t\r10\t\r14\t\r20\t\r")
+  keys = each("{next_target}{next_target}5 sc\r" + "\t\r".repeat(4), "6\t\r10\t\r14\t\r20\t\r")
   screen = screen_after(keys)
   expect screen.contains("stacks 2 inc on inc.") and not screen.contains("corners")
 }
@@ -375,9 +378,6 @@ test "no even round has fewer corners than Tab's, or as many with fewer stacks" 
   }
 }
 
-const take_back = "\x1a"
-const drop_waiting = "\x18"
-
 fn shorthands(app: App) -> List<Text> { app.pattern.rounds.map(round => round.shorthand()) }
 
 test "a round can be taken back and mended, and Enter works the later ones again" {
@@ -389,16 +389,19 @@ test "a round can be taken back and mended, and Enter works the later ones again
 }
 
 test "a round that was taken back is checked again" {
-  screen = screen_after("6 sc\r6 inc\r{take_back.repeat(2)}\x158 sc\r\r")
+  screen = screen_after("6 sc\r6 inc\r{take_back.repeat(2)}{clear_line}8 sc\r\r")
   expect screen.contains("Not accepted. That uses 6 stitches, but the last round made 8")
   expect screen_after(take_back).contains("There's no round to take back.")
 }
 
 test "a refused round leaves the rounds that were taken back waiting" {
   var app = App {}
-  _ = press(edit app, "6 sc\r6 inc\r6 dec\r{take_back.repeat(2)}\x15{each("5 sc", "6 dc")}\r")
+  _ = press(
+    edit app,
+    "6 sc\r6 inc\r6 dec\r{take_back.repeat(2)}{clear_line}{each("5 sc", "6 dc")}\r",
+  )
   expect app.complaint is not none
-  _ = press(edit app, "\x156 inc\r\r")
+  _ = press(edit app, "{clear_line}6 inc\r\r")
   expect shorthands(app) == ["6 sc", "6 inc", "6 dec"]
 }
 
@@ -421,8 +424,8 @@ test "Ctrl-X twice drops the waiting rounds and the draft, and with none waiting
 }
 
 test "Up brings back an earlier round" {
-  expect draft_after("6 sc\r3 dec\r\x1b[A") == "3 dec"
-    and draft_after("6 sc\r3 dec\r\x1b[A\x1b[A") == "6 sc"
+  expect draft_after("6 sc\r3 dec\r{up_arrow}") == "3 dec"
+    and draft_after("6 sc\r3 dec\r{up_arrow}{up_arrow}") == "6 sc"
 }
 
 const some_keys: List<Text> = [
@@ -431,10 +434,10 @@ const some_keys: List<Text> = [
   "\t\r",
   take_back,
   drop_waiting,
-  "\x14",
+  next_target,
   measure(tin_gauge, "9 at 0, 4 at 2"),
-  "\x15",
-  "\x1b[A",
+  clear_line,
+  up_arrow,
   "1",
   "6",
   "sc,",
@@ -447,15 +450,15 @@ const idle_keys: List<Text> = [
   "?",
   open_form,
   escape,
-  "\x1b[D",
-  "\x1b[B",
-  "\x1b[5~",
-  "\x1b[Z",
-  "\x1bOP",
-  "\x01",
-  "\x07",
-  "\x0c",
-  "\x1bx",
+  left_arrow,
+  down_arrow,
+  page_up,
+  shift_tab,
+  "\x1bOP",  // F1
+  "\x01",    // Ctrl-A
+  "\x07",    // Ctrl-G
+  redraw,
+  "\x1bx",  // Alt-X
 ]
 
 fn app_with_two_waiting() -> App {
@@ -478,9 +481,7 @@ test "whatever is pressed, only two Ctrl-X in a row leave fewer rounds" (choices
 }
 
 test "after one Ctrl-X, any other key does just what it would have done without it" {
-  key = each(
-    (some_keys + idle_keys + ["\x1b[200~sc\x1b[201~"]).filter(other => other != drop_waiting)
-  )
+  key = each((some_keys + idle_keys + [pasted("sc")]).filter(other => other != drop_waiting))
   var slipped = app_with_two_waiting(), steady = app_with_two_waiting()
   expect press(edit slipped, "{drop_waiting}{key}") == press(edit steady, key)
   expect slipped == steady
@@ -536,7 +537,7 @@ test "? shows the help, which leaves the draft alone" {
   var app = App {}
   expect press(edit app, "").contains("? help")
   expect press(edit app, "6 sc?").contains("Ctrl-T   changes the target jar")
-  screen = press(edit app, each("?", "\r", "\x1b"))
+  screen = press(edit app, each("?", "\r", escape))
   expect not screen.contains("How it works") and app.draft == "6 sc"
 }
 
@@ -550,17 +551,14 @@ test "the whole help shows at 80 by 24, with nothing beside it" {
 test "on a smaller screen, the help scrolls" {
   var app = App {}
   expect not press(edit app, "?", (80, 16)).contains("along a shoulder")
-  expect press(edit app, "\x1b[6~", (80, 16)).contains("along a shoulder")
+  expect press(edit app, page_down, (80, 16)).contains("along a shoulder")
 }
 
 test "the list comes back to its end when a round is added" {
-  page_up = "\x1b[5~"
   keys = "6 sc\r".repeat(14) + page_up
   expect not has_row(screen_after(keys), ["14 6 sc"])
   expect has_row(screen_after("{keys}6 sc\r"), ["15 6 sc"])
 }
-
-const escape = "\x1b"
 
 test "Ctrl-O opens a form whose fields show their examples, even once they're typed in" {
   expect screen_after("").contains("ctrl+o measure")
@@ -578,7 +576,7 @@ test "Enter in either field makes My jar the target, and the form then opens wit
   keys = "{open_form}20 STS,24 rnds per 10.0 cm\t24.00 at 0,  24 at 10{each("", "\t")}\r"
   expect press(edit app, keys).contains("My jar") and app == App { target: :mine(tin()) }
 
-  screen = press(edit app, "{each("", "\x14")}{open_form}")
+  screen = press(edit app, "{each("", next_target)}{open_form}")
   expect screen.contains("Gauge: {tin_gauge}") and screen.contains("height: {tin_profile} ")
 }
 
@@ -589,7 +587,7 @@ test "a refusal keeps what was typed and names the field, until that's mended" {
   expect screen.contains("Not accepted. Gauge: It has to end with its unit, cm or in.")
 
   // Each `press` starts with the focus on the first field.
-  expect not press(edit app, "\x7f\x7fcm").contains("Not accepted")
+  expect not press(edit app, "{backspace}{backspace}cm").contains("Not accepted")
   expect press(edit app, "\r").contains("Not accepted. Around at each height: Give 2 to 12")
   expect press(edit app, "\t, 24 at 10\r").contains("My jar")
 }
@@ -598,7 +596,10 @@ test "Esc closes the form with nothing changed, and forgets what was typed" {
   var app = App { target: each(Target.mine(tin()), Target.fixed(:jam_jar, tin()), target.first) }
   _ = press(edit app, "6 sc\r5 inc\r")
   (before, fresh) = (copy app, copy app)
-  _ = press(edit app, "{open_form}\x15{square_gauge}\t\x159 at 0{each("\r", ", 9 at 9")}{escape}")
+  _ = press(
+    edit app,
+    "{open_form}{clear_line}{square_gauge}\t{clear_line}9 at 0{each("\r", ", 9 at 9")}{escape}",
+  )
   expect app == before
 
   var reopened = fresh
@@ -614,16 +615,16 @@ test "the longest measurements can be read whole, with their refusal, and typed 
     and screen.contains("Esc closes")
     and not screen.contains("…")
 
-  _ = press(edit app, "\x15{tin_gauge}\t\x15{tin_profile}\r")
+  _ = press(edit app, "{clear_line}{tin_gauge}\t{clear_line}{tin_profile}\r")
   expect app.target == :mine(tin())
 }
 
 test "no key in the form changes the rounds, the waiting rounds or the draft" (choices: List<u8>) {
   var app = App { target: :fixed(:jam_jar, tin()) }
-  _ = press(edit app, "6 sc\r6 inc\r(sc, inc) x6\r{take_back}\x1512 s")
+  _ = press(edit app, "6 sc\r6 inc\r(sc, inc) x6\r{take_back}{clear_line}12 s")
   before = copy app
   keys = some_keys.filter(key => key.size < 9 and key != "\t\r")
-    + [open_form, escape, "?", "\x1b[B", "\x1b[Z", "\x1b[200~6 sc\r\x1b[201~", "\x1b[<0;9;19M"]
+    + [open_form, escape, "?", down_arrow, shift_tab, pasted("6 sc\r"), click_on_draft]
   for choice in choices.first_items(12) {
     opening = if app.form is none { open_form } else { "" }
     _ = press(edit app, "{opening}{keys[choice % keys.size]}")
@@ -667,7 +668,6 @@ test "Tab and Enter alone make the tin, and new measurements judge its rounds af
 
 const inch_gauge = "16 sts, 18 rnds per 4 in"
 const inch_jar = "9 at 0, 10.5 at 0.5, 10.5 at 3.5, 8.25 at 4.25, 8.25 at 5"
-const bottle = "30 at 0, 30 at 10, 9 at 10.2, 9 at 14"
 
 test "Tab and Enter alone finish a jar, a bottle and a dish, with every round on the outline" {
   (gauge, profile) = each(
@@ -699,7 +699,7 @@ test "a round may turn in flat along a bottle's shoulder, but not climb past it"
   base = List.filled_by(10, index => "{6 * index + 6}\t\r").join("")
   _ = press(edit app, measure(square_gauge, bottle) + base + "60 sc\r".repeat(20))
   expect press(edit app, "(8 sc, dec) x6").contains("It turns in flat, and is on the outline.")
-  expect press(edit app, "\x1560 sc").contains("and is 42 stitches too wide.")
+  expect press(edit app, "{clear_line}60 sc").contains("and is 42 stitches too wide.")
 }
 
 test "My jar shows the real size at the top round, or at a draft that would be accepted" {
@@ -712,7 +712,7 @@ test "My jar shows the real size at the top round, or at a draft that would be a
 
   remeasured = press(edit app, measure("20 sts, 25 rnds per 10 cm", tin_profile))
   expect remeasured.contains("24.0 cm around, 9.6 cm high")
-  expect not press(edit app, "\x14").contains("around,")
+  expect not press(edit app, next_target).contains("around,")
 }
 
 test "the real size is in the gauge's unit" {

@@ -1,4 +1,4 @@
-import ./samples { pattern_of }
+import ./helpers/samples { pattern_of }
 
 fn heights(rounds: [Str]) -> List<Text> {
   edges(pattern_of(rounds).rounds).map(edge => edge.height.to_fixed(1))

@@ -1,9 +1,10 @@
-// Helpers that the tests share.
-import ./measurements { Gauge, Measurement, Measurements, Number, Positive }
-import ./pattern { Pattern }
-import ./round { Stitch }
-import ./shorthand
-import ./wall { Edge }
+// Patterns, jars and text that the tests share.
+import ../measurements { Gauge, Measurement, Measurements, Number, Positive }
+import ../pattern { Pattern }
+import ../round { Stitch }
+import ../shorthand
+import ../target { Target }
+import ../wall { Edge }
 
 pub fn pattern_of(rounds: [Str]) -> Pattern {
   var pattern = Pattern.new()
@@ -67,13 +68,15 @@ pub const tin_file = """
 
   """
 
-pub const open_form = "\x0f"
-
-// The keys that open the form, type over both fields and press Enter.
-pub fn measure(gauge: Str, profile: Str) -> Text { "{open_form}\x15{gauge}\t\x15{profile}\r" }
-
 // A stitch is half a centimeter wide, and a round is as tall.
 pub const square_gauge = "20 sts, 20 rnds per 10 cm"
+
+// In that gauge, its shoulder turns in from 60 stitches at 20 rounds to 18 stitches at 20.4.
+pub const bottle = "30 at 0, 30 at 10, 9 at 10.2, 9 at 14"
+
+pub fn measured_target(gauge: Str, profile: Str) -> Target {
+  :mine(measurements.parse(gauge, profile))
+}
 
 type Percent = Int where 0 <= it <= 100
 type Shares = List<(Percent, u16)> where 1 <= it.size <= 11
