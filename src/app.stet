@@ -2,7 +2,6 @@
 import ./design { Design }
 import ./measurements { Mistake }
 import ./pattern { Pattern, may_follow }
-import ./pattern_file
 import ./round { Count, Round, can_make, max_stitches, spelled }
 import ./shorthand { Entry }
 import ./spread { is_even, is_even_round }

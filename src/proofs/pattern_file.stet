@@ -1,8 +1,6 @@
 // Why a saved pattern splits into the lines that were written, and how each of those is read.
 part of pattern_file
 
-import ../design
-
 spec fn is_one_line(line: [u8]) -> Bool {
   every byte in line { ' ' <= byte < 128 }
 }
