@@ -1,87 +1,16 @@
 // These tests run the real main on a simulated machine.
-import tasks
-import extra/tui
-import server/scenarios {
-  HostProcess, becomes_true, main_host, read_file, remove_file, start_command, write_file,
-}
+import server/scenarios { HostProcess, becomes_true, main_host, read_file, remove_file, write_file }
 import ./helpers/keyboard {
-  clear_line, drop_waiting, escape, interrupt, left_arrow, measure, next_target, open_form, pasted,
-  quit, redraw, take_back,
+  clear_line, drop_waiting, escape, interrupt, left_arrow, measure, measure_tin, next_target,
+  open_form, pasted, quit, redraw, take_back,
 }
-import ./helpers/samples { flask_profile, square_gauge, tin_file, tin_gauge, tin_profile }
-
-fn screen(app: HostProcess) -> Text {
-  var pane = tui.Pane.new(80, 24, 0)
-  _ = pane.push(app.terminal_output().bytes)
-  pane.frame(0).text()
+import ./helpers/machine {
+  end_run, fail_after, mend_disk, press_and_see, press_and_settle, saved_rounds, saved_text,
+  saved_title, screen_of, start_run, wait_for,
 }
-
-fn start(arguments: Str = "") -> HostProcess { start_command(arguments, has_terminal: true) }
-
-// Types the keys, and waits for the screen to show the text.
-fn press(app: HostProcess, keys: Str, expected: Str) {
-  app.type_text(keys)
-  expect becomes_true(5s, () => screen(app).contains(expected))
+import ./helpers/samples {
+  finished_tin, flask_profile, ring, square_gauge, tin_base, tin_file, tin_gauge, tin_profile,
 }
-
-// Types the keys, and leaves time for the save that may follow.
-fn press_and_settle(app: HostProcess, keys: Str) {
-  app.type_text(keys)
-  _ = tasks.sleep(100ms)
-}
-
-fn finish(app: HostProcess, keys: Str = quit) -> Int? {
-  app.type_text(keys)
-  app.wait_for_exit(5s)
-}
-
-fn saved_rounds(name: Str = "jar.txt") -> List<Text> {
-  text = read_file(name) else return []
-  text.lines().filter(line => line.starts_with("Rnd")).map(line => "{line}")
-}
-
-fn saved_title() -> Text? { "{try (try read_file("jar.txt")).lines().first()}" }
-
-// The disk fails once this many more syncs have worked. A save's second sync comes after the file
-// has been replaced.
-fn fail_after(good_syncs: Int) {
-  main_host().edit_disk(disk => disk.syncs_before_failure = good_syncs)
-}
-
-fn mend_disk() {
-  main_host().edit_disk(disk => disk.syncs_before_failure = none)
-}
-
-const ring = "Rnd 1: 6 sc in a magic ring (6)"
-
-test "each round is saved at once, and the next run carries on" with scenarios {
-  scenarios.run(main, autostart: false, () => {
-    first = start("pot.txt")
-    press(first, "{next_target}6 sc\r5 inc\r", "Not accepted")
-    expect becomes_true(50ms, () => saved_rounds("pot.txt") == [ring])
-    first.signal(:kill)
-
-    second = start("pot.txt")
-    press(second, "", "Jam jar")
-    press(second, "\t\r", "Round 3")
-    expect finish(second) == 0 and screen(second).contains("Your pattern is in pot.txt")
-    expect saved_rounds("pot.txt") == [ring, "Rnd 2: 6 inc (12)"]
-  })
-}
-
-test "a change of target, or a round that's taken back, is saved at once" with scenarios {
-  scenarios.run(main, autostart: false, () => {
-    app = start()
-    press(app, "6 sc\r6 inc\r", "Round 3")
-    expect becomes_true(50ms, () => saved_rounds().size == 2)
-    press(app, next_target, "Jam jar")
-    expect becomes_true(50ms, () => saved_title() == "Crochet a Jar by Numbers: Jam jar")
-    press(app, take_back, "Round 2")
-    expect becomes_true(50ms, () => saved_rounds() == [ring])
-  })
-}
-
-fn saved_text() -> Text { read_file("jar.txt") else panic("there's no file") }
 
 const four_rounds = "6 sc\r6 inc\r(sc, inc) x6\r(inc, 2 sc) x6\r"
 
@@ -95,597 +24,14 @@ const two_waiting = """
 
   """
 
-test "rounds that were taken back are saved, and the next run offers them" with scenarios {
-  scenarios.run(main, autostart: false, () => {
-    first = start()
-    press_and_settle(first, four_rounds)
-    whole = saved_text()
-    expect finish(first, "{take_back}{take_back}{quit}") == 0
-    expect saved_text().ends_with(two_waiting)
-
-    second = start()
-    press(second, "", "Round 3")
-    expect screen(second).contains("(sc, inc) x6") and screen(second).contains("2 waiting")
-    press_and_settle(second, "\r\r")
-    expect saved_text() == whole and not screen(second).contains("waiting")
-  })
-}
-
-test "a waiting round that no longer fits still waits, until it's dropped" with scenarios {
-  scenarios.run(main, autostart: false, () => {
-    expect finish(start(), "{four_rounds}{take_back}{take_back}{quit}") == 0
-    expect finish(start(), "{clear_line}12 sc\r{quit}") == 0
-    saved = saved_text()
-    expect saved.ends_with("Rnd 3: 12 sc (12)\n\nTaken back, to work again:\n- (inc, 2 sc) x6\n")
-
-    app = start()
-    press_and_settle(app, "\r")
-    expect screen(app).contains("Not accepted. That uses 18 stitches, but the last round made 12")
-    expect screen(app).contains("1 waiting") and saved_text() == saved
-    press_and_settle(app, drop_waiting.repeat(2))
-    expect not screen(app).contains("(inc, 2 sc) x6")
-      and saved_text().ends_with("Rnd 3: 12 sc (12)\n")
-  })
-}
-
-test "round 1 can wait too, and its line is checked when it's read" with scenarios {
-  scenarios.run(main, autostart: false, () => {
-    first = start()
-    expect finish(first, "6 sc\r{take_back}{quit}") == 0
-    expect screen(first).contains("Your pattern is in jar.txt")
-    saved = saved_text()
-    expect saved_rounds() == [] and saved.ends_with("\n- 6 sc\n")
-    expect finish(start(), "\r{quit}") == 0 and saved_text().ends_with("{ring}\n")
-
-    edited = saved.replace("- 6 sc", "- 6 dc")
-    write_file("jar.txt", edited)
-    refused = start()
-    expect refused.wait_for_exit(5s) == 1 and saved_text() == edited
-    expect screen(refused).contains("jar.txt, line 8: \"dc\" isn't a stitch.")
-  })
-}
-
-test "a round that's pasted with a no-break space is saved with a plain one" with scenarios {
-  scenarios.run(main, autostart: false, () => {
-    expect finish(start(), pasted("6\u{a0}sc") + "\r{quit}") == 0 and saved_rounds() == [ring]
-  })
-}
-
-test "nothing is saved until there's a change" with scenarios {
-  scenarios.run(main, autostart: false, () => {
-    app = start()
-    press(app, "6 sc", "Press Enter")
-    expect finish(app) == 0 and read_file("jar.txt") is none
-  })
-}
-
-test "a round that's typed just before quitting is saved" with scenarios {
-  scenarios.run(main, autostart: false, () => {
-    (key, exit_code) = each((quit, 0), ("?{quit}", 0), (interrupt, 130))
-    app = start()
-    press(app, "", "Round 1")
-    expect finish(app, "6 sc\r{key}") == exit_code and saved_rounds() == [ring]
-  })
-}
-
-test "a file that isn't a pattern is left alone" with scenarios {
-  scenarios.run(main, autostart: false, () => {
-    write_file("jar.txt", "shopping list")
-    app = start()
-    expect app.wait_for_exit(5s) == 1 and read_file("jar.txt") == "shopping list"
-    expect screen(app).contains("jar.txt, line 1: That isn't the title of a jar pattern.")
-  })
-}
-
-test "of two runs on one file, one saves and the other prints its pattern" with scenarios {
-  scenarios.run(main, autostart: false, () => {
-    runs = [start(), start()]
-    for app in runs { press(app, "", "Round 1") }
-    runs[0].type_text("6 sc\r")
-    runs[1].type_text("8 sc\r")
-    expect becomes_true(5s, () => runs.any(app => screen(app).contains("Not saved")))
-
-    lines = [ring, "Rnd 1: 8 sc in a magic ring (8)"]
-    winner = lines.find_where(line => saved_rounds() == [line]) else panic("neither was saved")
-    loser = runs[1 - winner]
-    expect screen(loser).contains("Not saved: another program has changed jar.txt")
-    expect finish(runs[winner]) == 0 and finish(loser) == 1
-    expect screen(loser).contains(lines[1 - winner]) and saved_rounds() == [lines[winner]]
-  })
-}
-
-test "a save isn't refused if another run has already saved the same pattern" with scenarios {
-  scenarios.run(main, autostart: false, () => {
-    runs = [start(), start()]
-    for app in runs { press(app, "", "Round 1") }
-    for app in runs { press_and_settle(app, "6 sc\r") }
-    for app in runs {
-      expect not screen(app).contains("Not saved") and finish(app) == 0
-    }
-
-    expect saved_rounds() == [ring]
-  })
-}
-
-test "a refused save doesn't let a run overwrite the same text from another run" with scenarios {
-  scenarios.run(main, autostart: false, () => {
-    (first, second) = (start(), start())
-    for app in [first, second] { press(app, "", "Round 1") }
-    press_and_settle(first, "8 sc\r")
-    press(second, "6 sc\r", "Not saved")
-    press_and_settle(second, "6 sc\r")
-
-    press_and_settle(first, "{take_back}{clear_line}6 sc\r")
-    expect saved_rounds() == [ring]
-    press_and_settle(second, "6 inc\r")
-    expect saved_rounds() == [ring] and screen(second).contains("Not saved")
-  })
-}
-
-test "a save that fails is reported, and the next one catches up" with scenarios {
-  scenarios.run(main, autostart: false, () => {
-    app = start()
-    press(app, "6 sc\r", "Round 2")
-    expect becomes_true(1s, () => saved_rounds() == [ring])
-
-    fail_after(each(0, 1))
-    press(app, "6 inc\r", "Not saved")
-    mend_disk()
-    press(app, "12 sc\r", "Round 4")
-    expect becomes_true(
-      1s,
-      () => not screen(app).contains("Not saved") and saved_rounds().size == 3,
-    )
-    expect finish(app) == 0
-  })
-}
-
 // Saves the ring, and then fails to save a second round.
 fn start_with_failed_save(good_syncs: Int) -> HostProcess {
-  app = start()
-  press(app, "6 sc\r", "Round 2")
+  app = start_run()
+  press_and_see(app, "6 sc\r", "Round 2")
   expect becomes_true(1s, () => saved_rounds() == [ring])
   fail_after(good_syncs)
-  press(app, "6 inc\r", "Not saved")
+  press_and_see(app, "6 inc\r", "Not saved")
   app
-}
-
-test "a failed save is tried again, however the program is ended" with scenarios {
-  scenarios.run(main, autostart: false, () => {
-    app = start_with_failed_save(0)
-    mend_disk()
-    if each(true, false) {
-      app.signal(each(:term, :hup))
-    } else {
-      app.type_text(each(quit, interrupt))
-    }
-
-    expect app.wait_for_exit(5s) is not none and saved_rounds() == [ring, "Rnd 2: 6 inc (12)"]
-  })
-}
-
-test "quitting undoes a failed save that replaced the file, if its round was taken back"
-    with scenarios {
-  scenarios.run(main, autostart: false, () => {
-    app = start_with_failed_save(1)
-    expect saved_rounds().size == 2
-
-    // The save of the shorter pattern either fails too, or hasn't begun.
-    is_hurried = each(true, false)
-    if not is_hurried {
-      press(app, take_back, "Round 2")
-      expect not becomes_true(1s, () => saved_rounds().size != 2)
-    }
-
-    mend_disk()
-    expect finish(app, if is_hurried { "{take_back}{quit}" } else { quit }) == 0
-    expect saved_rounds() == [ring]
-  })
-}
-
-test "a pattern that still can't be saved on quitting is printed" with scenarios {
-  scenarios.run(main, autostart: false, () => {
-    app = start_with_failed_save(0)
-    expect finish(app) == 1 and saved_rounds() == [ring]
-    expect screen(app).contains("{ring}\nRnd 2: 6 inc (12)")
-  })
-}
-
-test "a file that appears or changes during a run is left alone" with scenarios {
-  scenarios.run(main, autostart: false, () => {
-    app = start()
-    press(app, "", "Round 1")
-    if each(true, false) {
-      press(app, next_target, "Jam jar")
-      expect becomes_true(1s, () => saved_title() is not none)
-    }
-
-    write_file("jar.txt", "shopping list")
-    press(app, "6 sc\r", "Not saved: another program has changed jar.txt")
-    expect finish(app) == 1 and read_file("jar.txt") == "shopping list"
-  })
-}
-
-test "a file that's been deleted since the last save is put back on quitting" with scenarios {
-  scenarios.run(main, autostart: false, () => {
-    app = start()
-    press_and_settle(app, "6 sc\r")
-    remove_file("jar.txt")
-    expect finish(app) == 0 and saved_rounds() == [ring]
-    expect screen(app).trim() == "Your pattern is in jar.txt"
-  })
-}
-
-test "with no rounds, a deleted file only comes back if a save is still owed" with scenarios {
-  scenarios.run(main, autostart: false, () => {
-    app = start()
-    press(app, "", "Round 1")
-    is_refused = each(true, false)
-    if is_refused { write_file("jar.txt", "hello") }
-    press_and_settle(app, next_target)
-    remove_file("jar.txt")
-    expect finish(app) == 0 and (saved_title() is not none) == is_refused
-  })
-}
-
-test "a pattern is printed on quitting if its file was changed, or can't be put back"
-    with scenarios {
-  scenarios.run(main, autostart: false, () => {
-    app = start()
-    press_and_settle(app, each("6 sc\r", "6 sc\r6 inc\r{take_back}"))
-    expect saved_rounds() == [ring]
-    saved = saved_text()
-
-    left: Text? = each(none, some("hello"))
-    if left is some(text) {
-      write_file("jar.txt", text)
-    } else {
-      remove_file("jar.txt")
-      fail_after(0)
-    }
-
-    expect finish(app) == 1 and read_file("jar.txt") == left
-    expect app.terminal_output().replace("\r", "").contains(saved)
-    expect screen(app).contains(ring) and not screen(app).contains("Your pattern is in")
-  })
-}
-
-test "a file that can't be read isn't taken for an empty one" with scenarios {
-  scenarios.run(main, autostart: false, () => {
-    write_file("jar.txt", [u8(0xff), 0xfe])
-    if each(true, false) { main_host().edit_disk(disk => disk.denied = ["jar.txt"]) }
-    expect start().wait_for_exit(5s) == 1
-  })
-}
-
-test "a crash or a failing disk leaves a whole pattern" with scenarios {
-  rounds: List<Text> = [ring, "Rnd 2: 6 inc (12)", "Rnd 3: 12 sc (12)"]
-  scenarios.run(main, autostart: false, () => {
-    expect finish(start(), "6 sc\r{quit}") == 0
-    exit_code = simulate(() => finish(start(), "6 inc\r12 sc\r{quit}"))
-
-    saved = saved_rounds()
-    expect saved.size >= 1 and saved == rounds[..saved.size]
-    if exit_code == 0 { expect saved == rounds }
-  })
-}
-
-const measure_tin = measure(tin_gauge, tin_profile)
-
-test "measurements are saved in one spelling, and the next run carries on" with scenarios {
-  scenarios.run(main, autostart: false, () => {
-    typed = measure("20 STS,24 rnds per 10.0 cm", "24.00 at 0,  24 at 10")
-    expect finish(start(), "{typed}6 sc\r{quit}") == 0 and saved_text() == tin_file
-
-    app = start()
-    press(app, "", "3.0 cm around, 0.0 cm high")
-    expect screen(app).contains("My jar")
-  })
-}
-
-test "after only refusals and Esc, the target is the same and there's no file" with scenarios {
-  scenarios.run(main, autostart: false, () => {
-    app = start()
-    press(app, measure(square_gauge, "2.99 at 0, 24 at 10"), "Not accepted. Around at each height")
-    press(app, "\t{clear_line}0 sts, 20 rnds per 10 cm\r", "Not accepted. Gauge")
-    if each(true, false) { press(app, escape, "Honey pot") }
-    expect finish(app) == 0 and read_file("jar.txt") is none
-  })
-}
-
-test "measuring leaves the rounds and the draft, and is kept under another target" with scenarios {
-  scenarios.run(main, autostart: false, () => {
-    first = start()
-    press(first, "6 sc\r6 inc\r(sc, inc) x6\r{take_back}{clear_line}12 s", "1 waiting")
-    press(first, "{open_form}{take_back}{drop_waiting}{measure_tin}", "6.0 cm around")
-    expect screen(first).contains("Round 3 (1 waiting)") and screen(first).contains("│ 12 s ")
-    press(first, next_target, "Honey pot")
-    expect not screen(first).contains("cm around") and finish(first) == 0
-    expect saved_text()
-      == tin_file.replace("My jar", "Honey pot")
-        + "Rnd 2: 6 inc (12)\n\nTaken back, to work again:\n- (sc, inc) x6\n"
-
-    second = start()
-    press(second, next_target.repeat(4), "My jar")
-    press(second, open_form, "height: {tin_profile}")
-  })
-}
-
-test "Ctrl-Z doesn't suspend the program in the form or the help" with scenarios {
-  scenarios.run(main, autostart: false, () => {
-    app = start()
-    press_and_settle(app, each(open_form, "?", "{open_form}?"[..]))
-    drawn = app.terminal_output()
-    press_and_settle(app, take_back)
-    expect app.terminal_output() == drawn and finish(app) == 0
-  })
-}
-
-test "measurements alone are put back on quitting, or else printed" with scenarios {
-  scenarios.run(main, autostart: false, () => {
-    app = start()
-    press_and_settle(app, measure_tin)
-    saved = saved_text()
-    expect saved == tin_file.replace("{ring}\n", "")
-
-    remove_file("jar.txt")
-    if each(true, false) {
-      expect finish(app) == 0 and saved_text() == saved
-    } else {
-      write_file("jar.txt", "hello")
-      expect finish(app) == 1 and saved_text() == "hello"
-      expect app.terminal_output().replace("\r", "").contains(saved)
-    }
-  })
-}
-
-test "measurements that were edited by hand are checked at the start" with scenarios {
-  scenarios.run(main, autostart: false, () => {
-    (gauge, profile) = ("Gauge: {tin_gauge}\n", "Around at each height: {tin_profile}\n")
-    (edited, number) = each(
-      (tin_file.replace("24 at 10", "24 at 0"), 7),
-      (tin_file.replace(gauge, ""), 6),
-      (tin_file.replace(profile, ""), 6),
-      (tin_file.replace(gauge + profile, ""), 1),
-    )
-    write_file("jar.txt", edited)
-    refused = start()
-    expect refused.wait_for_exit(5s) == 1 and saved_text() == edited
-    expect screen(refused).contains("jar.txt, line {number}: ")
-
-    write_file("jar.txt", tin_file.replace("24 at 10", "24 at 12"))
-    press(start(), open_form, "24 at 0, 24 at 12")
-  })
-}
-
-test "a bad round is named first, then a bad waiting round, and then bad measurements"
-    with scenarios {
-  scenarios.run(main, autostart: false, () => {
-    expect finish(start(), "{measure_tin}6 sc\r6 inc\r{take_back}{quit}") == 0
-    saved = saved_text()
-    mistakes = [(9, "(6)", "(7)"), (12, "- 6 inc", "- 6 dc"), (7, "24 at 10", "24 at 0")]
-    for mended, (line_number, _, _) in mistakes {
-      var edited = copy saved
-      for (_, right, wrong) in mistakes[mended..] { edited = edited.replace(right, wrong) }
-      write_file("jar.txt", edited)
-      refused = start()
-      expect refused.wait_for_exit(5s) == 1 and saved_text() == edited
-      expect screen(refused).contains("jar.txt, line {line_number}: ")
-    }
-  })
-}
-
-const tin_base = tin_file + """
-  Rnd 2: 6 inc (12)
-  Rnd 3: (sc, inc) x6 (18)
-  Rnd 4: (inc, 2 sc) x6 (24)
-  Rnd 5: (3 sc, inc) x6 (30)
-  Rnd 6: (sc, inc, 3 sc) x6 (36)
-  Rnd 7: (5 sc, inc) x6 (42)
-  Rnd 8: (2 sc, inc, 4 sc) x6 (48)
-
-  """
-
-const finished_tin = "{tin_base}Rnds 9-32: 48 sc (48)\n\nFasten off.\n"
-
-test "the tin's wall is saved on one line, and the next run lists each round" with scenarios {
-  scenarios.run(main, autostart: false, () => {
-    expect finish(start(), measure_tin + "\t\r".repeat(32) + quit) == 0
-    expect saved_text() == finished_tin
-
-    app = start()
-    press(app, "", "Round 33")
-    for shown in ["│ 31 48 sc ", "│ 32 48 sc ", "24.0 cm around, 10.0 cm high"] {
-      expect screen(app).contains(shown)
-    }
-  })
-}
-
-test "only two or more straight rounds share a line" with scenarios {
-  scenarios.run(main, autostart: false, () => {
-    app = start()
-    press_and_settle(app, "6 sc\r6 sc\r")
-    expect saved_text().ends_with("{ring}\nRnd 2: 6 sc (6)\n")
-    press_and_settle(app, "sc x6\r6 inc\r12 sc\r(4 sc) x3\r")
-    expect saved_rounds()
-      == [ring, "Rnds 2-3: 6 sc (6)", "Rnd 4: 6 inc (12)", "Rnds 5-6: 12 sc (12)"]
-  })
-}
-
-test "Ctrl-Z takes one round from a shared line, and each waits on its own" with scenarios {
-  scenarios.run(main, autostart: false, () => {
-    write_file("jar.txt", finished_tin)
-    app = start()
-    press_and_settle(app, take_back.repeat(2))
-    expect saved_text()
-      == "{tin_base}Rnds 9-30: 48 sc (48)\n\nTaken back, to work again:\n- 48 sc\n- 48 sc\n"
-    press_and_settle(app, "\r\r")
-    expect saved_text() == finished_tin
-  })
-}
-
-test "a wall can be made lower or taller by hand" with scenarios {
-  scenarios.run(main, autostart: false, () => {
-    (numbers, next, height) = each(("9-20", 21, "5.0"), ("9-208", 209, "83.3"))
-    write_file("jar.txt", finished_tin.replace("9-32", numbers))
-    app = start()
-    press(app, "", "Round {next}")
-    expect screen(app).contains("24.0 cm around, {height} cm high")
-  })
-}
-
-test "a bad Rnds line is named at the start, and its file is left alone" with scenarios {
-  scenarios.run(main, autostart: false, () => {
-    edited = if each(true, false) {
-      numbers =
-        each("10-32", "8-32", "9-9", "9-8", "9-", "9-209", "9-3200", "9-99999999999999999999")
-      finished_tin.replace("9-32", numbers)
-    } else {
-      finished_tin.replace("48 sc (48)", "48 sc (49)")
-    }
-
-    write_file("jar.txt", edited)
-    refused = start()
-    expect refused.wait_for_exit(5s) == 1 and saved_text() == edited
-    expect screen(refused).contains("jar.txt, line 17: ")
-  })
-}
-
-test "a file with a line for each round stays as it is until there's a change" with scenarios {
-  scenarios.run(main, autostart: false, () => {
-    wall = List.filled_by(24, index => "Rnd {index + 9}: 48 sc (48)\n").join("")
-    spelled_out = "{tin_base}{wall}\nFasten off.\n"
-    write_file("jar.txt", spelled_out)
-    expect finish(start()) == 0 and saved_text() == spelled_out
-    expect finish(start(), "48 sc\r{quit}") == 0
-    expect saved_text() == finished_tin.replace("9-32", "9-33")
-  })
-}
-
-test "a wall that can't be saved is printed on one line" with scenarios {
-  scenarios.run(main, autostart: false, () => {
-    write_file("jar.txt", finished_tin)
-    fail_after(0)
-    app = start()
-    expect finish(app, "48 sc\r{quit}") == 1 and saved_text() == finished_tin
-    expect app.terminal_output().replace("\r", "").contains(finished_tin.replace("9-32", "9-33"))
-  })
-}
-
-test "the flask is fastened off once its mouth fits, and stays so" with scenarios {
-  scenarios.run(main, autostart: false, () => {
-    app = start()
-    press_and_settle(app, measure(tin_gauge, flask_profile) + "\t\r".repeat(32))
-    expect saved_text() == "{tin_base}Rnds 9-32: 48 sc (48)\n".replace(tin_profile, flask_profile)
-    expect screen(app).contains("To follow the outline, make 42, which is 6 fewer.")
-
-    for ending in ["(42)\n", "(36)\n", "(30)\n", "(24)\n\nFasten off.\n"] {
-      press_and_settle(app, "\t\r")
-      expect saved_text().ends_with(ending)
-    }
-
-    expect screen(app).contains("12.0 cm around, 10.0 cm high")
-    expect screen(app).contains("36 of 36 rounds on the outline")
-    press_and_settle(app, "(3 sc, inc) x6\r")
-    expect saved_text().ends_with("Rnd 37: (3 sc, inc) x6 (30)\n\nFasten off.\n")
-    press_and_settle(app, take_back.repeat(2))
-    expect not saved_text().contains("Fasten off.")
-  })
-}
-
-test "a flask that was fastened off too wide opens unfinished" with scenarios {
-  scenarios.run(main, autostart: false, () => {
-    tube = finished_tin.replace(tin_profile, flask_profile)
-    write_file("jar.txt", tube)
-    first = start()
-    press(first, "", "Round 33")
-    press(first, "\t", "Uses all 48 and makes 42.")
-    expect finish(first) == 0 and saved_text() == tube
-
-    second = start()
-    press_and_settle(second, "24 dec\r")
-    expect saved_text().ends_with("Rnd 33: 24 dec (24)\n\nFasten off.\n")
-    expect screen(second).contains("32 of 33 rounds on the outline")
-  })
-}
-
-test "the same outline is judged and finished differently as My jar and as a fixed jar"
-    with scenarios {
-  scenarios.run(main, autostart: false, () => {
-    jam_jar = "36 at 0, 41 at 8, 42 at 16, 42 at 64, 40 at 72, 34 at 80, 32 at 88, 32 at 96"
-    app = start()
-    press_and_settle(app, measure("60 sts, 10 rnds per 60 cm", jam_jar) + "42 sc\r".repeat(13))
-    press(app, "42 sc", "is 4 stitches too wide")
-    press(app, next_target.repeat(2), "is 7 stitches too wide")
-    press_and_settle(app, "\r" + "42 sc\r".repeat(3))
-    expect screen(app).contains("Jam jar") and saved_text().ends_with("\nFasten off.\n")
-
-    press_and_settle(app, next_target.repeat(3))
-    expect screen(app).contains("My jar") and not saved_text().contains("Fasten off.")
-    expect screen(app).contains("To follow the outline, make 36, which is 6 fewer.")
-  })
-}
-
-test "Ctrl-X asks before it drops the waiting rounds" with scenarios {
-  scenarios.run(main, autostart: false, () => {
-    first = start()
-    press_and_settle(first, measure_tin + "\t\r".repeat(32) + take_back.repeat(26))
-    saved = saved_text()
-    press_and_settle(first, drop_waiting)
-    expect saved_text() == saved and screen(first).contains("│ (5 sc, inc) x6 ")
-    expect screen(first).contains("Press Ctrl-X again to drop 26 waiting rounds.")
-    press(first, take_back, "(27 waiting)")
-    press(first, drop_waiting, "Press Ctrl-X again to drop 27 waiting rounds.")
-    expect finish(first) == 0
-
-    second = start()
-    press(second, "", "(27 waiting)")
-    press(second, drop_waiting, "Press Ctrl-X again to drop 27 waiting rounds.")
-    press_and_settle(second, drop_waiting)
-    expect screen(second).contains("│ shorthand, like")
-    expect saved_text().ends_with("Rnd 5: (3 sc, inc) x6 (30)\n")
-
-    // The save that follows Ctrl-Z doesn't call it off.
-    press_and_settle(second, "{take_back}{drop_waiting}")
-    expect screen(second).contains("Press Ctrl-X again to drop 1 waiting round.")
-  })
-}
-
-test "Ctrl-X's question hides a refusal until it's called off, and outlasts a resize"
-    with scenarios {
-  scenarios.run(main, autostart: false, () => {
-    (refusal, question) =
-      ("Not accepted. That uses 5", "Press Ctrl-X again to drop 1 waiting round.")
-    app = start()
-    press(app, "6 sc\r6 inc\r{take_back}{clear_line}5 inc\r", refusal)
-    press(app, drop_waiting, question)
-    expect not screen(app).contains(refusal)
-    press(app, left_arrow, refusal)
-    press(app, drop_waiting, question)
-
-    drawn = app.terminal_output().size
-    app.resize(70, 24)
-    expect becomes_true(5s, () => app.terminal_output()[drawn..].contains(question))
-    press_and_settle(app, drop_waiting)
-    expect saved_text().ends_with("{ring}\n")
-  })
-}
-
-test "Ctrl-L, which only redraws, calls off a drop too" with scenarios {
-  scenarios.run(main, autostart: false, () => {
-    expect finish(start(), "6 sc\r{take_back}{drop_waiting}{redraw}{drop_waiting}{quit}") == 0
-    expect saved_text().ends_with("\n- 6 sc\n")
-  })
-}
-
-test "a closing (6 sc) is round 1's count, whether it's typed or in the file" with scenarios {
-  scenarios.run(main, autostart: false, () => {
-    typed = each("6 sc (6 sc)", "6 sc in a magic ring (6 sc)")
-    expect finish(start(), "{typed}\r{quit}") == 0 and saved_rounds() == [ring]
-
-    write_file("jar.txt", saved_text().replace(ring, "Rnd 1: {typed}"))
-    press(start(), "", "Use exactly 6 stitches.")
-  })
 }
 
 // What the learner should have, worked out from counts alone.
@@ -821,28 +167,635 @@ type Edits = List<Edit> where it.size <= 4
 
 // In an `outage` the disk fails while the edits are made, and is mended just before quitting.
 type Action = change(Edit) | restart | crash | outage(replaces_file: Bool, Edits)
+
 type Actions = List<Action> where it.size <= 10
+
+// What can happen to a file that two runs have open.
+type Event = first_run(Edit) | second_run(Edit) | removed | overwritten
+
+type Events = List<Event> where it.size <= 8
+type Leaving = ctrl_q | ctrl_c | hangup | terminate
+
+test "each round is saved at once, and the next run carries on" with scenarios {
+  scenarios.run(main, autostart: false, () => {
+    first = start_run("pot.txt")
+    press_and_see(first, "{next_target}6 sc\r5 inc\r", "Not accepted")
+    expect becomes_true(50ms, () => saved_rounds("pot.txt") == [ring])
+    first.signal(:kill)
+
+    second = start_run("pot.txt")
+    wait_for(second, "Jam jar")
+    press_and_see(second, "\t\r", "Round 3")
+    expect end_run(second) == 0 and screen_of(second).contains("Your pattern is in pot.txt")
+    expect saved_rounds("pot.txt") == [ring, "Rnd 2: 6 inc (12)"]
+  })
+}
+
+test "a change of target, or a round that's taken back, is saved at once" with scenarios {
+  scenarios.run(main, autostart: false, () => {
+    app = start_run()
+    press_and_see(app, "6 sc\r6 inc\r", "Round 3")
+    expect becomes_true(50ms, () => saved_rounds().size == 2)
+    press_and_see(app, next_target, "Jam jar")
+    expect becomes_true(50ms, () => saved_title() == "Crochet a Jar by Numbers: Jam jar")
+    press_and_see(app, take_back, "Round 2")
+    expect becomes_true(50ms, () => saved_rounds() == [ring])
+  })
+}
+
+test "rounds that were taken back are saved, and the next run offers them" with scenarios {
+  scenarios.run(main, autostart: false, () => {
+    first = start_run()
+    press_and_settle(first, four_rounds)
+    whole = saved_text()
+    expect end_run(first, "{take_back}{take_back}{quit}") == 0
+    expect saved_text().ends_with(two_waiting)
+
+    second = start_run()
+    wait_for(second, "Round 3")
+    expect screen_of(second).contains("(sc, inc) x6") and screen_of(second).contains("2 waiting")
+    press_and_settle(second, "\r\r")
+    expect saved_text() == whole and not screen_of(second).contains("waiting")
+  })
+}
+
+test "a waiting round that no longer fits still waits, until it's dropped" with scenarios {
+  scenarios.run(main, autostart: false, () => {
+    expect end_run(start_run(), "{four_rounds}{take_back}{take_back}{quit}") == 0
+    expect end_run(start_run(), "{clear_line}12 sc\r{quit}") == 0
+    saved = saved_text()
+    expect saved.ends_with("Rnd 3: 12 sc (12)\n\nTaken back, to work again:\n- (inc, 2 sc) x6\n")
+
+    app = start_run()
+    press_and_settle(app, "\r")
+    expect screen_of(app)
+      .contains("Not accepted. That uses 18 stitches, but the last round made 12")
+    expect screen_of(app).contains("1 waiting") and saved_text() == saved
+    press_and_settle(app, drop_waiting.repeat(2))
+    expect not screen_of(app).contains("(inc, 2 sc) x6")
+      and saved_text().ends_with("Rnd 3: 12 sc (12)\n")
+  })
+}
+
+test "round 1 can wait too, and its line is checked when it's read" with scenarios {
+  scenarios.run(main, autostart: false, () => {
+    first = start_run()
+    expect end_run(first, "6 sc\r{take_back}{quit}") == 0
+    expect screen_of(first).contains("Your pattern is in jar.txt")
+    saved = saved_text()
+    expect saved_rounds() == [] and saved.ends_with("\n- 6 sc\n")
+    expect end_run(start_run(), "\r{quit}") == 0 and saved_text().ends_with("{ring}\n")
+
+    edited = saved.replace("- 6 sc", "- 6 dc")
+    write_file("jar.txt", edited)
+    refused = start_run()
+    expect refused.wait_for_exit(5s) == 1 and saved_text() == edited
+    expect screen_of(refused).contains("jar.txt, line 8: \"dc\" isn't a stitch.")
+  })
+}
+
+test "a round that's pasted with a no-break space is saved with a plain one" with scenarios {
+  scenarios.run(main, autostart: false, () => {
+    expect end_run(start_run(), pasted("6\u{a0}sc") + "\r{quit}") == 0 and saved_rounds() == [ring]
+  })
+}
+
+test "nothing is saved until there's a change" with scenarios {
+  scenarios.run(main, autostart: false, () => {
+    app = start_run()
+    press_and_see(app, "6 sc", "Press Enter")
+    expect end_run(app) == 0 and read_file("jar.txt") is none
+  })
+}
+
+test "a round that's typed just before quitting is saved" with scenarios {
+  scenarios.run(main, autostart: false, () => {
+    (key, exit_code) = each((quit, 0), ("?{quit}", 0), (interrupt, 130))
+    app = start_run()
+    wait_for(app, "Round 1")
+    expect end_run(app, "6 sc\r{key}") == exit_code and saved_rounds() == [ring]
+  })
+}
+
+test "a file that isn't a pattern is left alone" with scenarios {
+  scenarios.run(main, autostart: false, () => {
+    write_file("jar.txt", "shopping list")
+    app = start_run()
+    expect app.wait_for_exit(5s) == 1 and read_file("jar.txt") == "shopping list"
+    expect screen_of(app).contains("jar.txt, line 1: That isn't the title of a jar pattern.")
+  })
+}
+
+test "of two runs on one file, one saves and the other prints its pattern" with scenarios {
+  scenarios.run(main, autostart: false, () => {
+    runs = [start_run(), start_run()]
+    for app in runs { wait_for(app, "Round 1") }
+    runs[0].type_text("6 sc\r")
+    runs[1].type_text("8 sc\r")
+    expect becomes_true(5s, () => runs.any(app => screen_of(app).contains("Not saved")))
+
+    lines = [ring, "Rnd 1: 8 sc in a magic ring (8)"]
+    winner = lines.find_where(line => saved_rounds() == [line]) else panic("neither was saved")
+    loser = runs[1 - winner]
+    expect screen_of(loser).contains("Not saved: another program has changed jar.txt")
+    expect end_run(runs[winner]) == 0 and end_run(loser) == 1
+    expect screen_of(loser).contains(lines[1 - winner]) and saved_rounds() == [lines[winner]]
+  })
+}
+
+test "a save isn't refused if another run has already saved the same pattern" with scenarios {
+  scenarios.run(main, autostart: false, () => {
+    runs = [start_run(), start_run()]
+    for app in runs { wait_for(app, "Round 1") }
+    for app in runs { press_and_settle(app, "6 sc\r") }
+    for app in runs {
+      expect not screen_of(app).contains("Not saved") and end_run(app) == 0
+    }
+
+    expect saved_rounds() == [ring]
+  })
+}
+
+test "a refused save doesn't let a run overwrite the same text from another run" with scenarios {
+  scenarios.run(main, autostart: false, () => {
+    (first, second) = (start_run(), start_run())
+    for app in [first, second] { wait_for(app, "Round 1") }
+    press_and_settle(first, "8 sc\r")
+    press_and_see(second, "6 sc\r", "Not saved")
+    press_and_settle(second, "6 sc\r")
+
+    press_and_settle(first, "{take_back}{clear_line}6 sc\r")
+    expect saved_rounds() == [ring]
+    press_and_settle(second, "6 inc\r")
+    expect saved_rounds() == [ring] and screen_of(second).contains("Not saved")
+  })
+}
+
+test "a save that fails is reported, and the next one catches up" with scenarios {
+  scenarios.run(main, autostart: false, () => {
+    app = start_run()
+    press_and_see(app, "6 sc\r", "Round 2")
+    expect becomes_true(1s, () => saved_rounds() == [ring])
+
+    fail_after(each(0, 1))
+    press_and_see(app, "6 inc\r", "Not saved")
+    mend_disk()
+    press_and_see(app, "12 sc\r", "Round 4")
+    expect becomes_true(
+      1s,
+      () => not screen_of(app).contains("Not saved") and saved_rounds().size == 3,
+    )
+    expect end_run(app) == 0
+  })
+}
+
+test "a failed save is tried again, however the program is ended" with scenarios {
+  scenarios.run(main, autostart: false, () => {
+    app = start_with_failed_save(0)
+    mend_disk()
+    if each(true, false) {
+      app.signal(each(:term, :hup))
+    } else {
+      app.type_text(each(quit, interrupt))
+    }
+
+    expect app.wait_for_exit(5s) is not none and saved_rounds() == [ring, "Rnd 2: 6 inc (12)"]
+  })
+}
+
+test "quitting undoes a failed save that replaced the file, if its round was taken back"
+    with scenarios {
+  scenarios.run(main, autostart: false, () => {
+    app = start_with_failed_save(1)
+    expect saved_rounds().size == 2
+
+    // The save of the shorter pattern either fails too, or hasn't begun.
+    is_hurried = each(true, false)
+    if not is_hurried {
+      press_and_see(app, take_back, "Round 2")
+      expect not becomes_true(1s, () => saved_rounds().size != 2)
+    }
+
+    mend_disk()
+    expect end_run(app, if is_hurried { "{take_back}{quit}" } else { quit }) == 0
+    expect saved_rounds() == [ring]
+  })
+}
+
+test "a pattern that still can't be saved on quitting is printed" with scenarios {
+  scenarios.run(main, autostart: false, () => {
+    app = start_with_failed_save(0)
+    expect end_run(app) == 1 and saved_rounds() == [ring]
+    expect screen_of(app).contains("{ring}\nRnd 2: 6 inc (12)")
+  })
+}
+
+test "a file that appears or changes during a run is left alone" with scenarios {
+  scenarios.run(main, autostart: false, () => {
+    app = start_run()
+    wait_for(app, "Round 1")
+    if each(true, false) {
+      press_and_see(app, next_target, "Jam jar")
+      expect becomes_true(1s, () => saved_title() is not none)
+    }
+
+    write_file("jar.txt", "shopping list")
+    press_and_see(app, "6 sc\r", "Not saved: another program has changed jar.txt")
+    expect end_run(app) == 1 and read_file("jar.txt") == "shopping list"
+  })
+}
+
+test "a file that's been deleted since the last save is put back on quitting" with scenarios {
+  scenarios.run(main, autostart: false, () => {
+    app = start_run()
+    press_and_settle(app, "6 sc\r")
+    remove_file("jar.txt")
+    expect end_run(app) == 0 and saved_rounds() == [ring]
+    expect screen_of(app).trim() == "Your pattern is in jar.txt"
+  })
+}
+
+test "with no rounds, a deleted file only comes back if a save is still owed" with scenarios {
+  scenarios.run(main, autostart: false, () => {
+    app = start_run()
+    wait_for(app, "Round 1")
+    is_refused = each(true, false)
+    if is_refused { write_file("jar.txt", "hello") }
+    press_and_settle(app, next_target)
+    remove_file("jar.txt")
+    expect end_run(app) == 0 and (saved_title() is not none) == is_refused
+  })
+}
+
+test "a pattern is printed on quitting if its file was changed, or can't be put back"
+    with scenarios {
+  scenarios.run(main, autostart: false, () => {
+    app = start_run()
+    press_and_settle(app, each("6 sc\r", "6 sc\r6 inc\r{take_back}"))
+    expect saved_rounds() == [ring]
+    saved = saved_text()
+
+    left: Text? = each(none, some("hello"))
+    if left is some(text) {
+      write_file("jar.txt", text)
+    } else {
+      remove_file("jar.txt")
+      fail_after(0)
+    }
+
+    expect end_run(app) == 1 and read_file("jar.txt") == left
+    expect app.terminal_output().replace("\r", "").contains(saved)
+    expect screen_of(app).contains(ring) and not screen_of(app).contains("Your pattern is in")
+  })
+}
+
+test "a file that can't be read isn't taken for an empty one" with scenarios {
+  scenarios.run(main, autostart: false, () => {
+    write_file("jar.txt", [u8(0xff), 0xfe])
+    if each(true, false) { main_host().edit_disk(disk => disk.denied = ["jar.txt"]) }
+    expect start_run().wait_for_exit(5s) == 1
+  })
+}
+
+test "a crash or a failing disk leaves a whole pattern" with scenarios {
+  rounds: List<Text> = [ring, "Rnd 2: 6 inc (12)", "Rnd 3: 12 sc (12)"]
+  scenarios.run(main, autostart: false, () => {
+    expect end_run(start_run(), "6 sc\r{quit}") == 0
+    exit_code = simulate(() => end_run(start_run(), "6 inc\r12 sc\r{quit}"))
+
+    saved = saved_rounds()
+    expect saved.size >= 1 and saved == rounds[..saved.size]
+    if exit_code == 0 { expect saved == rounds }
+  })
+}
+
+test "measurements are saved in one spelling, and the next run carries on" with scenarios {
+  scenarios.run(main, autostart: false, () => {
+    typed = measure("20 STS,24 rnds per 10.0 cm", "24.00 at 0,  24 at 10")
+    expect end_run(start_run(), "{typed}6 sc\r{quit}") == 0 and saved_text() == tin_file
+
+    app = start_run()
+    wait_for(app, "3.0 cm around, 0.0 cm high")
+    expect screen_of(app).contains("My jar")
+  })
+}
+
+test "after only refusals and Esc, the target is the same and there's no file" with scenarios {
+  scenarios.run(main, autostart: false, () => {
+    app = start_run()
+    press_and_see(
+      app,
+      measure(square_gauge, "2.99 at 0, 24 at 10"),
+      "Not accepted. Around at each height",
+    )
+    press_and_see(app, "\t{clear_line}0 sts, 20 rnds per 10 cm\r", "Not accepted. Gauge")
+    if each(true, false) { press_and_see(app, escape, "Honey pot") }
+    expect end_run(app) == 0 and read_file("jar.txt") is none
+  })
+}
+
+test "measuring leaves the rounds and the draft, and is kept under another target" with scenarios {
+  scenarios.run(main, autostart: false, () => {
+    first = start_run()
+    press_and_see(first, "6 sc\r6 inc\r(sc, inc) x6\r{take_back}{clear_line}12 s", "1 waiting")
+    press_and_see(first, "{open_form}{take_back}{drop_waiting}{measure_tin}", "6.0 cm around")
+    expect screen_of(first).contains("Round 3 (1 waiting)") and screen_of(first).contains("│ 12 s ")
+    press_and_see(first, next_target, "Honey pot")
+    expect not screen_of(first).contains("cm around") and end_run(first) == 0
+    expect saved_text()
+      == tin_file.replace("My jar", "Honey pot")
+        + "Rnd 2: 6 inc (12)\n\nTaken back, to work again:\n- (sc, inc) x6\n"
+
+    second = start_run()
+    press_and_see(second, next_target.repeat(4), "My jar")
+    press_and_see(second, open_form, "height: {tin_profile}")
+  })
+}
+
+test "Ctrl-Z doesn't suspend the program in the form or the help" with scenarios {
+  scenarios.run(main, autostart: false, () => {
+    app = start_run()
+    press_and_settle(app, each(open_form, "?", "{open_form}?"[..]))
+    drawn = app.terminal_output()
+    press_and_settle(app, take_back)
+    expect app.terminal_output() == drawn and end_run(app) == 0
+  })
+}
+
+test "measurements alone are put back on quitting, or else printed" with scenarios {
+  scenarios.run(main, autostart: false, () => {
+    app = start_run()
+    press_and_settle(app, measure_tin)
+    saved = saved_text()
+    expect saved == tin_file.replace("{ring}\n", "")
+
+    remove_file("jar.txt")
+    if each(true, false) {
+      expect end_run(app) == 0 and saved_text() == saved
+    } else {
+      write_file("jar.txt", "hello")
+      expect end_run(app) == 1 and saved_text() == "hello"
+      expect app.terminal_output().replace("\r", "").contains(saved)
+    }
+  })
+}
+
+test "measurements that were edited by hand are checked at the start" with scenarios {
+  scenarios.run(main, autostart: false, () => {
+    (gauge, profile) = ("Gauge: {tin_gauge}\n", "Around at each height: {tin_profile}\n")
+    (edited, number) = each(
+      (tin_file.replace("24 at 10", "24 at 0"), 7),
+      (tin_file.replace(gauge, ""), 6),
+      (tin_file.replace(profile, ""), 6),
+      (tin_file.replace(gauge + profile, ""), 1),
+    )
+    write_file("jar.txt", edited)
+    refused = start_run()
+    expect refused.wait_for_exit(5s) == 1 and saved_text() == edited
+    expect screen_of(refused).contains("jar.txt, line {number}: ")
+
+    write_file("jar.txt", tin_file.replace("24 at 10", "24 at 12"))
+    press_and_see(start_run(), open_form, "24 at 0, 24 at 12")
+  })
+}
+
+test "a bad round is named first, then a bad waiting round, and then bad measurements"
+    with scenarios {
+  scenarios.run(main, autostart: false, () => {
+    expect end_run(start_run(), "{measure_tin}6 sc\r6 inc\r{take_back}{quit}") == 0
+    saved = saved_text()
+    mistakes = [(9, "(6)", "(7)"), (12, "- 6 inc", "- 6 dc"), (7, "24 at 10", "24 at 0")]
+    for mended, (line_number, _, _) in mistakes {
+      var edited = copy saved
+      for (_, right, wrong) in mistakes[mended..] { edited = edited.replace(right, wrong) }
+      write_file("jar.txt", edited)
+      refused = start_run()
+      expect refused.wait_for_exit(5s) == 1 and saved_text() == edited
+      expect screen_of(refused).contains("jar.txt, line {line_number}: ")
+    }
+  })
+}
+
+test "the tin's wall is saved on one line, and the next run lists each round" with scenarios {
+  scenarios.run(main, autostart: false, () => {
+    expect end_run(start_run(), measure_tin + "\t\r".repeat(32) + quit) == 0
+    expect saved_text() == finished_tin
+
+    app = start_run()
+    wait_for(app, "Round 33")
+    for shown in ["│ 31 48 sc ", "│ 32 48 sc ", "24.0 cm around, 10.0 cm high"] {
+      expect screen_of(app).contains(shown)
+    }
+  })
+}
+
+test "only two or more straight rounds share a line" with scenarios {
+  scenarios.run(main, autostart: false, () => {
+    app = start_run()
+    press_and_settle(app, "6 sc\r6 sc\r")
+    expect saved_text().ends_with("{ring}\nRnd 2: 6 sc (6)\n")
+    press_and_settle(app, "sc x6\r6 inc\r12 sc\r(4 sc) x3\r")
+    expect saved_rounds()
+      == [ring, "Rnds 2-3: 6 sc (6)", "Rnd 4: 6 inc (12)", "Rnds 5-6: 12 sc (12)"]
+  })
+}
+
+test "Ctrl-Z takes one round from a shared line, and each waits on its own" with scenarios {
+  scenarios.run(main, autostart: false, () => {
+    write_file("jar.txt", finished_tin)
+    app = start_run()
+    press_and_settle(app, take_back.repeat(2))
+    expect saved_text()
+      == "{tin_base}Rnds 9-30: 48 sc (48)\n\nTaken back, to work again:\n- 48 sc\n- 48 sc\n"
+    press_and_settle(app, "\r\r")
+    expect saved_text() == finished_tin
+  })
+}
+
+test "a wall can be made lower or taller by hand" with scenarios {
+  scenarios.run(main, autostart: false, () => {
+    (numbers, next, height) = each(("9-20", 21, "5.0"), ("9-208", 209, "83.3"))
+    write_file("jar.txt", finished_tin.replace("9-32", numbers))
+    app = start_run()
+    wait_for(app, "Round {next}")
+    expect screen_of(app).contains("24.0 cm around, {height} cm high")
+  })
+}
+
+test "a bad Rnds line is named at the start, and its file is left alone" with scenarios {
+  scenarios.run(main, autostart: false, () => {
+    edited = if each(true, false) {
+      numbers =
+        each("10-32", "8-32", "9-9", "9-8", "9-", "9-209", "9-3200", "9-99999999999999999999")
+      finished_tin.replace("9-32", numbers)
+    } else {
+      finished_tin.replace("48 sc (48)", "48 sc (49)")
+    }
+
+    write_file("jar.txt", edited)
+    refused = start_run()
+    expect refused.wait_for_exit(5s) == 1 and saved_text() == edited
+    expect screen_of(refused).contains("jar.txt, line 17: ")
+  })
+}
+
+test "a file with a line for each round stays as it is until there's a change" with scenarios {
+  scenarios.run(main, autostart: false, () => {
+    wall = List.filled_by(24, index => "Rnd {index + 9}: 48 sc (48)\n").join("")
+    spelled_out = "{tin_base}{wall}\nFasten off.\n"
+    write_file("jar.txt", spelled_out)
+    expect end_run(start_run()) == 0 and saved_text() == spelled_out
+    expect end_run(start_run(), "48 sc\r{quit}") == 0
+    expect saved_text() == finished_tin.replace("9-32", "9-33")
+  })
+}
+
+test "a wall that can't be saved is printed on one line" with scenarios {
+  scenarios.run(main, autostart: false, () => {
+    write_file("jar.txt", finished_tin)
+    fail_after(0)
+    app = start_run()
+    expect end_run(app, "48 sc\r{quit}") == 1 and saved_text() == finished_tin
+    expect app.terminal_output().replace("\r", "").contains(finished_tin.replace("9-32", "9-33"))
+  })
+}
+
+test "the flask is fastened off once its mouth fits, and stays so" with scenarios {
+  scenarios.run(main, autostart: false, () => {
+    app = start_run()
+    press_and_settle(app, measure(tin_gauge, flask_profile) + "\t\r".repeat(32))
+    expect saved_text() == "{tin_base}Rnds 9-32: 48 sc (48)\n".replace(tin_profile, flask_profile)
+    expect screen_of(app).contains("To follow the outline, make 42, which is 6 fewer.")
+
+    for ending in ["(42)\n", "(36)\n", "(30)\n", "(24)\n\nFasten off.\n"] {
+      press_and_settle(app, "\t\r")
+      expect saved_text().ends_with(ending)
+    }
+
+    expect screen_of(app).contains("12.0 cm around, 10.0 cm high")
+    expect screen_of(app).contains("36 of 36 rounds on the outline")
+    press_and_settle(app, "(3 sc, inc) x6\r")
+    expect saved_text().ends_with("Rnd 37: (3 sc, inc) x6 (30)\n\nFasten off.\n")
+    press_and_settle(app, take_back.repeat(2))
+    expect not saved_text().contains("Fasten off.")
+  })
+}
+
+test "a flask that was fastened off too wide opens unfinished" with scenarios {
+  scenarios.run(main, autostart: false, () => {
+    tube = finished_tin.replace(tin_profile, flask_profile)
+    write_file("jar.txt", tube)
+    first = start_run()
+    wait_for(first, "Round 33")
+    press_and_see(first, "\t", "Uses all 48 and makes 42.")
+    expect end_run(first) == 0 and saved_text() == tube
+
+    second = start_run()
+    press_and_settle(second, "24 dec\r")
+    expect saved_text().ends_with("Rnd 33: 24 dec (24)\n\nFasten off.\n")
+    expect screen_of(second).contains("32 of 33 rounds on the outline")
+  })
+}
+
+test "the same outline is judged and finished differently as My jar and as a fixed jar"
+    with scenarios {
+  scenarios.run(main, autostart: false, () => {
+    jam_jar = "36 at 0, 41 at 8, 42 at 16, 42 at 64, 40 at 72, 34 at 80, 32 at 88, 32 at 96"
+    app = start_run()
+    press_and_settle(app, measure("60 sts, 10 rnds per 60 cm", jam_jar) + "42 sc\r".repeat(13))
+    press_and_see(app, "42 sc", "is 4 stitches too wide")
+    press_and_see(app, next_target.repeat(2), "is 7 stitches too wide")
+    press_and_settle(app, "\r" + "42 sc\r".repeat(3))
+    expect screen_of(app).contains("Jam jar") and saved_text().ends_with("\nFasten off.\n")
+
+    press_and_settle(app, next_target.repeat(3))
+    expect screen_of(app).contains("My jar") and not saved_text().contains("Fasten off.")
+    expect screen_of(app).contains("To follow the outline, make 36, which is 6 fewer.")
+  })
+}
+
+test "Ctrl-X asks before it drops the waiting rounds" with scenarios {
+  scenarios.run(main, autostart: false, () => {
+    first = start_run()
+    press_and_settle(first, measure_tin + "\t\r".repeat(32) + take_back.repeat(26))
+    saved = saved_text()
+    press_and_settle(first, drop_waiting)
+    expect saved_text() == saved and screen_of(first).contains("│ (5 sc, inc) x6 ")
+    expect screen_of(first).contains("Press Ctrl-X again to drop 26 waiting rounds.")
+    press_and_see(first, take_back, "(27 waiting)")
+    press_and_see(first, drop_waiting, "Press Ctrl-X again to drop 27 waiting rounds.")
+    expect end_run(first) == 0
+
+    second = start_run()
+    wait_for(second, "(27 waiting)")
+    press_and_see(second, drop_waiting, "Press Ctrl-X again to drop 27 waiting rounds.")
+    press_and_settle(second, drop_waiting)
+    expect screen_of(second).contains("│ shorthand, like")
+    expect saved_text().ends_with("Rnd 5: (3 sc, inc) x6 (30)\n")
+
+    // The save that follows Ctrl-Z doesn't call it off.
+    press_and_settle(second, "{take_back}{drop_waiting}")
+    expect screen_of(second).contains("Press Ctrl-X again to drop 1 waiting round.")
+  })
+}
+
+test "Ctrl-X's question hides a refusal until it's called off, and outlasts a resize"
+    with scenarios {
+  scenarios.run(main, autostart: false, () => {
+    (refusal, question) =
+      ("Not accepted. That uses 5", "Press Ctrl-X again to drop 1 waiting round.")
+    app = start_run()
+    press_and_see(app, "6 sc\r6 inc\r{take_back}{clear_line}5 inc\r", refusal)
+    press_and_see(app, drop_waiting, question)
+    expect not screen_of(app).contains(refusal)
+    press_and_see(app, left_arrow, refusal)
+    press_and_see(app, drop_waiting, question)
+
+    drawn = app.terminal_output().size
+    app.resize(70, 24)
+    expect becomes_true(5s, () => app.terminal_output()[drawn..].contains(question))
+    press_and_settle(app, drop_waiting)
+    expect saved_text().ends_with("{ring}\n")
+  })
+}
+
+test "Ctrl-L, which only redraws, calls off a drop too" with scenarios {
+  scenarios.run(main, autostart: false, () => {
+    expect end_run(start_run(), "6 sc\r{take_back}{drop_waiting}{redraw}{drop_waiting}{quit}") == 0
+    expect saved_text().ends_with("\n- 6 sc\n")
+  })
+}
+
+test "a closing (6 sc) is round 1's count, whether it's typed or in the file" with scenarios {
+  scenarios.run(main, autostart: false, () => {
+    typed = each("6 sc (6 sc)", "6 sc in a magic ring (6 sc)")
+    expect end_run(start_run(), "{typed}\r{quit}") == 0 and saved_rounds() == [ring]
+
+    write_file("jar.txt", saved_text().replace(ring, "Rnd 1: {typed}"))
+    wait_for(start_run(), "Use exactly 6 stitches.")
+  })
+}
 
 test "the file follows a plain list of rounds, through crashes and failed saves" (actions: Actions)
     with scenarios {
   scenarios.run(main, autostart: false, () => {
-    var app = start(), model = Model {}
+    var app = start_run(), model = Model {}
     for action in actions {
-      press(app, "", "Round {model.rounds.size + 1}")
+      wait_for(app, "Round {model.rounds.size + 1}")
       match action {
         :change(change) => press_and_settle(app, model.apply(change))
-        :restart => expect finish(app) == 0
+        :restart => expect end_run(app) == 0
         :crash => app.signal(:kill)
         :outage(replaces_file, changes) => {
           fail_after(Int(replaces_file))
           for change in changes { press_and_settle(app, model.apply(change)) }
           mend_disk()
-          expect finish(app) == 0
+          expect end_run(app) == 0
         }
       }
 
       if action is not :change(_) {
-        app = start()
+        app = start_run()
         model.is_draft_miscounted = false
       }
 
@@ -851,20 +804,14 @@ test "the file follows a plain list of rounds, through crashes and failed saves"
   })
 }
 
-// What can happen to a file that two runs have open.
-type Event = first_run(Edit) | second_run(Edit) | removed | overwritten
-type Events = List<Event> where it.size <= 8
-
-type Leaving = ctrl_q | ctrl_c | hangup | terminate
-
 test "whatever happens to the file, quitting leaves each pattern in it or prints it" (
   events: Events,
   leaving: Leaving,
 ) with scenarios {
   scenarios.run(main, autostart: false, () => {
-    runs = [start(), start()]
+    runs = [start_run(), start_run()]
     var models = [Model {}, Model {}]
-    for app in runs { press(app, "", "Round 1") }
+    for app in runs { wait_for(app, "Round 1") }
     for event in events {
       match event {
         :first_run(change) => press_and_settle(runs[0], models[0].apply(change))
@@ -884,7 +831,7 @@ test "whatever happens to the file, quitting leaves each pattern in it or prints
       }
 
       exit_code = runs[index].wait_for_exit(5s)
-      said = screen(runs[index])
+      said = screen_of(runs[index])
       if before is not none { expect read_file("jar.txt") == before }
       if model.lines().is_empty() { continue }
 
@@ -905,11 +852,11 @@ test "whatever happens to the file, quitting leaves each pattern in it or prints
 
 test "the terminal is put back after Ctrl-Q, Ctrl-C or SIGTERM" with scenarios {
   scenarios.run(main, autostart: false, () => {
-    app = start()
-    press(app, "6 sc\r", "Round 2")
+    app = start_run()
+    press_and_see(app, "6 sc\r", "Round 2")
     if each(true, false) { app.signal(:term) } else { app.type_text(each(quit, interrupt)) }
     expect app.wait_for_exit(5s) is not none and saved_rounds() == [ring]
-    expect screen(app).trim() == "Your pattern is in jar.txt"
+    expect screen_of(app).trim() == "Your pattern is in jar.txt"
   })
 }
 

@@ -5,7 +5,11 @@ import ./helpers/keyboard {
   next_target, open_form, page_down, page_up, pasted, redraw, shift_tab, take_back, up_arrow,
 }
 import ./helpers/samples {
-  Space, bottle, following, pattern_of, respaced, square_gauge, tin, tin_gauge, tin_profile,
+  Plan, Space, bottle, following, inch_gauge, inch_jar, pattern_of, respaced, square_gauge, tin,
+  tin_gauge, tin_profile,
+}
+import ./helpers/session {
+  draft_after, frame_after, has_row, press, screen_after, shorthands, some_keys,
 }
 import ./jar { Jar }
 import ./pattern_file
@@ -13,24 +17,91 @@ import ./round { Round, Stitch }
 import ./shorthand
 import ./target { Target }
 
-fn frame_after(edit app: App, keys: Str, size: (Int, Int) = (80, 24)) -> tui.Frame {
-  var session = ui.Session.new(size)
-  session.send_keys(keys)
-  session.render((edit provider) => with ui.View = edit provider { show(edit app, "jar.txt") })
+fn yellow_text(frame: tui.Frame) -> Text {
+  frame.runs()
+    .flat_map(row => row.filter(run => run.style.color == :yellow))
+    .map(run => run.text)
+    .join("")
 }
 
-// Types the keys, and returns the text on the screen.
-fn press(edit app: App, keys: Str, size: (Int, Int) = (80, 24)) -> Text {
-  frame_after(edit app, keys, size).text()
+fn has_dots(text: Str) -> Bool { text.char_list().any(glyph => glyph is '⠁'..='⣿') }
+
+fn after_tab(draft: Str) -> App {
+  var app = App { draft }
+  app.suggest()
+  app
 }
 
-fn screen_after(keys: Str) -> Text {
+type Leading = Int where 10 <= it <= 999
+type Thousands = Int where 0 <= it <= 999
+
+// How many of the last round's increases are corners, and how many are stacked at all.
+fn corners_and_stacks(rounds: [Round]) -> (Int, Int) {
+  heights = stacking.heights(rounds)
+  (heights.count(height => height >= 3), heights.count(height => height >= 2))
+}
+
+// Every way to put this many increases among `size` stitches, so that each stretch has its share.
+// It tries both stitches in each place, and doesn't use src/spread.stet.
+fn even_rounds(size: Int, increases: Int) -> List<List<Stitch>> {
+  var starts: List<List<Stitch>> = [[]]
+  for length in 1..=size {
+    starts = starts.flat_map(start => [start + [Stitch.sc], start + [Stitch.inc]])
+    for stretch in 1..=length {
+      starts.retain(start => {
+        found = start.last_items(stretch).count(stitch => stitch is :inc)
+        stretch * increases / size <= found <= (stretch * increases).ceil_div(size)
+      })
+    }
+  }
+
+  starts
+}
+
+// None of these changes a round or the draft's text, so they're easy to overlook as keys.
+const idle_keys: List<Text> = [
+  "?",
+  open_form,
+  escape,
+  left_arrow,
+  down_arrow,
+  page_up,
+  shift_tab,
+  "\x1bOP",  // F1
+  "\x01",    // Ctrl-A
+  "\x07",    // Ctrl-G
+  redraw,
+  "\x1bx",  // Alt-X
+]
+
+fn app_with_two_waiting() -> App {
   var app = App {}
-  press(edit app, keys)
+  _ = press(edit app, "6 sc\r6 inc\r12 sc\r{take_back.repeat(2)}")
+  app
 }
 
-fn has_row(screen: Str, parts: [Str]) -> Bool {
-  screen.lines().any(line => parts.all(part => line.contains(part)))
+// Everything comes back as it was, except that rounds on one line are spelled like the first.
+fn expect_read_back_after(keys: Str) {
+  var app = App {}
+  _ = press(edit app, keys, (40, 16))
+
+  var spellings = List<Text>()
+  for index, round in app.pattern.rounds {
+    shares_line = index > 1 and round.stitches == app.pattern.rounds[index - 1].stitches
+    spellings.push(if shares_line { spellings[index - 1] } else { round.shorthand() })
+  }
+
+  expect pattern_file.read(pattern_file.write(app.design()))
+    == Design { ..app.design(), pattern: pattern_of(spellings.map(text => text[..])) }
+}
+
+// What Enter, Tab and Ctrl-Z would each complain of now.
+fn fresh_complaints(app: App) -> List<Text?> {
+  ["\r", "\t", take_back].map(key => {
+    var fresh = App { ..app, complaint: none }
+    _ = press(edit fresh, key, (40, 16))
+    fresh.complaint
+  })
 }
 
 test "accepted rounds are listed with their counts" {
@@ -141,15 +212,6 @@ test "a wall that reaches the rim gets its score" {
   expect screen_after(hexagon + "\t\r".repeat(20)).contains("on the outline, and corners in 1.")
 }
 
-fn yellow_text(frame: tui.Frame) -> Text {
-  frame.runs()
-    .flat_map(row => row.filter(run => run.style.color == :yellow))
-    .map(run => run.text)
-    .join("")
-}
-
-fn has_dots(text: Str) -> Bool { text.char_list().any(glyph => glyph is '⠁'..='⣿') }
-
 test "a ruffle or a fold in the base spoils the verdict, and shows in the picture" {
   (third, said, score) = each(
     ("12 inc", "It ruffles, since only 6 increases can lie flat.", "21 of 22"),
@@ -194,9 +256,6 @@ test "a single corner is called one, whatever else is stacked in its round" {
   expect has_row(screen, ["stacked (7)"]) and has_row(screen, ["corners (9)"])
 }
 
-// Whether each stitch is plain or an increase. With no decreases, stacks are common.
-type Plan = List<Bool> where it.size <= 8
-
 test "the screen shows a round's flag, and no other" (plans: [Plan; 4]) {
   var app = App {}
   _ = press(edit app, "3 sc\r")
@@ -222,12 +281,6 @@ test "the screen shows a round's flag, and no other" (plans: [Plan; 4]) {
       expect has_row(screens[1], [listed, word]) == (word == label)
     }
   }
-}
-
-fn draft_after(keys: Str) -> Text {
-  var app = App {}
-  _ = press(edit app, keys)
-  app.draft
 }
 
 test "Tab suggests what the outline needs, and waits for Enter" {
@@ -264,12 +317,6 @@ test "a count for Tab may have commas, or be huge" {
   expect screen.contains("This round can only make from 3 to 12 stitches.") and app.draft == count
 }
 
-fn after_tab(draft: Str) -> App {
-  var app = App { draft }
-  app.suggest()
-  app
-}
-
 test "Tab makes every count that a round can have, with or without its comma" {
   for count in 1..=9_999 {
     for draft in ["{count}", count.with_commas()] {
@@ -277,9 +324,6 @@ test "Tab makes every count that a round can have, with or without its comma" {
     }
   }
 }
-
-type Leading = Int where 10 <= it <= 999
-type Thousands = Int where 0 <= it <= 999
 
 test "a count is a count however large it is" (
   first: Leading,
@@ -332,29 +376,6 @@ test "Tab takes two stacks over one corner" {
   expect screen.contains("Round 4 stacks 2 inc on inc. One more layer would make a corner.")
 }
 
-// How many of the last round's increases are corners, and how many are stacked at all.
-fn corners_and_stacks(rounds: [Round]) -> (Int, Int) {
-  heights = stacking.heights(rounds)
-  (heights.count(height => height >= 3), heights.count(height => height >= 2))
-}
-
-// Every way to put this many increases among `size` stitches, so that each stretch has its share.
-// It tries both stitches in each place, and doesn't use src/spread.stet.
-fn even_rounds(size: Int, increases: Int) -> List<List<Stitch>> {
-  var starts: List<List<Stitch>> = [[]]
-  for length in 1..=size {
-    starts = starts.flat_map(start => [start + [Stitch.sc], start + [Stitch.inc]])
-    for stretch in 1..=length {
-      starts.retain(start => {
-        found = start.last_items(stretch).count(stitch => stitch is :inc)
-        stretch * increases / size <= found <= (stretch * increases).ceil_div(size)
-      })
-    }
-  }
-
-  starts
-}
-
 test "no even round has fewer corners than Tab's, or as many with fewer stacks" (plans: [Plan; 3]) {
   var app = App {}
   _ = press(edit app, "5 sc\r")
@@ -377,8 +398,6 @@ test "no even round has fewer corners than Tab's, or as many with fewer stacks" 
     }
   }
 }
-
-fn shorthands(app: App) -> List<Text> { app.pattern.rounds.map(round => round.shorthand()) }
 
 test "a round can be taken back and mended, and Enter works the later ones again" {
   var app = App {}
@@ -428,45 +447,6 @@ test "Up brings back an earlier round" {
     and draft_after("6 sc\r3 dec\r{up_arrow}{up_arrow}") == "6 sc"
 }
 
-const some_keys: List<Text> = [
-  "\t",
-  "\r",
-  "\t\r",
-  take_back,
-  drop_waiting,
-  next_target,
-  measure(tin_gauge, "9 at 0, 4 at 2"),
-  clear_line,
-  up_arrow,
-  "1",
-  "6",
-  "sc,",
-  "inc,",
-  "dec,",
-]
-
-// None of these changes a round or the draft's text, so they're easy to overlook as keys.
-const idle_keys: List<Text> = [
-  "?",
-  open_form,
-  escape,
-  left_arrow,
-  down_arrow,
-  page_up,
-  shift_tab,
-  "\x1bOP",  // F1
-  "\x01",    // Ctrl-A
-  "\x07",    // Ctrl-G
-  redraw,
-  "\x1bx",  // Alt-X
-]
-
-fn app_with_two_waiting() -> App {
-  var app = App {}
-  _ = press(edit app, "6 sc\r6 inc\r12 sc\r{take_back.repeat(2)}")
-  app
-}
-
 test "whatever is pressed, only two Ctrl-X in a row leave fewer rounds" (choices: List<u8?>) {
   keys = some_keys + idle_keys
   var app = app_with_two_waiting(), previous = ""
@@ -487,21 +467,6 @@ test "after one Ctrl-X, any other key does just what it would have done without 
   expect slipped == steady
 }
 
-// Everything comes back as it was, except that rounds on one line are spelled like the first.
-fn expect_read_back_after(keys: Str) {
-  var app = App {}
-  _ = press(edit app, keys, (40, 16))
-
-  var spellings = List<Text>()
-  for index, round in app.pattern.rounds {
-    shares_line = index > 1 and round.stitches == app.pattern.rounds[index - 1].stitches
-    spellings.push(if shares_line { spellings[index - 1] } else { round.shorthand() })
-  }
-
-  expect pattern_file.read(pattern_file.write(app.design()))
-    == Design { ..app.design(), pattern: samples.pattern_of(spellings.map(text => text[..])) }
-}
-
 test "whatever is pressed, the pattern can be saved and read back" (choices: List<u8>) {
   keys = choices.first_items(25).map(choice => some_keys[choice % some_keys.size])
   expect_read_back_after(keys.join(""))
@@ -509,15 +474,6 @@ test "whatever is pressed, the pattern can be saved and read back" (choices: Lis
 
 test "a wall that's spelled in two ways can be saved and read back" {
   expect_read_back_after("2 sc\rsc, sc\r2 sc\r")
-}
-
-// What Enter, Tab and Ctrl-Z would each complain of now.
-fn fresh_complaints(app: App) -> List<Text?> {
-  ["\r", "\t", take_back].map(key => {
-    var fresh = App { ..app, complaint: none }
-    _ = press(edit fresh, key, (40, 16))
-    fresh.complaint
-  })
 }
 
 test "whatever is pressed, a complaint is only shown while it's true" (choices: List<u8>) {
@@ -665,9 +621,6 @@ test "Tab and Enter alone make the tin, and new measurements judge its rounds af
   _ = press(edit app, "48 sc\r")
   expect pattern_file.write(app.design()).ends_with("Rnds 9-33: 48 sc (48)\n\nFasten off.\n")
 }
-
-const inch_gauge = "16 sts, 18 rnds per 4 in"
-const inch_jar = "9 at 0, 10.5 at 0.5, 10.5 at 3.5, 8.25 at 4.25, 8.25 at 5"
 
 test "Tab and Enter alone finish a jar, a bottle and a dish, with every round on the outline" {
   (gauge, profile) = each(

@@ -1,4 +1,5 @@
 // What a terminal sends for each key. Tests write Tab and Enter as \t and \r.
+import ./samples { tin_gauge, tin_profile }
 
 pub const interrupt = "\x03"     // Ctrl-C
 pub const redraw = "\x0c"        // Ctrl-L
@@ -27,3 +28,5 @@ pub fn pasted(text: Str) -> Text { "\x1b[200~{text}\x1b[201~" }
 pub fn measure(gauge: Str, profile: Str) -> Text {
   "{open_form}{clear_line}{gauge}\t{clear_line}{profile}\r"
 }
+
+pub const measure_tin = measure(tin_gauge, tin_profile)

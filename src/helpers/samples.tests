@@ -26,6 +26,9 @@ pub fn following(plan: [Stitch], available: Int) -> Text {
   names.join(", ")
 }
 
+// Whether each stitch is plain or an increase. With no decreases, stacks are common.
+pub type Plan = List<Bool> where it.size <= 8
+
 pub fn edge_at(count: Size, rounds: F64) -> Edge {
   Edge { count, height: rounds * wall.round_height }
 }
@@ -67,6 +70,24 @@ pub const tin_file = """
   Rnd 1: 6 sc in a magic ring (6)
 
   """
+
+pub const ring = "Rnd 1: 6 sc in a magic ring (6)"
+
+pub const tin_base = tin_file + """
+  Rnd 2: 6 inc (12)
+  Rnd 3: (sc, inc) x6 (18)
+  Rnd 4: (inc, 2 sc) x6 (24)
+  Rnd 5: (3 sc, inc) x6 (30)
+  Rnd 6: (sc, inc, 3 sc) x6 (36)
+  Rnd 7: (5 sc, inc) x6 (42)
+  Rnd 8: (2 sc, inc, 4 sc) x6 (48)
+
+  """
+
+pub const finished_tin = "{tin_base}Rnds 9-32: 48 sc (48)\n\nFasten off.\n"
+
+pub const inch_gauge = "16 sts, 18 rnds per 4 in"
+pub const inch_jar = "9 at 0, 10.5 at 0.5, 10.5 at 3.5, 8.25 at 4.25, 8.25 at 5"
 
 // A stitch is half a centimeter wide, and a round is as tall.
 pub const square_gauge = "20 sts, 20 rnds per 10 cm"
