@@ -12,6 +12,10 @@ import ./helpers/samples {
   finished_tin, flask_profile, ring, square_gauge, tin_base, tin_file, tin_gauge, tin_profile,
 }
 
+// Runs the scene on a machine that has the program, and an empty folder. Only this file can name
+// main, so the tests in features/ call this too.
+pub fn on_machine(scene: fn()) { scenarios.run(main, autostart: false, scene: scene) }
+
 const four_rounds = "6 sc\r6 inc\r(sc, inc) x6\r(inc, 2 sc) x6\r"
 
 const two_waiting = """
@@ -177,7 +181,7 @@ type Events = List<Event> where it.size <= 8
 type Leaving = ctrl_q | ctrl_c | hangup | terminate
 
 test "each round is saved at once, and the next run carries on" with scenarios {
-  scenarios.run(main, autostart: false, () => {
+  on_machine(() => {
     first = start_run("pot.txt")
     press_and_see(first, "{next_target}6 sc\r5 inc\r", "Not accepted")
     expect becomes_true(50ms, () => saved_rounds("pot.txt") == [ring])
@@ -192,7 +196,7 @@ test "each round is saved at once, and the next run carries on" with scenarios {
 }
 
 test "a change of target, or a round that's taken back, is saved at once" with scenarios {
-  scenarios.run(main, autostart: false, () => {
+  on_machine(() => {
     app = start_run()
     press_and_see(app, "6 sc\r6 inc\r", "Round 3")
     expect becomes_true(50ms, () => saved_rounds().size == 2)
@@ -204,7 +208,7 @@ test "a change of target, or a round that's taken back, is saved at once" with s
 }
 
 test "rounds that were taken back are saved, and the next run offers them" with scenarios {
-  scenarios.run(main, autostart: false, () => {
+  on_machine(() => {
     first = start_run()
     press_and_settle(first, four_rounds)
     whole = saved_text()
@@ -220,7 +224,7 @@ test "rounds that were taken back are saved, and the next run offers them" with 
 }
 
 test "a waiting round that no longer fits still waits, until it's dropped" with scenarios {
-  scenarios.run(main, autostart: false, () => {
+  on_machine(() => {
     expect end_run(start_run(), "{four_rounds}{take_back}{take_back}{quit}") == 0
     expect end_run(start_run(), "{clear_line}12 sc\r{quit}") == 0
     saved = saved_text()
@@ -238,7 +242,7 @@ test "a waiting round that no longer fits still waits, until it's dropped" with 
 }
 
 test "round 1 can wait too, and its line is checked when it's read" with scenarios {
-  scenarios.run(main, autostart: false, () => {
+  on_machine(() => {
     first = start_run()
     expect end_run(first, "6 sc\r{take_back}{quit}") == 0
     expect screen_of(first).contains("Your pattern is in jar.txt")
@@ -255,13 +259,13 @@ test "round 1 can wait too, and its line is checked when it's read" with scenari
 }
 
 test "a round that's pasted with a no-break space is saved with a plain one" with scenarios {
-  scenarios.run(main, autostart: false, () => {
+  on_machine(() => {
     expect end_run(start_run(), pasted("6\u{a0}sc") + "\r{quit}") == 0 and saved_rounds() == [ring]
   })
 }
 
 test "nothing is saved until there's a change" with scenarios {
-  scenarios.run(main, autostart: false, () => {
+  on_machine(() => {
     app = start_run()
     press_and_see(app, "6 sc", "Press Enter")
     expect end_run(app) == 0 and read_file("jar.txt") is none
@@ -269,7 +273,7 @@ test "nothing is saved until there's a change" with scenarios {
 }
 
 test "a round that's typed just before quitting is saved" with scenarios {
-  scenarios.run(main, autostart: false, () => {
+  on_machine(() => {
     (key, exit_code) = each((quit, 0), ("?{quit}", 0), (interrupt, 130))
     app = start_run()
     wait_for(app, "Round 1")
@@ -278,7 +282,7 @@ test "a round that's typed just before quitting is saved" with scenarios {
 }
 
 test "a file that isn't a pattern is left alone" with scenarios {
-  scenarios.run(main, autostart: false, () => {
+  on_machine(() => {
     write_file("jar.txt", "shopping list")
     app = start_run()
     expect app.wait_for_exit(5s) == 1 and read_file("jar.txt") == "shopping list"
@@ -287,7 +291,7 @@ test "a file that isn't a pattern is left alone" with scenarios {
 }
 
 test "of two runs on one file, one saves and the other prints its pattern" with scenarios {
-  scenarios.run(main, autostart: false, () => {
+  on_machine(() => {
     runs = [start_run(), start_run()]
     for app in runs { wait_for(app, "Round 1") }
     runs[0].type_text("6 sc\r")
@@ -304,7 +308,7 @@ test "of two runs on one file, one saves and the other prints its pattern" with 
 }
 
 test "a save isn't refused if another run has already saved the same pattern" with scenarios {
-  scenarios.run(main, autostart: false, () => {
+  on_machine(() => {
     runs = [start_run(), start_run()]
     for app in runs { wait_for(app, "Round 1") }
     for app in runs { press_and_settle(app, "6 sc\r") }
@@ -317,7 +321,7 @@ test "a save isn't refused if another run has already saved the same pattern" wi
 }
 
 test "a refused save doesn't let a run overwrite the same text from another run" with scenarios {
-  scenarios.run(main, autostart: false, () => {
+  on_machine(() => {
     (first, second) = (start_run(), start_run())
     for app in [first, second] { wait_for(app, "Round 1") }
     press_and_settle(first, "8 sc\r")
@@ -332,7 +336,7 @@ test "a refused save doesn't let a run overwrite the same text from another run"
 }
 
 test "a save that fails is reported, and the next one catches up" with scenarios {
-  scenarios.run(main, autostart: false, () => {
+  on_machine(() => {
     app = start_run()
     press_and_see(app, "6 sc\r", "Round 2")
     expect becomes_true(1s, () => saved_rounds() == [ring])
@@ -350,7 +354,7 @@ test "a save that fails is reported, and the next one catches up" with scenarios
 }
 
 test "a failed save is tried again, however the program is ended" with scenarios {
-  scenarios.run(main, autostart: false, () => {
+  on_machine(() => {
     app = start_with_failed_save(0)
     mend_disk()
     if each(true, false) {
@@ -365,7 +369,7 @@ test "a failed save is tried again, however the program is ended" with scenarios
 
 test "quitting undoes a failed save that replaced the file, if its round was taken back"
     with scenarios {
-  scenarios.run(main, autostart: false, () => {
+  on_machine(() => {
     app = start_with_failed_save(1)
     expect saved_rounds().size == 2
 
@@ -383,7 +387,7 @@ test "quitting undoes a failed save that replaced the file, if its round was tak
 }
 
 test "a pattern that still can't be saved on quitting is printed" with scenarios {
-  scenarios.run(main, autostart: false, () => {
+  on_machine(() => {
     app = start_with_failed_save(0)
     expect end_run(app) == 1 and saved_rounds() == [ring]
     expect screen_of(app).contains("{ring}\nRnd 2: 6 inc (12)")
@@ -391,7 +395,7 @@ test "a pattern that still can't be saved on quitting is printed" with scenarios
 }
 
 test "a file that appears or changes during a run is left alone" with scenarios {
-  scenarios.run(main, autostart: false, () => {
+  on_machine(() => {
     app = start_run()
     wait_for(app, "Round 1")
     if each(true, false) {
@@ -406,7 +410,7 @@ test "a file that appears or changes during a run is left alone" with scenarios 
 }
 
 test "a file that's been deleted since the last save is put back on quitting" with scenarios {
-  scenarios.run(main, autostart: false, () => {
+  on_machine(() => {
     app = start_run()
     press_and_settle(app, "6 sc\r")
     remove_file("jar.txt")
@@ -416,7 +420,7 @@ test "a file that's been deleted since the last save is put back on quitting" wi
 }
 
 test "with no rounds, a deleted file only comes back if a save is still owed" with scenarios {
-  scenarios.run(main, autostart: false, () => {
+  on_machine(() => {
     app = start_run()
     wait_for(app, "Round 1")
     is_refused = each(true, false)
@@ -429,7 +433,7 @@ test "with no rounds, a deleted file only comes back if a save is still owed" wi
 
 test "a pattern is printed on quitting if its file was changed, or can't be put back"
     with scenarios {
-  scenarios.run(main, autostart: false, () => {
+  on_machine(() => {
     app = start_run()
     press_and_settle(app, each("6 sc\r", "6 sc\r6 inc\r{take_back}"))
     expect saved_rounds() == [ring]
@@ -450,7 +454,7 @@ test "a pattern is printed on quitting if its file was changed, or can't be put 
 }
 
 test "a file that can't be read isn't taken for an empty one" with scenarios {
-  scenarios.run(main, autostart: false, () => {
+  on_machine(() => {
     write_file("jar.txt", [u8(0xff), 0xfe])
     if each(true, false) { main_host().edit_disk(disk => disk.denied = ["jar.txt"]) }
     expect start_run().wait_for_exit(5s) == 1
@@ -459,7 +463,7 @@ test "a file that can't be read isn't taken for an empty one" with scenarios {
 
 test "a crash or a failing disk leaves a whole pattern" with scenarios {
   rounds: List<Text> = [ring, "Rnd 2: 6 inc (12)", "Rnd 3: 12 sc (12)"]
-  scenarios.run(main, autostart: false, () => {
+  on_machine(() => {
     expect end_run(start_run(), "6 sc\r{quit}") == 0
     exit_code = simulate(() => end_run(start_run(), "6 inc\r12 sc\r{quit}"))
 
@@ -470,7 +474,7 @@ test "a crash or a failing disk leaves a whole pattern" with scenarios {
 }
 
 test "measurements are saved in one spelling, and the next run carries on" with scenarios {
-  scenarios.run(main, autostart: false, () => {
+  on_machine(() => {
     typed = measure("20 STS,24 rnds per 10.0 cm", "24.00 at 0,  24 at 10")
     expect end_run(start_run(), "{typed}6 sc\r{quit}") == 0 and saved_text() == tin_file
 
@@ -481,7 +485,7 @@ test "measurements are saved in one spelling, and the next run carries on" with 
 }
 
 test "after only refusals and Esc, the target is the same and there's no file" with scenarios {
-  scenarios.run(main, autostart: false, () => {
+  on_machine(() => {
     app = start_run()
     press_and_see(
       app,
@@ -495,7 +499,7 @@ test "after only refusals and Esc, the target is the same and there's no file" w
 }
 
 test "measuring leaves the rounds and the draft, and is kept under another target" with scenarios {
-  scenarios.run(main, autostart: false, () => {
+  on_machine(() => {
     first = start_run()
     press_and_see(first, "6 sc\r6 inc\r(sc, inc) x6\r{take_back}{clear_line}12 s", "1 waiting")
     press_and_see(first, "{open_form}{take_back}{drop_waiting}{measure_tin}", "6.0 cm around")
@@ -513,7 +517,7 @@ test "measuring leaves the rounds and the draft, and is kept under another targe
 }
 
 test "Ctrl-Z doesn't suspend the program in the form or the help" with scenarios {
-  scenarios.run(main, autostart: false, () => {
+  on_machine(() => {
     app = start_run()
     press_and_settle(app, each(open_form, "?", "{open_form}?"[..]))
     drawn = app.terminal_output()
@@ -523,7 +527,7 @@ test "Ctrl-Z doesn't suspend the program in the form or the help" with scenarios
 }
 
 test "measurements alone are put back on quitting, or else printed" with scenarios {
-  scenarios.run(main, autostart: false, () => {
+  on_machine(() => {
     app = start_run()
     press_and_settle(app, measure_tin)
     saved = saved_text()
@@ -541,7 +545,7 @@ test "measurements alone are put back on quitting, or else printed" with scenari
 }
 
 test "measurements that were edited by hand are checked at the start" with scenarios {
-  scenarios.run(main, autostart: false, () => {
+  on_machine(() => {
     (gauge, profile) = ("Gauge: {tin_gauge}\n", "Around at each height: {tin_profile}\n")
     (edited, number) = each(
       (tin_file.replace("24 at 10", "24 at 0"), 7),
@@ -561,7 +565,7 @@ test "measurements that were edited by hand are checked at the start" with scena
 
 test "a bad round is named first, then a bad waiting round, and then bad measurements"
     with scenarios {
-  scenarios.run(main, autostart: false, () => {
+  on_machine(() => {
     expect end_run(start_run(), "{measure_tin}6 sc\r6 inc\r{take_back}{quit}") == 0
     saved = saved_text()
     mistakes = [(9, "(6)", "(7)"), (12, "- 6 inc", "- 6 dc"), (7, "24 at 10", "24 at 0")]
@@ -577,7 +581,7 @@ test "a bad round is named first, then a bad waiting round, and then bad measure
 }
 
 test "the tin's wall is saved on one line, and the next run lists each round" with scenarios {
-  scenarios.run(main, autostart: false, () => {
+  on_machine(() => {
     expect end_run(start_run(), measure_tin + "\t\r".repeat(32) + quit) == 0
     expect saved_text() == finished_tin
 
@@ -590,7 +594,7 @@ test "the tin's wall is saved on one line, and the next run lists each round" wi
 }
 
 test "only two or more straight rounds share a line" with scenarios {
-  scenarios.run(main, autostart: false, () => {
+  on_machine(() => {
     app = start_run()
     press_and_settle(app, "6 sc\r6 sc\r")
     expect saved_text().ends_with("{ring}\nRnd 2: 6 sc (6)\n")
@@ -601,7 +605,7 @@ test "only two or more straight rounds share a line" with scenarios {
 }
 
 test "Ctrl-Z takes one round from a shared line, and each waits on its own" with scenarios {
-  scenarios.run(main, autostart: false, () => {
+  on_machine(() => {
     write_file("jar.txt", finished_tin)
     app = start_run()
     press_and_settle(app, take_back.repeat(2))
@@ -613,7 +617,7 @@ test "Ctrl-Z takes one round from a shared line, and each waits on its own" with
 }
 
 test "a wall can be made lower or taller by hand" with scenarios {
-  scenarios.run(main, autostart: false, () => {
+  on_machine(() => {
     (numbers, next, height) = each(("9-20", 21, "5.0"), ("9-208", 209, "83.3"))
     write_file("jar.txt", finished_tin.replace("9-32", numbers))
     app = start_run()
@@ -623,7 +627,7 @@ test "a wall can be made lower or taller by hand" with scenarios {
 }
 
 test "a bad Rnds line is named at the start, and its file is left alone" with scenarios {
-  scenarios.run(main, autostart: false, () => {
+  on_machine(() => {
     edited = if each(true, false) {
       numbers =
         each("10-32", "8-32", "9-9", "9-8", "9-", "9-209", "9-3200", "9-99999999999999999999")
@@ -640,7 +644,7 @@ test "a bad Rnds line is named at the start, and its file is left alone" with sc
 }
 
 test "a file with a line for each round stays as it is until there's a change" with scenarios {
-  scenarios.run(main, autostart: false, () => {
+  on_machine(() => {
     wall = List.filled_by(24, index => "Rnd {index + 9}: 48 sc (48)\n").join("")
     spelled_out = "{tin_base}{wall}\nFasten off.\n"
     write_file("jar.txt", spelled_out)
@@ -651,7 +655,7 @@ test "a file with a line for each round stays as it is until there's a change" w
 }
 
 test "a wall that can't be saved is printed on one line" with scenarios {
-  scenarios.run(main, autostart: false, () => {
+  on_machine(() => {
     write_file("jar.txt", finished_tin)
     fail_after(0)
     app = start_run()
@@ -661,7 +665,7 @@ test "a wall that can't be saved is printed on one line" with scenarios {
 }
 
 test "the flask is fastened off once its mouth fits, and stays so" with scenarios {
-  scenarios.run(main, autostart: false, () => {
+  on_machine(() => {
     app = start_run()
     press_and_settle(app, measure(tin_gauge, flask_profile) + "\t\r".repeat(32))
     expect saved_text() == "{tin_base}Rnds 9-32: 48 sc (48)\n".replace(tin_profile, flask_profile)
@@ -682,7 +686,7 @@ test "the flask is fastened off once its mouth fits, and stays so" with scenario
 }
 
 test "a flask that was fastened off too wide opens unfinished" with scenarios {
-  scenarios.run(main, autostart: false, () => {
+  on_machine(() => {
     tube = finished_tin.replace(tin_profile, flask_profile)
     write_file("jar.txt", tube)
     first = start_run()
@@ -699,7 +703,7 @@ test "a flask that was fastened off too wide opens unfinished" with scenarios {
 
 test "the same outline is judged and finished differently as My jar and as a fixed jar"
     with scenarios {
-  scenarios.run(main, autostart: false, () => {
+  on_machine(() => {
     jam_jar = "36 at 0, 41 at 8, 42 at 16, 42 at 64, 40 at 72, 34 at 80, 32 at 88, 32 at 96"
     app = start_run()
     press_and_settle(app, measure("60 sts, 10 rnds per 60 cm", jam_jar) + "42 sc\r".repeat(13))
@@ -715,7 +719,7 @@ test "the same outline is judged and finished differently as My jar and as a fix
 }
 
 test "Ctrl-X asks before it drops the waiting rounds" with scenarios {
-  scenarios.run(main, autostart: false, () => {
+  on_machine(() => {
     first = start_run()
     press_and_settle(first, measure_tin + "\t\r".repeat(32) + take_back.repeat(26))
     saved = saved_text()
@@ -741,7 +745,7 @@ test "Ctrl-X asks before it drops the waiting rounds" with scenarios {
 
 test "Ctrl-X's question hides a refusal until it's called off, and outlasts a resize"
     with scenarios {
-  scenarios.run(main, autostart: false, () => {
+  on_machine(() => {
     (refusal, question) =
       ("Not accepted. That uses 5", "Press Ctrl-X again to drop 1 waiting round.")
     app = start_run()
@@ -760,14 +764,14 @@ test "Ctrl-X's question hides a refusal until it's called off, and outlasts a re
 }
 
 test "Ctrl-L, which only redraws, calls off a drop too" with scenarios {
-  scenarios.run(main, autostart: false, () => {
+  on_machine(() => {
     expect end_run(start_run(), "6 sc\r{take_back}{drop_waiting}{redraw}{drop_waiting}{quit}") == 0
     expect saved_text().ends_with("\n- 6 sc\n")
   })
 }
 
 test "a closing (6 sc) is round 1's count, whether it's typed or in the file" with scenarios {
-  scenarios.run(main, autostart: false, () => {
+  on_machine(() => {
     typed = each("6 sc (6 sc)", "6 sc in a magic ring (6 sc)")
     expect end_run(start_run(), "{typed}\r{quit}") == 0 and saved_rounds() == [ring]
 
@@ -778,7 +782,7 @@ test "a closing (6 sc) is round 1's count, whether it's typed or in the file" wi
 
 test "the file follows a plain list of rounds, through crashes and failed saves" (actions: Actions)
     with scenarios {
-  scenarios.run(main, autostart: false, () => {
+  on_machine(() => {
     var app = start_run(), model = Model {}
     for action in actions {
       wait_for(app, "Round {model.rounds.size + 1}")
@@ -808,7 +812,7 @@ test "whatever happens to the file, quitting leaves each pattern in it or prints
   events: Events,
   leaving: Leaving,
 ) with scenarios {
-  scenarios.run(main, autostart: false, () => {
+  on_machine(() => {
     runs = [start_run(), start_run()]
     var models = [Model {}, Model {}]
     for app in runs { wait_for(app, "Round 1") }
@@ -851,7 +855,7 @@ test "whatever happens to the file, quitting leaves each pattern in it or prints
 }
 
 test "the terminal is put back after Ctrl-Q, Ctrl-C or SIGTERM" with scenarios {
-  scenarios.run(main, autostart: false, () => {
+  on_machine(() => {
     app = start_run()
     press_and_see(app, "6 sc\r", "Round 2")
     if each(true, false) { app.signal(:term) } else { app.type_text(each(quit, interrupt)) }
@@ -861,7 +865,7 @@ test "the terminal is put back after Ctrl-Q, Ctrl-C or SIGTERM" with scenarios {
 }
 
 test "--help shows the usage, two files are refused, and neither makes a file" with scenarios {
-  scenarios.run(main, autostart: false, () => {
+  on_machine(() => {
     helped = scenarios.run_command("--help")
     expect helped.exit_code == 0 and helped.stdout.starts_with("usage: jar [FILE]")
     refused = scenarios.run_command("a.txt b.txt")
@@ -871,7 +875,7 @@ test "--help shows the usage, two files are refused, and neither makes a file" w
 }
 
 test "it says so if there's no terminal" with scenarios {
-  scenarios.run(main, autostart: false, () => {
+  on_machine(() => {
     ended = scenarios.run_command("")
     expect ended.exit_code == 1 and ended.stderr.contains("can't use the terminal")
   })

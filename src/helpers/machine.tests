@@ -1,5 +1,5 @@
 // Drives the real main on a simulated machine, for tests of the file and of restarting. Call these
-// inside `scenarios.run`.
+// inside `on_machine`, which is in main.tests.
 import tasks
 import extra/tui
 import server/scenarios { HostProcess, becomes_true, main_host, read_file, start_command }
