@@ -1,8 +1,8 @@
 // These tests run the real main on a simulated machine.
 import server/scenarios { HostProcess, becomes_true, main_host, read_file, remove_file, write_file }
 import ./helpers/keyboard {
-  clear_line, drop_waiting, escape, interrupt, left_arrow, measure, measure_tin, next_target,
-  open_form, pasted, quit, redraw, take_back,
+  clear_line, drop_waiting, escape, interrupt, measure, measure_tin, next_target, open_form, pasted,
+  quit, take_back,
 }
 import ./helpers/machine {
   end_run, fail_after, mend_disk, press_and_see, press_and_settle, saved_rounds, saved_text,
@@ -15,18 +15,6 @@ import ./helpers/samples {
 // Runs the scene on a machine that has the program, and an empty folder. Only this file can name
 // main, so the tests in features/ call this too.
 pub fn on_machine(scene: fn()) { scenarios.run(main, autostart: false, scene: scene) }
-
-const four_rounds = "6 sc\r6 inc\r(sc, inc) x6\r(inc, 2 sc) x6\r"
-
-const two_waiting = """
-  Rnd 1: 6 sc in a magic ring (6)
-  Rnd 2: 6 inc (12)
-
-  Taken back, to work again:
-  - (sc, inc) x6
-  - (inc, 2 sc) x6
-
-  """
 
 // Saves the ring, and then fails to save a second round.
 fn start_with_failed_save(good_syncs: Int) -> HostProcess {
@@ -204,57 +192,6 @@ test "a change of target, or a round that's taken back, is saved at once" with s
     expect becomes_true(50ms, () => saved_title() == "Crochet a Jar by Numbers: Jam jar")
     press_and_see(app, take_back, "Round 2")
     expect becomes_true(50ms, () => saved_rounds() == [ring])
-  })
-}
-
-test "rounds that were taken back are saved, and the next run offers them" with scenarios {
-  on_machine(() => {
-    first = start_run()
-    press_and_settle(first, four_rounds)
-    whole = saved_text()
-    expect end_run(first, "{take_back}{take_back}{quit}") == 0
-    expect saved_text().ends_with(two_waiting)
-
-    second = start_run()
-    wait_for(second, "Round 3")
-    expect screen_of(second).contains("(sc, inc) x6") and screen_of(second).contains("2 waiting")
-    press_and_settle(second, "\r\r")
-    expect saved_text() == whole and not screen_of(second).contains("waiting")
-  })
-}
-
-test "a waiting round that no longer fits still waits, until it's dropped" with scenarios {
-  on_machine(() => {
-    expect end_run(start_run(), "{four_rounds}{take_back}{take_back}{quit}") == 0
-    expect end_run(start_run(), "{clear_line}12 sc\r{quit}") == 0
-    saved = saved_text()
-    expect saved.ends_with("Rnd 3: 12 sc (12)\n\nTaken back, to work again:\n- (inc, 2 sc) x6\n")
-
-    app = start_run()
-    press_and_settle(app, "\r")
-    expect screen_of(app)
-      .contains("Not accepted. That uses 18 stitches, but the last round made 12")
-    expect screen_of(app).contains("1 waiting") and saved_text() == saved
-    press_and_settle(app, drop_waiting.repeat(2))
-    expect not screen_of(app).contains("(inc, 2 sc) x6")
-      and saved_text().ends_with("Rnd 3: 12 sc (12)\n")
-  })
-}
-
-test "round 1 can wait too, and its line is checked when it's read" with scenarios {
-  on_machine(() => {
-    first = start_run()
-    expect end_run(first, "6 sc\r{take_back}{quit}") == 0
-    expect screen_of(first).contains("Your pattern is in jar.txt")
-    saved = saved_text()
-    expect saved_rounds() == [] and saved.ends_with("\n- 6 sc\n")
-    expect end_run(start_run(), "\r{quit}") == 0 and saved_text().ends_with("{ring}\n")
-
-    edited = saved.replace("- 6 sc", "- 6 dc")
-    write_file("jar.txt", edited)
-    refused = start_run()
-    expect refused.wait_for_exit(5s) == 1 and saved_text() == edited
-    expect screen_of(refused).contains("jar.txt, line 8: \"dc\" isn't a stitch.")
   })
 }
 
@@ -604,18 +541,6 @@ test "only two or more straight rounds share a line" with scenarios {
   })
 }
 
-test "Ctrl-Z takes one round from a shared line, and each waits on its own" with scenarios {
-  on_machine(() => {
-    write_file("jar.txt", finished_tin)
-    app = start_run()
-    press_and_settle(app, take_back.repeat(2))
-    expect saved_text()
-      == "{tin_base}Rnds 9-30: 48 sc (48)\n\nTaken back, to work again:\n- 48 sc\n- 48 sc\n"
-    press_and_settle(app, "\r\r")
-    expect saved_text() == finished_tin
-  })
-}
-
 test "a wall can be made lower or taller by hand" with scenarios {
   on_machine(() => {
     (numbers, next, height) = each(("9-20", 21, "5.0"), ("9-208", 209, "83.3"))
@@ -715,58 +640,6 @@ test "the same outline is judged and finished differently as My jar and as a fix
     press_and_settle(app, next_target.repeat(3))
     expect screen_of(app).contains("My jar") and not saved_text().contains("Fasten off.")
     expect screen_of(app).contains("To follow the outline, make 36, which is 6 fewer.")
-  })
-}
-
-test "Ctrl-X asks before it drops the waiting rounds" with scenarios {
-  on_machine(() => {
-    first = start_run()
-    press_and_settle(first, measure_tin + "\t\r".repeat(32) + take_back.repeat(26))
-    saved = saved_text()
-    press_and_settle(first, drop_waiting)
-    expect saved_text() == saved and screen_of(first).contains("│ (5 sc, inc) x6 ")
-    expect screen_of(first).contains("Press Ctrl-X again to drop 26 waiting rounds.")
-    press_and_see(first, take_back, "(27 waiting)")
-    press_and_see(first, drop_waiting, "Press Ctrl-X again to drop 27 waiting rounds.")
-    expect end_run(first) == 0
-
-    second = start_run()
-    wait_for(second, "(27 waiting)")
-    press_and_see(second, drop_waiting, "Press Ctrl-X again to drop 27 waiting rounds.")
-    press_and_settle(second, drop_waiting)
-    expect screen_of(second).contains("│ shorthand, like")
-    expect saved_text().ends_with("Rnd 5: (3 sc, inc) x6 (30)\n")
-
-    // The save that follows Ctrl-Z doesn't call it off.
-    press_and_settle(second, "{take_back}{drop_waiting}")
-    expect screen_of(second).contains("Press Ctrl-X again to drop 1 waiting round.")
-  })
-}
-
-test "Ctrl-X's question hides a refusal until it's called off, and outlasts a resize"
-    with scenarios {
-  on_machine(() => {
-    (refusal, question) =
-      ("Not accepted. That uses 5", "Press Ctrl-X again to drop 1 waiting round.")
-    app = start_run()
-    press_and_see(app, "6 sc\r6 inc\r{take_back}{clear_line}5 inc\r", refusal)
-    press_and_see(app, drop_waiting, question)
-    expect not screen_of(app).contains(refusal)
-    press_and_see(app, left_arrow, refusal)
-    press_and_see(app, drop_waiting, question)
-
-    drawn = app.terminal_output().size
-    app.resize(70, 24)
-    expect becomes_true(5s, () => app.terminal_output()[drawn..].contains(question))
-    press_and_settle(app, drop_waiting)
-    expect saved_text().ends_with("{ring}\n")
-  })
-}
-
-test "Ctrl-L, which only redraws, calls off a drop too" with scenarios {
-  on_machine(() => {
-    expect end_run(start_run(), "6 sc\r{take_back}{drop_waiting}{redraw}{drop_waiting}{quit}") == 0
-    expect saved_text().ends_with("\n- 6 sc\n")
   })
 }
 

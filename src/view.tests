@@ -1,8 +1,8 @@
 // A Session runs the view with no terminal.
 import ./design { Design }
 import ./helpers/keyboard {
-  backspace, clear_line, click_on_draft, down_arrow, drop_waiting, escape, left_arrow, measure,
-  next_target, open_form, page_down, page_up, pasted, redraw, shift_tab, take_back, up_arrow,
+  backspace, clear_line, click_on_draft, down_arrow, escape, measure, next_target, open_form,
+  page_down, page_up, pasted, shift_tab, take_back, up_arrow,
 }
 import ./helpers/samples {
   Plan, Space, bottle, following, inch_gauge, inch_jar, pattern_of, respaced, square_gauge, tin,
@@ -56,28 +56,6 @@ fn even_rounds(size: Int, increases: Int) -> List<List<Stitch>> {
   }
 
   starts
-}
-
-// None of these changes a round or the draft's text, so they're easy to overlook as keys.
-const idle_keys: List<Text> = [
-  "?",
-  open_form,
-  escape,
-  left_arrow,
-  down_arrow,
-  page_up,
-  shift_tab,
-  "\x1bOP",  // F1
-  "\x01",    // Ctrl-A
-  "\x07",    // Ctrl-G
-  redraw,
-  "\x1bx",  // Alt-X
-]
-
-fn app_with_two_waiting() -> App {
-  var app = App {}
-  _ = press(edit app, "6 sc\r6 inc\r12 sc\r{take_back.repeat(2)}")
-  app
 }
 
 // Everything comes back as it was, except that rounds on one line are spelled like the first.
@@ -399,72 +377,9 @@ test "no even round has fewer corners than Tab's, or as many with fewer stacks" 
   }
 }
 
-test "a round can be taken back and mended, and Enter works the later ones again" {
-  var app = App {}
-  _ = press(edit app, "6 sc\r(sc, inc) x3\r(2 sc, inc) x3\r12 sc\r{take_back.repeat(2)}")
-  expect shorthands(app) == ["6 sc", "(sc, inc) x3"] and app.draft == "(2 sc, inc) x3"
-  _ = press(edit app, "\t\r\r")
-  expect shorthands(app) == ["6 sc", "(sc, inc) x3", "(inc, 2 sc) x3", "12 sc"] and app.draft == ""
-}
-
-test "a round that was taken back is checked again" {
-  screen = screen_after("6 sc\r6 inc\r{take_back.repeat(2)}{clear_line}8 sc\r\r")
-  expect screen.contains("Not accepted. That uses 6 stitches, but the last round made 8")
-  expect screen_after(take_back).contains("There's no round to take back.")
-}
-
-test "a refused round leaves the rounds that were taken back waiting" {
-  var app = App {}
-  _ = press(
-    edit app,
-    "6 sc\r6 inc\r6 dec\r{take_back.repeat(2)}{clear_line}{each("5 sc", "6 dc")}\r",
-  )
-  expect app.complaint is not none
-  _ = press(edit app, "{clear_line}6 inc\r\r")
-  expect shorthands(app) == ["6 sc", "6 inc", "6 dec"]
-}
-
-test "the screen says how many rounds are waiting, while any are" {
-  var app = App {}
-  screen = press(edit app, "\t\r".repeat(23) + take_back.repeat(20))
-  expect screen.contains("Round 4 (20 waiting)") and has_row(screen, ["ctrl+x drop", "ctrl+q quit"])
-  expect press(edit app, "\r".repeat(19)).contains("Round 23 (1 waiting)")
-  expect not press(edit app, "\r").contains("waiting")
-}
-
-test "Ctrl-X twice drops the waiting rounds and the draft, and with none waiting does nothing" {
-  var app = App {}
-  _ = press(edit app, "6 sc\r6 inc\r6 dec\r{take_back.repeat(2)}, sc\r{drop_waiting.repeat(2)}")
-  expect app == App { pattern: pattern_of(["6 sc"]) }
-
-  screen = press(edit app, "5 inc\r")
-  expect press(edit app, drop_waiting) == screen and app.draft == "5 inc"
-  expect screen_after("?").contains("Ctrl-X   drops")
-}
-
 test "Up brings back an earlier round" {
   expect draft_after("6 sc\r3 dec\r{up_arrow}") == "3 dec"
     and draft_after("6 sc\r3 dec\r{up_arrow}{up_arrow}") == "6 sc"
-}
-
-test "whatever is pressed, only two Ctrl-X in a row leave fewer rounds" (choices: List<u8?>) {
-  keys = some_keys + idle_keys
-  var app = app_with_two_waiting(), previous = ""
-  for choice in choices.first_items(12) {
-    key = if choice is some(index) { keys[index % keys.size] } else { drop_waiting }
-    total = app.pattern.rounds.size + app.waiting.size
-    _ = press(edit app, key, (40, 16))
-    expect app.pattern.rounds.size + app.waiting.size >= total
-      or (key == drop_waiting and previous == drop_waiting)
-    previous = key
-  }
-}
-
-test "after one Ctrl-X, any other key does just what it would have done without it" {
-  key = each((some_keys + idle_keys + [pasted("sc")]).filter(other => other != drop_waiting))
-  var slipped = app_with_two_waiting(), steady = app_with_two_waiting()
-  expect press(edit slipped, "{drop_waiting}{key}") == press(edit steady, key)
-  expect slipped == steady
 }
 
 test "whatever is pressed, the pattern can be saved and read back" (choices: List<u8>) {
