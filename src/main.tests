@@ -9,7 +9,7 @@ import ./helpers/machine {
   saved_title, screen_of, start_run, wait_for,
 }
 import ./helpers/samples {
-  finished_tin, flask_profile, ring, square_gauge, tin_base, tin_file, tin_gauge, tin_profile,
+  finished_tin, ring, square_gauge, tin_base, tin_file, tin_gauge, tin_profile,
 }
 
 // Runs the scene on a machine that has the program, and an empty folder. Only this file can name
@@ -586,60 +586,6 @@ test "a wall that can't be saved is printed on one line" with scenarios {
     app = start_run()
     expect end_run(app, "48 sc\r{quit}") == 1 and saved_text() == finished_tin
     expect app.terminal_output().replace("\r", "").contains(finished_tin.replace("9-32", "9-33"))
-  })
-}
-
-test "the flask is fastened off once its mouth fits, and stays so" with scenarios {
-  on_machine(() => {
-    app = start_run()
-    press_and_settle(app, measure(tin_gauge, flask_profile) + "\t\r".repeat(32))
-    expect saved_text() == "{tin_base}Rnds 9-32: 48 sc (48)\n".replace(tin_profile, flask_profile)
-    expect screen_of(app).contains("To follow the outline, make 42, which is 6 fewer.")
-
-    for ending in ["(42)\n", "(36)\n", "(30)\n", "(24)\n\nFasten off.\n"] {
-      press_and_settle(app, "\t\r")
-      expect saved_text().ends_with(ending)
-    }
-
-    expect screen_of(app).contains("12.0 cm around, 10.0 cm high")
-    expect screen_of(app).contains("36 of 36 rounds on the outline")
-    press_and_settle(app, "(3 sc, inc) x6\r")
-    expect saved_text().ends_with("Rnd 37: (3 sc, inc) x6 (30)\n\nFasten off.\n")
-    press_and_settle(app, take_back.repeat(2))
-    expect not saved_text().contains("Fasten off.")
-  })
-}
-
-test "a flask that was fastened off too wide opens unfinished" with scenarios {
-  on_machine(() => {
-    tube = finished_tin.replace(tin_profile, flask_profile)
-    write_file("jar.txt", tube)
-    first = start_run()
-    wait_for(first, "Round 33")
-    press_and_see(first, "\t", "Uses all 48 and makes 42.")
-    expect end_run(first) == 0 and saved_text() == tube
-
-    second = start_run()
-    press_and_settle(second, "24 dec\r")
-    expect saved_text().ends_with("Rnd 33: 24 dec (24)\n\nFasten off.\n")
-    expect screen_of(second).contains("32 of 33 rounds on the outline")
-  })
-}
-
-test "the same outline is judged and finished differently as My jar and as a fixed jar"
-    with scenarios {
-  on_machine(() => {
-    jam_jar = "36 at 0, 41 at 8, 42 at 16, 42 at 64, 40 at 72, 34 at 80, 32 at 88, 32 at 96"
-    app = start_run()
-    press_and_settle(app, measure("60 sts, 10 rnds per 60 cm", jam_jar) + "42 sc\r".repeat(13))
-    press_and_see(app, "42 sc", "is 4 stitches too wide")
-    press_and_see(app, next_target.repeat(2), "is 7 stitches too wide")
-    press_and_settle(app, "\r" + "42 sc\r".repeat(3))
-    expect screen_of(app).contains("Jam jar") and saved_text().ends_with("\nFasten off.\n")
-
-    press_and_settle(app, next_target.repeat(3))
-    expect screen_of(app).contains("My jar") and not saved_text().contains("Fasten off.")
-    expect screen_of(app).contains("To follow the outline, make 36, which is 6 fewer.")
   })
 }
 

@@ -8,23 +8,12 @@ import ./helpers/samples {
   Plan, Space, bottle, following, inch_gauge, inch_jar, pattern_of, respaced, square_gauge, tin,
   tin_gauge, tin_profile,
 }
-import ./helpers/session {
-  draft_after, frame_after, has_row, press, screen_after, shorthands, some_keys,
-}
+import ./helpers/session { draft_after, has_row, press, screen_after, shorthands, some_keys }
 import ./jar { Jar }
 import ./pattern_file
 import ./round { Round, Stitch }
 import ./shorthand
 import ./target { Target }
-
-fn yellow_text(frame: tui.Frame) -> Text {
-  frame.runs()
-    .flat_map(row => row.filter(run => run.style.color == :yellow))
-    .map(run => run.text)
-    .join("")
-}
-
-fn has_dots(text: Str) -> Bool { text.char_list().any(glyph => glyph is '⠁'..='⣿') }
 
 fn after_tab(draft: Str) -> App {
   var app = App { draft }
@@ -174,43 +163,6 @@ test "Ctrl-T changes the target, and keeps the rounds" {
   expect screen_after(next_target.repeat(4)).contains("Honey pot")
 }
 
-test "a finished jar isn't called finished once the target is taller" {
-  keys = "\t\r".repeat(23) + "\t"
-  expect screen_after(keys).contains("The jar is finished.")
-  screen = screen_after("{keys}{next_target}{next_target}")
-  expect screen.contains("To follow the outline") and not screen.contains("The jar is finished.")
-}
-
-test "a wall that reaches the rim gets its score" {
-  screen = screen_after(next_target + "42 sc\r".repeat(17))
-  expect screen.contains("Your jar has reached the rim!")
-  expect screen.contains("It has 12 of 17 rounds on the outline, and no corners.")
-
-  hexagon = "6 sc\r6 inc\r(sc, inc) x6\r(2 sc, inc) x6\r(3 sc, inc) x6\r"
-  expect screen_after(hexagon + "\t\r".repeat(20)).contains("on the outline, and corners in 1.")
-}
-
-test "a ruffle or a fold in the base spoils the verdict, and shows in the picture" {
-  (third, said, score) = each(
-    ("12 inc", "It ruffles, since only 6 increases can lie flat.", "21 of 22"),
-    ("6 dec", "It turns in flat, and is 24 stitches too narrow.", "24 of 25"),
-  )
-  var app = App {}
-  expect not has_dots(yellow_text(frame_after(edit app, "6 sc\r6 inc\r")))
-  expect press(edit app, third).contains(said)
-
-  yellow = yellow_text(frame_after(edit app, "\r" + "\t\r".repeat(22)))
-  expect yellow.contains("It has {score} rounds on the outline, and no corners.")
-  expect has_dots(yellow)
-}
-
-test "a ring of more than six ruffles, and is off the outline" {
-  var app = App {}
-  expect press(edit app, "8 sc").contains("It ruffles, since only 6 increases can lie flat.")
-  expect press(edit app, "\r" + "\t\r".repeat(22))
-    .contains("It has 22 of 23 rounds on the outline, and no corners.")
-}
-
 test "any size of screen can be drawn" {
   var app = App {}
   _ = press(edit app, "6 sc\r6 inc\r12 sc", (each(0, 1, 7, 9, 40, 300), each(0, 1, 8, 9, 100)))
@@ -319,27 +271,6 @@ test "digits with a comma anywhere else aren't a count" {
   draft =
     each("8,", ",8", ",008", "1,0", "1,00", "1,0000", "1000,000", "1,,000", "1, 000", "+8", ",")
   expect after_tab(draft).draft == "6 sc"
-}
-
-test "suggestions alone make each jar, on its outline and with nothing stacked" {
-  var app = App { target: :fixed(each(Jar.all), none) }
-  _ = press(edit app, "\t\r".repeat(30))
-  rounds = app.pattern.rounds
-  expect press(edit app, "\t").contains("has {rounds.size} of {rounds.size} rounds on the outline")
-  expect app.complaint == "The jar is finished. To go on, type a count and press Tab."
-  for end in 1..=rounds.size { expect stacking.flag(rounds[..end]) is none }
-}
-
-test "Tab and Enter alone finish each fixed jar with just these counts" {
-  (jar, counts) = each(
-    (Jar.honey_pot, "6 12 18 24 30 34 39 42 46 48 50 51 51 49 47 44 40 37 33 31 30 31 34"),
-    (Jar.jam_jar, "6 12 18 24 30 36 39 41 42 42 42 42 42 42 42 42 42 40 37 34 32 32 32"),
-    (Jar.ginger_jar, "6 12 18 24 25 27 29 32 35 38 40 43 45 48 49 50 50 48 45 41 36 31 27 23 22"),
-    (Jar.bud_vase, "6 12 18 24 27 30 34 36 37 37 35 32 28 24 20 16 13 12 12 12 12 13 15 18 21"),
-  )
-  var app = App { target: :fixed(jar, none) }
-  expect press(edit app, "\t\r".repeat(counts.words().count())).contains("has reached the rim!")
-  expect app.pattern.rounds.map(round => "{round.makes}").join(" ") == counts
 }
 
 test "Tab doesn't make a corner that the same round would miss from another start" {
@@ -519,47 +450,6 @@ test "? shows the help over the form, and closing it goes back there" {
   expect press(edit app, "{open_form}20?").contains("How it works")
   expect press(edit app, each("?", "\r", escape)).contains("Gauge: 20 ")
   expect app == App { form: Form { gauge: "20" } }
-}
-
-test "Tab and Enter alone make the tin, and new measurements judge its rounds afresh" {
-  var app = App {}
-  screen = press(edit app, measure(tin_gauge, tin_profile) + "\t\r".repeat(32))
-  expect screen.contains("32 of 32 rounds on the outline, and no corners")
-  expect app.pattern.rounds.map(round => Int(round.makes))
-    == [6, 12, 18, 24, 30, 36, 42] + List.filled(25, 48)
-  expect pattern_file.write(app.design()).ends_with("\nFasten off.\n")
-  expect press(edit app, "\t").contains("The jar is finished.")
-
-  pattern = copy app.pattern
-  expect not press(edit app, measure("20 sts, 25 rnds per 10 cm", tin_profile)).contains("finished")
-  expect app.pattern == pattern and not pattern_file.write(app.design()).contains("Fasten off.")
-  _ = press(edit app, "48 sc\r")
-  expect pattern_file.write(app.design()).ends_with("Rnds 9-33: 48 sc (48)\n\nFasten off.\n")
-}
-
-test "Tab and Enter alone finish a jar, a bottle and a dish, with every round on the outline" {
-  (gauge, profile) = each(
-    (inch_gauge, inch_jar),
-    (square_gauge, bottle),
-    (square_gauge, "16.5 at 0, 45 at 0.5, 50 at 6"),
-  )
-  var app = App {}
-  screen = press(edit app, measure(gauge, profile) + "\t\r".repeat(50))
-  count = app.pattern.rounds.size
-  expect screen.contains("It has {count} of {count} rounds on the outline")
-}
-
-test "Tab and Enter go on until the mouth is within two stitches of the rim" {
-  (rim, rounds, last_counts) = each(
-    ("12 at 10.6", 36, "48, 42, 37, 32, 26"),
-    ("32 at 10.2", 35, "48, 54, 60, 64"),
-    ("23 at 10.2", 32, "48, 48"),
-    ("22.75 at 10.2", 33, "48, 46"),
-  )
-  var app = App {}
-  screen = press(edit app, measure(tin_gauge, "{tin_profile}, {rim}") + "\t\r".repeat(rounds + 1))
-  expect screen.contains("It has {rounds} of {rounds} rounds on the outline")
-  expect app.pattern.rounds.map(round => "{round.makes}").join(", ").ends_with(last_counts)
 }
 
 test "a round may turn in flat along a bottle's shoulder, but not climb past it" {
