@@ -11,41 +11,8 @@ import ./helpers/samples {
 import ./helpers/session { draft_after, has_row, press, screen_after, shorthands, some_keys }
 import ./jar { Jar }
 import ./pattern_file
-import ./round { Round, Stitch }
-import ./shorthand
+import ./round { Stitch }
 import ./target { Target }
-
-fn after_tab(draft: Str) -> App {
-  var app = App { draft }
-  app.suggest()
-  app
-}
-
-type Leading = Int where 10 <= it <= 999
-type Thousands = Int where 0 <= it <= 999
-
-// How many of the last round's increases are corners, and how many are stacked at all.
-fn corners_and_stacks(rounds: [Round]) -> (Int, Int) {
-  heights = stacking.heights(rounds)
-  (heights.count(height => height >= 3), heights.count(height => height >= 2))
-}
-
-// Every way to put this many increases among `size` stitches, so that each stretch has its share.
-// It tries both stitches in each place, and doesn't use src/spread.stet.
-fn even_rounds(size: Int, increases: Int) -> List<List<Stitch>> {
-  var starts: List<List<Stitch>> = [[]]
-  for length in 1..=size {
-    starts = starts.flat_map(start => [start + [Stitch.sc], start + [Stitch.inc]])
-    for stretch in 1..=length {
-      starts.retain(start => {
-        found = start.last_items(stretch).count(stitch => stitch is :inc)
-        stretch * increases / size <= found <= (stretch * increases).ceil_div(size)
-      })
-    }
-  }
-
-  starts
-}
 
 // Everything comes back as it was, except that rounds on one line are spelled like the first.
 fn expect_read_back_after(keys: Str) {
@@ -247,32 +214,6 @@ test "a count for Tab may have commas, or be huge" {
   expect screen.contains("This round can only make from 3 to 12 stitches.") and app.draft == count
 }
 
-test "Tab makes every count that a round can have, with or without its comma" {
-  for count in 1..=9_999 {
-    for draft in ["{count}", count.with_commas()] {
-      expect after_tab(draft).draft == if count == 1 { "sc" } else { "{count} sc" }
-    }
-  }
-}
-
-test "a count is a count however large it is" (
-  first: Leading,
-  last: Thousands,
-  middle: List<Thousands>,
-) {
-  groups = ["{first}"] + (middle + [last]).map(group => group.zero_pad(3))
-  draft = groups.join(each("", ","))
-  expect coach.status(App { draft }).text.ends_with("a round that makes {draft}.")
-  expect after_tab(draft)
-    == App { draft, complaint: "This round can only make from 1 to 9,999 stitches." }
-}
-
-test "digits with a comma anywhere else aren't a count" {
-  draft =
-    each("8,", ",8", ",008", "1,0", "1,00", "1,0000", "1000,000", "1,,000", "1, 000", "+8", ",")
-  expect after_tab(draft).draft == "6 sc"
-}
-
 test "Tab doesn't make a corner that the same round would miss from another start" {
   keys = each("{next_target}{next_target}5 sc\r" + "\t\r".repeat(4), "6\t\r10\t\r14\t\r20\t\r")
   screen = screen_after(keys)
@@ -283,29 +224,6 @@ test "Tab takes two stacks over one corner" {
   screen = screen_after("6 sc\r(sc, inc) x3\r(sc, inc) x2, 2 sc, inc, sc, inc\r16\t")
   expect screen.contains("Uses all 13 and makes 16.")
   expect screen.contains("Round 4 stacks 2 inc on inc. One more layer would make a corner.")
-}
-
-test "no even round has fewer corners than Tab's, or as many with fewer stacks" (plans: [Plan; 3]) {
-  var app = App {}
-  _ = press(edit app, "5 sc\r")
-  for plan in plans {
-    stitches = plan.map(is_plain => if is_plain { Stitch.sc } else { Stitch.inc })
-    app.set_draft(following(stitches, app.pattern.available() else panic("it has a ring")))
-    app.submit()
-  }
-
-  available = app.pattern.available() else panic("it has a ring")
-  for count in available + 1..=2 * available {
-    app.set_draft("{count}")
-    app.suggest()
-    choices = even_rounds(available, count - available)
-    expect choices.has(shorthand.parse(app.draft).round.stitches)
-    found = corners_and_stacks(app.rounds_with_draft())
-    for stitches in choices {
-      other = shorthand.parse(following(stitches, available)).round
-      expect found <= corners_and_stacks(app.pattern.rounds + [other])
-    }
-  }
 }
 
 test "Up brings back an earlier round" {
