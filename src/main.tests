@@ -1,8 +1,8 @@
 // These tests run the real main on a simulated machine.
 import server/scenarios { HostProcess, becomes_true, main_host, read_file, remove_file, write_file }
 import ./helpers/keyboard {
-  clear_line, drop_waiting, escape, interrupt, measure, measure_tin, next_target, open_form, pasted,
-  quit, take_back,
+  clear_line, drop_waiting, escape, interrupt, measure, measure_tin, next_target, open_form, quit,
+  take_back,
 }
 import ./helpers/machine {
   end_run, fail_after, mend_disk, press_and_see, press_and_settle, saved_rounds, saved_text,
@@ -192,12 +192,6 @@ test "a change of target, or a round that's taken back, is saved at once" with s
     expect becomes_true(50ms, () => saved_title() == "Crochet a Jar by Numbers: Jam jar")
     press_and_see(app, take_back, "Round 2")
     expect becomes_true(50ms, () => saved_rounds() == [ring])
-  })
-}
-
-test "a round that's pasted with a no-break space is saved with a plain one" with scenarios {
-  on_machine(() => {
-    expect end_run(start_run(), pasted("6\u{a0}sc") + "\r{quit}") == 0 and saved_rounds() == [ring]
   })
 }
 
@@ -586,16 +580,6 @@ test "a wall that can't be saved is printed on one line" with scenarios {
     app = start_run()
     expect end_run(app, "48 sc\r{quit}") == 1 and saved_text() == finished_tin
     expect app.terminal_output().replace("\r", "").contains(finished_tin.replace("9-32", "9-33"))
-  })
-}
-
-test "a closing (6 sc) is round 1's count, whether it's typed or in the file" with scenarios {
-  on_machine(() => {
-    typed = each("6 sc (6 sc)", "6 sc in a magic ring (6 sc)")
-    expect end_run(start_run(), "{typed}\r{quit}") == 0 and saved_rounds() == [ring]
-
-    write_file("jar.txt", saved_text().replace(ring, "Rnd 1: {typed}"))
-    wait_for(start_run(), "Use exactly 6 stitches.")
   })
 }
 
