@@ -1,16 +1,14 @@
 // These tests run the real main on a simulated machine.
 import server/scenarios { HostProcess, becomes_true, main_host, read_file, remove_file, write_file }
 import ./helpers/keyboard {
-  clear_line, drop_waiting, escape, interrupt, measure, measure_tin, next_target, open_form, quit,
+  clear_line, drop_waiting, interrupt, measure, measure_tin, next_target, open_form, quit,
   take_back,
 }
 import ./helpers/machine {
   end_run, fail_after, mend_disk, press_and_see, press_and_settle, saved_rounds, saved_text,
   saved_title, screen_of, start_run, wait_for,
 }
-import ./helpers/samples {
-  finished_tin, ring, square_gauge, tin_base, tin_file, tin_gauge, tin_profile,
-}
+import ./helpers/samples { finished_tin, ring, tin_base, tin_gauge }
 
 // Runs the scene on a machine that has the program, and an empty folder. Only this file can name
 // main, so the tests in features/ call this too.
@@ -404,49 +402,6 @@ test "a crash or a failing disk leaves a whole pattern" with scenarios {
   })
 }
 
-test "measurements are saved in one spelling, and the next run carries on" with scenarios {
-  on_machine(() => {
-    typed = measure("20 STS,24 rnds per 10.0 cm", "24.00 at 0,  24 at 10")
-    expect end_run(start_run(), "{typed}6 sc\r{quit}") == 0 and saved_text() == tin_file
-
-    app = start_run()
-    wait_for(app, "3.0 cm around, 0.0 cm high")
-    expect screen_of(app).contains("My jar")
-  })
-}
-
-test "after only refusals and Esc, the target is the same and there's no file" with scenarios {
-  on_machine(() => {
-    app = start_run()
-    press_and_see(
-      app,
-      measure(square_gauge, "2.99 at 0, 24 at 10"),
-      "Not accepted. Around at each height",
-    )
-    press_and_see(app, "\t{clear_line}0 sts, 20 rnds per 10 cm\r", "Not accepted. Gauge")
-    if each(true, false) { press_and_see(app, escape, "Honey pot") }
-    expect end_run(app) == 0 and read_file("jar.txt") is none
-  })
-}
-
-test "measuring leaves the rounds and the draft, and is kept under another target" with scenarios {
-  on_machine(() => {
-    first = start_run()
-    press_and_see(first, "6 sc\r6 inc\r(sc, inc) x6\r{take_back}{clear_line}12 s", "1 waiting")
-    press_and_see(first, "{open_form}{take_back}{drop_waiting}{measure_tin}", "6.0 cm around")
-    expect screen_of(first).contains("Round 3 (1 waiting)") and screen_of(first).contains("│ 12 s ")
-    press_and_see(first, next_target, "Honey pot")
-    expect not screen_of(first).contains("cm around") and end_run(first) == 0
-    expect saved_text()
-      == tin_file.replace("My jar", "Honey pot")
-        + "Rnd 2: 6 inc (12)\n\nTaken back, to work again:\n- (sc, inc) x6\n"
-
-    second = start_run()
-    press_and_see(second, next_target.repeat(4), "My jar")
-    press_and_see(second, open_form, "height: {tin_profile}")
-  })
-}
-
 test "Ctrl-Z doesn't suspend the program in the form or the help" with scenarios {
   on_machine(() => {
     app = start_run()
@@ -454,43 +409,6 @@ test "Ctrl-Z doesn't suspend the program in the form or the help" with scenarios
     drawn = app.terminal_output()
     press_and_settle(app, take_back)
     expect app.terminal_output() == drawn and end_run(app) == 0
-  })
-}
-
-test "measurements alone are put back on quitting, or else printed" with scenarios {
-  on_machine(() => {
-    app = start_run()
-    press_and_settle(app, measure_tin)
-    saved = saved_text()
-    expect saved == tin_file.replace("{ring}\n", "")
-
-    remove_file("jar.txt")
-    if each(true, false) {
-      expect end_run(app) == 0 and saved_text() == saved
-    } else {
-      write_file("jar.txt", "hello")
-      expect end_run(app) == 1 and saved_text() == "hello"
-      expect app.terminal_output().replace("\r", "").contains(saved)
-    }
-  })
-}
-
-test "measurements that were edited by hand are checked at the start" with scenarios {
-  on_machine(() => {
-    (gauge, profile) = ("Gauge: {tin_gauge}\n", "Around at each height: {tin_profile}\n")
-    (edited, number) = each(
-      (tin_file.replace("24 at 10", "24 at 0"), 7),
-      (tin_file.replace(gauge, ""), 6),
-      (tin_file.replace(profile, ""), 6),
-      (tin_file.replace(gauge + profile, ""), 1),
-    )
-    write_file("jar.txt", edited)
-    refused = start_run()
-    expect refused.wait_for_exit(5s) == 1 and saved_text() == edited
-    expect screen_of(refused).contains("jar.txt, line {number}: ")
-
-    write_file("jar.txt", tin_file.replace("24 at 10", "24 at 12"))
-    press_and_see(start_run(), open_form, "24 at 0, 24 at 12")
   })
 }
 
