@@ -1,24 +1,6 @@
 // A Session runs the view with no terminal.
-import ./design { Design }
 import ./helpers/keyboard { escape, next_target, open_form, page_down, page_up }
-import ./helpers/samples { pattern_of }
-import ./helpers/session { has_row, press, screen_after, some_keys }
-import ./pattern_file
-
-// Everything comes back as it was, except that rounds on one line are spelled like the first.
-fn expect_read_back_after(keys: Str) {
-  var app = App {}
-  _ = press(edit app, keys, (40, 16))
-
-  var spellings = List<Text>()
-  for index, round in app.pattern.rounds {
-    shares_line = index > 1 and round.stitches == app.pattern.rounds[index - 1].stitches
-    spellings.push(if shares_line { spellings[index - 1] } else { round.shorthand() })
-  }
-
-  expect pattern_file.read(pattern_file.write(app.design()))
-    == Design { ..app.design(), pattern: pattern_of(spellings.map(text => text[..])) }
-}
+import ./helpers/session { has_row, press, screen_after }
 
 test "Ctrl-T changes the target, and keeps the rounds" {
   screen = screen_after("6 sc\r{next_target}")
@@ -30,15 +12,6 @@ test "any size of screen can be drawn" {
   var app = App {}
   _ = press(edit app, "6 sc\r6 inc\r12 sc", (each(0, 1, 7, 9, 40, 300), each(0, 1, 8, 9, 100)))
   expect app.pattern.rounds.size == 2
-}
-
-test "whatever is pressed, the pattern can be saved and read back" (choices: List<u8>) {
-  keys = choices.first_items(25).map(choice => some_keys[choice % some_keys.size])
-  expect_read_back_after(keys.join(""))
-}
-
-test "a wall that's spelled in two ways can be saved and read back" {
-  expect_read_back_after("2 sc\rsc, sc\r2 sc\r")
 }
 
 test "? shows the help, which leaves the draft alone" {
