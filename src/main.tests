@@ -1,4 +1,4 @@
-// These tests run the real main on a simulated machine.
+// Starting and ending: the command line, the terminal, and a file that can't be opened.
 import server/scenarios { main_host, read_file, write_file }
 import ./helpers/keyboard { interrupt, measure_tin, open_form, quit, take_back }
 import ./helpers/machine {

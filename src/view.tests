@@ -1,4 +1,4 @@
-// A Session runs the view with no terminal.
+// The screen's panels and its help. The tests of each rule are in features/.
 import ./helpers/keyboard { escape, next_target, open_form, page_down, page_up }
 import ./helpers/session { has_row, press, screen_after }
 

@@ -9,7 +9,6 @@ import ../helpers/machine {
 }
 import ../helpers/samples { tin_gauge }
 import ../main { on_machine }
-import ../round
 
 // What the learner should have, worked out from counts alone.
 data ModelRound { typed: Text, uses: Int, makes: Int }

@@ -15,9 +15,7 @@ import ../helpers/session { frame_after, press, screen_after }
 import ../jar { Jar }
 import ../main { on_machine }
 import ../pattern_file
-import ../round
 import ../stacking
-import ../target
 import ../wall { Edge }
 
 // A stitch is a centimeter wide, and a round is as tall.

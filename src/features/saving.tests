@@ -11,7 +11,6 @@ import ../helpers/samples { pattern_of, ring }
 import ../helpers/session { press, some_keys }
 import ../main { on_machine }
 import ../pattern_file
-import ../round
 
 // Everything comes back as it was, except that rounds on one line are spelled like the first.
 fn expect_read_back_after(keys: Str) {
