@@ -1,70 +1,14 @@
 #!/usr/bin/env python3
 """Checks how the built program treats its file, where that takes a real terminal or a real disk."""
-import fcntl
 import os
-import pty
-import select
 import signal
 import socket
-import struct
 import subprocess
-import termios
-import time
 from pathlib import Path
 
-QUIT = "\x11"
+from terminal import QUIT, Run
+
 RING = "Rnd 1: 6 sc in a magic ring (6)"
-
-
-class Run:
-    """The program, on a pseudo-terminal of its own."""
-
-    def __init__(self, file):
-        self.output = ""
-        self.exit_code = None
-        self.child, self.terminal = pty.fork()
-        if self.child == 0:
-            fcntl.ioctl(0, termios.TIOCSWINSZ, struct.pack("HHHH", 24, 80, 0, 0))
-            os.execve(os.environ["PROGRAM"], ["jar", file], {**os.environ, "TERM": "xterm"})
-
-    def read(self):
-        """Waits a moment for more output, and returns whether there was any."""
-        if not select.select([self.terminal] if self.terminal else [], [], [], 0.05)[0]:
-            return False
-        try:
-            output = os.read(self.terminal, 65536)
-        except OSError:  # This is how Linux reports the end.
-            return False
-        self.output += output.decode(errors="replace")
-        return bool(output)
-
-    def wait_until(self, is_done):
-        deadline = time.monotonic() + 20
-        while not is_done():
-            self.read()
-            if time.monotonic() > deadline:
-                os.kill(self.child, signal.SIGKILL)
-                raise TimeoutError(self.output[-300:])
-
-    def type(self, keys):
-        self.wait_until(lambda: "Round" in self.output)
-        os.write(self.terminal, keys.encode())
-
-    def close_terminal(self):
-        os.close(self.terminal)
-        self.terminal = None
-
-    def has_ended(self):
-        ended, status = os.waitpid(self.child, os.WNOHANG)
-        if ended:
-            self.exit_code = os.waitstatus_to_exitcode(status)
-        return ended
-
-    def wait_for_exit(self):
-        self.wait_until(self.has_ended)
-        while self.read():
-            pass
-        return self.exit_code
 
 
 def start_and_delete(file):
