@@ -56,34 +56,31 @@ fn key_hint(key: Str, meaning: Str) {
 fn shortcuts(edit app: App) {
   if ui.is_pressed(:tab, help: "suggest") { app.suggest() }
   if ui.is_pressed(:char('z'), mods: :ctrl, help: "take back") { app.unravel() }
-  drop_key(edit app)
-  if ui.is_pressed(:char('t'), mods: :ctrl, help: "target") { app.change_target() }
-  if ui.is_pressed(:char('o'), mods: :ctrl) { app.open_form() }
-  if ui.is_pressed(:char('q'), mods: :ctrl, help: "quit") { ui.quit() }
-  help_key(edit app)
-}
-
-// Ctrl-X asks, and drops the waiting rounds only if the very next key is Ctrl-X too.
-fn drop_key(edit app: App) {
   if app.waiting.size > 0 and ui.is_pressed(:char('x'), mods: :ctrl, help: "drop") {
     app.drop_waiting()
   }
 
-  // This sees every key and paste, even one that an input will take, and passes it on. It has to
-  // come before `help_key`, or it would miss the question mark.
+  if ui.is_pressed(:char('t'), mods: :ctrl, help: "target") { app.change_target() }
+  if ui.is_pressed(:char('o'), mods: :ctrl) { app.open_form() }
+  if ui.is_pressed(:char('q'), mods: :ctrl, help: "quit") { ui.quit() }
+
+  // Keep this to one call. A second makes every key about a sixth slower.
   ui.intercept_keys(event => {
-    if event is not :key(:char('x'), :ctrl) { app.call_off_drop() }
-    false
+    if calls_off_drop(event) { app.call_off_drop() }
+    handle_help_key(edit app, event)
   })
 }
 
-fn help_key(edit app: App) {
-  ui.intercept_keys(event => {
-    // The input would take a question mark, which is never part of a round.
-    is_help_key = event is :key(:char('?'), _)
-    if is_help_key { app.shows_help = not app.shows_help }
-    is_help_key
-  })
+// Ctrl-X only drops the waiting rounds if it's pressed twice in a row. Any other key or paste calls
+// off its question, even one that the input takes, so that can't be left to a shortcut.
+fn calls_off_drop(event: tui.Event) -> Bool { event is not :key(:char('x'), :ctrl) }
+
+// Returns whether it took the key. The input would take a question mark, which is never part of a
+// round.
+fn handle_help_key(edit app: App, event: tui.Event) -> Bool {
+  is_help_key = event is :key(:char('?'), _)
+  if is_help_key { app.shows_help = not app.shows_help }
+  is_help_key
 }
 
 const help: Str = embed "help.txt"
