@@ -328,6 +328,8 @@ proof fn groups_scan(groups: [Group], rest: [u8]) {
   } else {
     (text, tokens) = (spelled(groups[1..]) + rest, groups_tokens(groups[1..]))
     groups_scan(groups[1..], rest)
+
+    // The text is built from its end: the later groups, then their comma, and then the first.
     comma_scans(text, tokens)
     group_scans(groups[0], ", " + text, [Token.comma] + tokens)
     prove groups.map(spelled_group)[1..] == groups[1..].map(spelled_group)
